@@ -1,0 +1,57 @@
+test parse {
+  "500nL"      => 500
+  "2.5uL"      => 2500
+  "2.5µL"      => 2500
+  "2.5μL"      => 2500
+  "1.000001mL" => 1_000_001
+  "0.0005uL"   => none
+  "0.5nL"      => none
+  "0uL"        => none
+  "-3uL"       => none
+  "25"         => none
+  "uL"         => none
+  "1e30mL"     => none
+}
+
+test format {
+  1       => "0.001uL"
+  2500    => "2.5uL"
+  100_000 => "100uL"
+}
+
+test "a volume reads back as it's printed" (volume: Volume) {
+  expect parse(format(volume)) == volume
+}
+
+fn pieces(volume: Volume, capacity: Volume) -> List<Int> {
+  var all = List<Int>(), left: Int = volume
+  while left > 0 {
+    piece = next_piece(left, capacity)
+    all.push(piece)
+    left -= piece
+  }
+
+  all
+}
+
+test pieces {
+  200, 200 => [200]
+  201, 200 => [101, 100]
+  500, 200 => [167, 167, 166]
+}
+
+test "the pieces are as few and as equal as they can be" {
+  for volume in 1..=60 {
+    for capacity in 1..=20 {
+      all = pieces(volume, capacity)
+      expect all.sum() == volume
+      expect (all.size - 1) * capacity < volume and all.size == piece_count(volume, capacity)
+      expect all.all(piece => piece <= capacity and (piece - all[0]).abs() <= 1)
+    }
+  }
+}
+
+test "the largest volume is split without overflow" {
+  expect pieces(Int.max_value(), Int.max_value()) == [Int.max_value()]
+  expect pieces(Int.max_value(), 1 << 62) == [1 << 62, (1 << 62) - 1]
+}
