@@ -1,0 +1,30 @@
+// What a scientist asks for: a deck's layout, and a list of transfers.
+import ./volumes { Volume }
+
+pub type Count = Int where 1 <= it <= 65_535
+pub type Column = Count
+pub type Slot = Count
+
+// A sample plate starts with a different sample in each well, and any other plate starts empty.
+pub type Labware = samples | plate | trough
+
+// A well has only one spelling, such as serum:A1, so two are the same well if they're equal.
+pub data Well { name: Text, column: Column, labware: Labware }
+
+pub data Mix { cycles: Count, volume: Volume }
+
+pub data Transfer {
+  number: Int,  // Its place in the protocol, from 1.
+  line: Int,
+  source: Well,
+  destination: Well,
+  volume: Volume,
+  mix: Mix?,  // This is done in the destination, after the last piece.
+}
+
+pub data TipRack { column: Column, capacity: Volume, full_slots: Set<Slot> }
+pub data Deck { rack: TipRack, waste: Column, last_column: Column }
+pub data Protocol { deck: Deck, transfers: List<Transfer> }
+
+// Why a protocol is refused. It has no line if it's about the protocol as a whole.
+pub data Mistake { line: Int?, message: Text }
