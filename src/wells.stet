@@ -1,0 +1,116 @@
+// Follows what each well holds through a protocol, and refuses a transfer that no tip can make.
+//
+// A tip is lowered into a well to draw from it or to mix it. It dispenses from above, which touches
+// nothing.
+import ./protocol { Mistake, Protocol, Transfer, Well }
+import ./volumes { Volume }
+
+// The samples that are in a well. A sample is named for the well that it starts in.
+type Samples = no_sample | one(Text) | several
+
+// A protocol doesn't say how much a trough or a sample plate starts with, so those have no amount.
+type Contents { samples: Samples, nanolitres: Int? }
+
+spec fn may_hold(samples: Samples, sample: Text) -> Bool {
+  samples is :several or (samples is :one(only) and only == sample)
+}
+
+pub fn check(protocol: Protocol) {
+  var changed = Map<Text, Contents>()
+  for transfer in protocol.transfers {
+    var source = contents_of(changed, transfer.source)
+    var destination = contents_of(changed, transfer.destination)
+    destination.samples = samples_after(transfer, source.samples, destination.samples)
+    move_volume(transfer, edit source.nanolitres, edit destination.nanolitres)
+    check_mix(transfer, destination.nanolitres, protocol.deck.rack.capacity)
+    changed[transfer.source.name] = source
+    changed[transfer.destination.name] = destination
+  }
+}
+
+fn contents_of(changed: Map<Text, Contents>, well: Well) -> Contents {
+  if changed.get(well.name) is some(contents) { return contents }
+  match well.labware {
+    :samples => Contents { samples: :one(well.name), nanolitres: none }
+    :plate => Contents { samples: :no_sample, nanolitres: 0 }
+    :trough => Contents { samples: :no_sample, nanolitres: none }
+  }
+}
+
+// Returns what the destination holds after the transfer. Fails if its tip would touch two samples.
+fn samples_after(transfer: Transfer, source: Samples, destination: Samples) -> Samples {
+  // No sample is forgotten.
+  claim if succeeds {
+    every sample: Text {
+      if may_hold(source, sample) or may_hold(destination, sample) { may_hold(result, sample) }
+    }
+  }
+
+  // Whatever the tip is lowered into, it meets only one sample.
+  claim if succeeds {
+    every a: Text, b: Text {
+      if is_touched(a, transfer, source, destination)
+          and is_touched(b, transfer, source, destination) {
+        a == b
+      }
+    }
+  }
+
+  claim if source is not :several and transfer.mix is none { succeeds }
+
+  if source is :several { fail two_samples(transfer, transfer.source) }
+  combined: Samples = match (source, destination) {
+    (:no_sample, _) => destination
+    (_, :no_sample) => source
+    else => if source == destination { source } else { :several }
+  }
+
+  if transfer.mix is not none and combined is :several {
+    fail two_samples(transfer, transfer.destination)
+  }
+
+  combined
+}
+
+spec fn is_touched(
+  sample: Text,
+  transfer: Transfer,
+  source: Samples,
+  destination: Samples,
+) -> Bool {
+  may_hold(source, sample) or (transfer.mix is not none and may_hold(destination, sample))
+}
+
+fn two_samples(transfer: Transfer, well: Well) -> Mistake {
+  mistake(transfer, "a tip would touch two different samples in {well.name}")
+}
+
+fn move_volume(transfer: Transfer, edit source: Int?, edit destination: Int?) {
+  if edit source is some(held) {
+    if held < transfer.volume {
+      fail mistake(transfer, "{transfer.source.name} holds only {volumes.format(held)} by then")
+    }
+
+    held -= transfer.volume
+  }
+
+  if edit destination is some(held) {
+    held = held.checked_add(transfer.volume)
+      else fail mistake(transfer, "{transfer.destination.name} would hold too much to count")
+  }
+}
+
+fn check_mix(transfer: Transfer, in_well: Int?, capacity: Volume) {
+  mix = transfer.mix else return
+  if mix.volume > capacity {
+    fail mistake(transfer, "a tip can mix at most {volumes.format(capacity)}")
+  }
+
+  if in_well is some(held) and mix.volume > held {
+    fail mistake(transfer, "{transfer.destination.name} has only {volumes.format(held)} to mix")
+  }
+}
+
+fn mistake(transfer: Transfer, take message: Text) -> Mistake {
+  Mistake { line: transfer.line, message }
+}
