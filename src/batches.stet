@@ -1,0 +1,40 @@
+// Which transfers share a tip.
+import ./protocol { Transfer }
+
+// The transfers that one tip makes, in order, before it's discarded.
+pub type Batch { pub readonly transfers: List<Transfer> }
+  claim @transfers.size >= 1
+  // The tip draws from only one well, and never goes back there once it has mixed another.
+  claim every transfer in @transfers { transfer.source == @transfers[0].source }
+  claim every at in 0..@transfers.size - 1 { @transfers[at].mix is none }
+
+// Groups neighbors in the protocol, as far as they can share a tip.
+pub fn group(transfers: [Transfer]) -> List<Batch> {
+  // Each transfer is in exactly one batch.
+  claim result.flat_map(batch => batch.transfers) == transfers
+
+  var batches = List<Batch>(), start = 0
+  while start < transfers.size {
+    invariant batches.flat_map(batch => batch.transfers) == transfers[..start]
+
+    batch = first_batch(transfers[start..])
+    start += batch.transfers.size
+    batches.push(batch)
+  }
+
+  batches
+}
+
+fn first_batch(transfers: [Transfer]) -> Batch {
+  require not transfers.is_empty()
+  claim result.transfers.size <= transfers.size
+  claim result.transfers == transfers[..result.transfers.size]
+
+  var end = 1
+  while end < transfers.size and can_share_tip(transfers[end - 1], transfers[end]) { end += 1 }
+  Batch { transfers: copy transfers[..end] }
+}
+
+fn can_share_tip(earlier: Transfer, later: Transfer) -> Bool {
+  earlier.source == later.source and earlier.mix is none
+}

@@ -1,0 +1,99 @@
+// Splits a protocol between the arms, and works out what has to wait for what.
+import ./batches { Batch }
+import ./protocol { Deck, Mistake, Protocol }
+import ./rail { Side }
+import ./volumes { Volume }
+import ./wells
+
+// The columns from `low` to `high`, including both.
+pub data Span { low: Int, high: Int }
+
+// A batch, as it's scheduled. `waits_for` has the indexes of earlier jobs that must be done first.
+pub data Job { batch: Batch, arm: Side, waits_for: List<Int>, span: Span }
+
+// Only a protocol that has passed every check becomes a Plan.
+pub type Plan { pub readonly deck: Deck, pub readonly jobs: List<Job> }
+  claim @jobs.size <= @deck.rack.full_slots.size  // There's a tip for every job.
+
+// The jobs that have used a well, as far as a later job has to care.
+type WellUse { last_filled_by: Int? = none, drawn_since_by: List<Int> = [] }
+
+pub fn Plan.new(protocol: Protocol) -> Plan {
+  wells.check(protocol)
+  grouped = batches.group(protocol.transfers)
+  rack = protocol.deck.rack
+  if grouped.size > rack.full_slots.size {
+    needed = grouped.size.with_noun("tip", "tips")
+    message = "the transfers need {needed}, and the rack has {rack.full_slots.size}"
+    fail Mistake { line: none, message }
+  }
+
+  arms = assign_arms(grouped, rack.capacity)
+  waits = find_waits(grouped)
+  jobs = List.filled_by(grouped.size, at => Job {
+    batch: grouped[at],
+    arm: arms[at],
+    waits_for: waits[at],
+    span: span_of(grouped[at]),
+  })
+
+  Plan { deck: protocol.deck, jobs }
+}
+
+pub fn Span.including(self, column: Int) -> Span {
+  Span { low: min(@low, column), high: max(@high, column) }
+}
+
+fn span_of(batch: Batch) -> Span {
+  source = batch.transfers[0].source.column
+  var span = Span { low: source, high: source }
+  for transfer in batch.transfers { span = span.including(transfer.destination.column) }
+  span
+}
+
+// The left arm gets the half of the work that's further left, so the arms meet as little as they
+// can.
+fn assign_arms(grouped: [Batch], capacity: Volume) -> List<Side> {
+  work = grouped.map(batch => strokes(batch, capacity))
+  total = work.sum()
+  spans = grouped.map(span_of)
+  left_to_right =
+    List.filled_by(grouped.size, at => at).sorted_by(at => spans[at].low + spans[at].high)
+
+  var arms = List.filled(grouped.size, Side.right), work_so_far = 0.0
+  for at in left_to_right {
+    if work_so_far + work[at] / 2.0 <= total / 2.0 { arms[at] = :left }
+    work_so_far += work[at]
+  }
+
+  arms
+}
+
+// An estimate of a batch's work, in which changing the tip counts as one stroke of the plunger.
+fn strokes(batch: Batch, capacity: Volume) -> F64 {
+  1.0 + batch.transfers.sum(transfer => {
+    F64(volumes.piece_count(transfer.volume, capacity)) + F64(transfer.mix?.cycles else 0)
+  })
+}
+
+// Batches that use one well keep the protocol's order, unless both only draw from it.
+fn find_waits(grouped: [Batch]) -> List<List<Int>> {
+  var well_uses = Map<Text, WellUse>(), waits = List<List<Int>>()
+  for at, batch in grouped {
+    var earlier = Set<Int>()
+    edit source = well_uses.get_or_insert(batch.transfers[0].source.name, WellUse {})
+    if source.last_filled_by is some(filler) { earlier.add(filler) }
+    source.drawn_since_by.push(at)
+
+    for transfer in batch.transfers {
+      edit destination = well_uses.get_or_insert(transfer.destination.name, WellUse {})
+      if destination.last_filled_by is some(filler) and filler != at { earlier.add(filler) }
+      earlier.extend(destination.drawn_since_by)
+      destination = WellUse { last_filled_by: at }
+    }
+
+    waits.push(earlier.keys().sorted())
+  }
+
+  waits
+}
