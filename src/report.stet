@@ -1,0 +1,35 @@
+// What the commands print for the scientist.
+import ./plan { Plan }
+import ./protocol { Transfer }
+import ./volumes { Volume }
+
+pub fn describe_plan(planned: Plan) -> Text {
+  var text = ""
+  for at, job in planned.jobs {
+    text.add("tip {at + 1}, {job.arm.name} arm")
+    if not job.waits_for.is_empty() {
+      text.add(", after tip {job.waits_for.map(earlier => "{earlier + 1}").join(", ")}")
+    }
+
+    text.add("\n")
+    for transfer in job.batch.transfers {
+      text.add("  {describe_transfer(transfer, planned.deck.rack.capacity)}\n")
+    }
+  }
+
+  transfers = planned.jobs.sum(job => job.batch.transfers.size).with_noun("transfer", "transfers")
+  tips = planned.deck.rack.full_slots.size.with_noun("tip", "tips")
+  text + "{transfers}, using {planned.jobs.size} of {tips}\n"
+}
+
+fn describe_transfer(transfer: Transfer, capacity: Volume) -> Text {
+  Transfer { number, volume, source, destination, .. } = transfer
+  var text = "{number}. {volumes.format(volume)} from {source.name} to {destination.name}"
+  pieces = volumes.piece_count(volume, capacity)
+  if pieces > 1 { text.add(" in {pieces} pieces") }
+  if transfer.mix is some(mix) {
+    text.add(", mix {mix.cycles} x {volumes.format(mix.volume)}")
+  }
+
+  text
+}
