@@ -1,5 +1,6 @@
 // Protocols for the other tests.
 import ./parser
+import ./plan { Plan }
 import ./protocol { Protocol }
 
 // Each side of the rack and the chute has samples, a plate and a trough.
@@ -18,4 +19,51 @@ pub const deck = """
 // Puts the transfers on that deck. Each is written without its first word.
 pub fn protocol_of(transfers: [Str]) -> Protocol {
   parser.parse(deck + transfers.map(transfer => "transfer {transfer}\n").join(""))
+}
+
+// Generated protocols have few wells, so that transfers often depend on each other.
+pub table Place | well: Str {
+  first_sample  | "serum:A1"
+  second_sample | "serum:A2"
+  first_well    | "assay:A1"
+  second_well   | "assay:A2"
+  far_well      | "standards:A1"
+  reagent       | "dye"
+}
+
+type Microlitres = Int where 1 <= it <= 250
+type Order = Int where 0 <= it < 720
+type Spacing = Int where 1 <= it <= 2
+
+pub data Wish { from: Place, to: Place, volume: Microlitres, mixes: Bool }
+type Wishes = List<Wish> where it.size <= 12
+pub data Recipe { order: Order, spacing: Spacing, wishes: Wishes }
+
+// Lays the deck out in any order, and keeps each transfer that the protocol's checks accept.
+pub fn Recipe.protocol(self) -> Protocol {
+  var items: List<Text> = [
+    "tips @ 100uL 3,5-20",
+    "waste @",
+    "samples @ serum 1x2",
+    "plate @ assay 1x2",
+    "plate @ standards 1x1",
+    "trough @ dye",
+  ]
+  var text = "", order: Int = @order
+  for position in 0..6 {
+    choices = items.size
+    text.add(items.remove(order % choices).replace("@", "{1 + position * @spacing}") + "\n")
+    order /= choices
+  }
+
+  // This gives the protocol something to do, however many wishes are refused.
+  text.add("transfer 150uL from serum:A1 to assay:A1\ntransfer 150uL from dye to standards:A1\n")
+  for wish in @wishes {
+    mix = if wish.mixes { " mix 2 x 1uL" } else { "" }
+    longer = "{text}transfer {wish.volume}uL from {wish.from.well} to {wish.to.well}{mix}\n"
+    _ = Plan.new(parser.parse(longer)) catch _ { continue }
+    text = longer
+  }
+
+  parser.parse(text)
 }

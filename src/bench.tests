@@ -1,0 +1,173 @@
+// A model of the physical deck, written from SPEC.md. It knows only the steps that the arms are
+// given, and fails a test at any step that would do harm.
+import tasks
+import ./instrument { Arms, Step }
+import ./protocol { Protocol, Well }
+import ./rail { Side }
+
+// Something that happened to a well. `source_had` is how much the source had been given by then,
+// and `source_mixes` how often it had been mixed, which together say what liquid this was.
+pub type Event =
+  | given(source: Text, source_had: Int, source_mixes: Int, nanolitres: Int)
+  | mixed(Int)
+
+pub type Histories = Map<Text, List<Event>>
+
+type Tip { wells: Set<Text> = Set(), samples: Set<Text> = Set(), load: Event? = none }
+type Hand { column: Int, entering: Int, tip: Tip? = none, is_busy: Bool = false }
+
+pub type Model {
+  protocol: Protocol,
+  hands: List<Hand>,
+  full_slots: Set<Int>,
+  samples: Map<Text, Set<Text>> = Map(),
+  histories: Histories = Map(),
+  overlaps: Int = 0,
+}
+
+pub shared port Bench = Model {
+  start,
+  finish,
+  are_arms_apart,
+  is_tidy,
+  well_histories,
+  overlap_count,
+}
+
+pub fn Model.new(protocol: Protocol) -> Model {
+  ends: [Int] = [-1, protocol.deck.last_column + 2]
+  Model {
+    protocol,
+    hands: ends.map(column => Hand { column, entering: column }),
+    full_slots: Set.of(protocol.deck.rack.full_slots.map(slot => Int(slot))),
+  }
+}
+
+fn Model.are_arms_apart(self) -> Bool {
+  max(@hands[0].column, @hands[0].entering) + 1 < min(@hands[1].column, @hands[1].entering)
+}
+
+// Whether both arms are off the deck, with no tips.
+fn Model.is_tidy(self) -> Bool {
+  @hands.all(hand => hand.tip is none and not (1 <= hand.column <= @protocol.deck.last_column))
+}
+
+fn Model.well_histories(self) -> Histories { @histories }
+
+// How many times one arm began to pipette while the other was pipetting.
+fn Model.overlap_count(self) -> Int { @overlaps }
+
+fn Model.start(edit self, side: Side, step: Step) {
+  is_other_busy = @hands[1 - Int(side)].is_busy
+  edit hand = @hands[Int(side)]
+  match step {
+    :move(column) => {
+      expect (column - hand.column).abs() == 1 and -1 <= column <= @protocol.deck.last_column + 2
+      hand.entering = column
+    }
+    :aspirate(well, _) | :dispense(well, _) | :mix(well, _) => {
+      expect hand.column == well.column
+      hand.is_busy = true
+      if is_other_busy { @overlaps += 1 }
+    }
+    :take_tip(_) => expect hand.column == @protocol.deck.rack.column
+    :discard_tip => expect hand.column == @protocol.deck.waste
+  }
+}
+
+fn Model.finish(edit self, side: Side, step: Step) {
+  var hand = @hands[Int(side)]
+  match step {
+    :move(column) => hand.column = column
+    :take_tip(slot) => {
+      expect hand.tip is none and @full_slots.has(slot)
+      @full_slots.swap_remove(slot)
+      hand.tip = Tip {}
+    }
+    :aspirate(well, _) | :dispense(well, _) | :mix(well, _) => {
+      edit tip = hand.tip else panic("the arm has no tip")
+      @use_tip(edit tip, well, step)
+    }
+    :discard_tip => {
+      expect hand.tip is some(tip) and tip.load is none
+      hand.tip = none
+    }
+  }
+
+  hand.is_busy = false
+  @hands[Int(side)] = hand
+}
+
+fn Model.use_tip(edit self, edit tip: Tip, well: Well, step: Step) {
+  edit in_well = @samples.get_or_insert(well.name, Set())
+  if well.labware is :samples { in_well.add(well.name) }
+  if step is not :dispense(_, _) {
+    tip.wells.add(well.name)
+    tip.samples.add_all(in_well)
+    expect tip.samples.size <= 1 and tip.load is none
+  }
+
+  match step {
+    :aspirate(_, volume) => {
+      expect volume <= @protocol.deck.rack.capacity
+      expect tip.wells.size == 1  // Nothing is carried back into a source.
+      tip.load = drawn(@histories, well.name, volume)
+    }
+    :dispense(_, volume) => {
+      load = tip.load.take() else panic("the tip is empty")
+      expect load is :given(_, _, _, held) and held == volume
+      in_well.add_all(tip.samples)
+      record(edit @histories, well.name, load)
+    }
+    :mix(_, volume) => {
+      expect volume <= @protocol.deck.rack.capacity
+      record(edit @histories, well.name, :mixed(volume))
+    }
+    else => panic("that step doesn't use a well")
+  }
+}
+
+fn drawn(histories: Histories, source: Str, nanolitres: Int) -> Event {
+  history: List<Event> = histories.get(source) else []
+  had = history.sum(event => if event is :given(_, _, _, amount) { amount } else { 0 })
+  :given(source, had, history.count(event => event is :mixed(_)), nanolitres)
+}
+
+// Pieces of the same liquid are added together, so a history doesn't depend on the split.
+fn record(edit histories: Histories, well: Str, event: Event) {
+  edit history = histories.get_or_insert(well, [])
+  if event is :given(source, had, mixes, more)
+      and history.last() is some(:given(a, b, c, amount))
+      and (a, b, c) == (source, had, mixes) {
+    history[history.size - 1] = :given(source, had, mixes, amount + more)
+  } else {
+    history.push(event)
+  }
+}
+
+// What the wells would have been through if someone had made each transfer by hand, in order.
+pub fn by_hand(protocol: Protocol) -> Histories {
+  var histories: Histories = Map()
+  for transfer in protocol.transfers {
+    liquid = drawn(histories, transfer.source.name, transfer.volume)
+    record(edit histories, transfer.destination.name, liquid)
+    if transfer.mix is some(mix) {
+      for _ in 0..mix.cycles {
+        record(edit histories, transfer.destination.name, :mixed(mix.volume))
+      }
+    }
+  }
+
+  histories
+}
+
+pub data FakeArms {}
+
+pub FakeArms is Arms {
+  fn perform(self, side: Side, step: Step) -> Arms.perform {
+    Bench.start(side, step)
+    _ = tasks.sleep(if step is :move(_) { 200ms } else { 1s })
+    Bench.finish(side, step)
+    :done
+  }
+}

@@ -1,0 +1,17 @@
+// What the arms can be told to do.
+import ./protocol { Slot, Well }
+import ./rail { Side }
+import ./volumes { Volume }
+
+pub type Step =
+  | move(column: Int)  // The column is always next to the arm's own.
+  | take_tip(Slot)
+  | aspirate(Well, Volume)
+  | dispense(Well, Volume)  // This is done from above, so the tip doesn't touch the well.
+  | mix(Well, Volume)       // Draws the volume up and puts it back, once.
+  | discard_tip
+
+pub port Arms {
+  // Answers once the step is finished.
+  perform(side: Side, step: Step) within 10s -> done
+}
