@@ -4,28 +4,65 @@ import ./board { Board, Ticket }
 import ./instrument { Arms, Step }
 import ./plan { Job, Plan }
 import ./protocol { Transfer }
-import ./rail { Move, Rail, Side }
+import ./rail { Condition, Move, Rail, Side }
 import ./volumes
 
-pub shared port Track = Rail { ask_for_way, give_up_way, next_move, enter, finish_move }
+pub shared port Track = Rail {
+  ask_for_way,
+  give_up_way,
+  next_move,
+  enter,
+  finish_move,
+  condition,
+  set_condition,
+  can_reach,
+}
+
 pub shared port Jobs = Board { has_waiting_jobs, next_job, begin, finish }
 
 const track_changed = tasks.Notify.new()
 const jobs_changed = tasks.Notify.new()
 
-// Why an arm can't go on.
-pub type Halt = no_answer | canceled
+// How often a stalled step is tried again, and for how long.
+pub data Patience { retry_every: Duration, limit: Duration }
 
-type Arm { side: Side, plan: read Plan }
+// Why an arm can't go on. It's blocked if the other arm has stopped in its way.
+pub type Halt = stalled_too_long | blocked | canceled
 
-// Makes jobs until there are none left for this arm, and leaves it parked.
-pub fn work(side: Side, plan: Plan) {
-  var arm = Arm { side, plan }
-  while arm.wait_for_job() {
-    arm.travel(plan.deck.rack.column)
-    ticket = Jobs.begin(side) else continue
+type Arm {
+  side: Side,
+  plan: read Plan,
+  patience: Patience,
+  steps_done: Int = 0,
+  in_tip: Int = 0,  // In nanolitres.
+}
+
+// Makes jobs until there are none left for this arm, and leaves it parked. If it has to stop where
+// it is instead, this returns why.
+pub fn work(side: Side, plan: Plan, patience: Patience) -> Halt? {
+  var arm = Arm { side, plan, patience }
+  arm.make_jobs() catch halt {
+    arm.announce(:stopped)
+    return halt
+  }
+
+  none
+}
+
+fn Arm.make_jobs(edit self) {
+  while @wait_for_job() {
+    @travel(@plan.deck.rack.column) catch :blocked { continue }
+    ticket = Jobs.begin(@side) else continue
     jobs_changed.wake_all()
-    arm.make_job(ticket)
+    @perform(:take_tip(ticket.slot))
+
+    // A blocked arm goes on to other jobs, unless that would throw away what's in its tip.
+    @make_job(ticket) catch :blocked {
+      if @in_tip > 0 { fail Halt.blocked }
+    }
+
+    @travel(@plan.deck.waste)
+    @perform(:discard_tip)
   }
 }
 
@@ -33,23 +70,20 @@ pub fn work(side: Side, plan: Plan) {
 fn Arm.wait_for_job(edit self) -> Bool {
   if @has_job() { return true }
   @travel(rail.parking(@side, @plan.deck.last_column))
-  if not jobs_changed.wait_until(forever, () => @has_job() or not Jobs.has_waiting_jobs()) {
-    fail Halt.canceled
-  }
-
+  wait(jobs_changed, () => @has_job() or not Jobs.has_waiting_jobs() or @is_alone())
   @has_job()
 }
 
-fn Arm.has_job(self) -> Bool { Jobs.next_job(@side) is not none }
+fn Arm.is_alone(self) -> Bool { Track.condition(@side.other) is :stopped }
+
+fn Arm.has_job(self) -> Bool {
+  Jobs.next_job(@side) is not none and Track.can_reach(@side, @plan.deck.rack.column)
+}
 
 fn Arm.make_job(edit self, ticket: Ticket) {
-  @perform(:take_tip(ticket.slot))
   for transfer in @plan.jobs[ticket.job].batch.transfers { @pipette(transfer) }
   Jobs.finish(ticket.job)
   jobs_changed.wake_all()
-
-  @travel(@plan.deck.waste)
-  @perform(:discard_tip)
 }
 
 fn Arm.pipette(edit self, transfer: Transfer) {
@@ -57,15 +91,30 @@ fn Arm.pipette(edit self, transfer: Transfer) {
   while left > 0 {
     piece = volumes.next_piece(left, @plan.deck.rack.capacity)
     @travel(transfer.source.column)
+    @wait_for_access(transfer.destination.column)
     @perform(:aspirate(transfer.source, piece))
+    @in_tip = piece
     @travel(transfer.destination.column)
     @perform(:dispense(transfer.destination, piece))
+    @in_tip = 0
     left -= piece
   }
 
   if transfer.mix is some(mix) {
     for _ in 0..mix.cycles { @perform(:mix(transfer.destination, mix.volume)) }
   }
+}
+
+// Liquid isn't drawn while a stalled arm is in the way of where it has to go.
+fn Arm.wait_for_access(self, column: Int) {
+  wait(track_changed, () => {
+    @fail_if_blocked(column)
+    Track.can_reach(@side, column)
+  })
+}
+
+fn Arm.fail_if_blocked(self, column: Int) {
+  if @is_alone() and not Track.can_reach(@side, column) { fail Halt.blocked }
 }
 
 // Goes a column at a time. Once it's there, the arm keeps its column until it next travels.
@@ -81,7 +130,12 @@ fn Arm.travel(edit self, goal: Int) {
 }
 
 fn Arm.wait_for_move(self, goal: Int) -> Move {
-  :ok(move) = track_changed.wait_for_item(() => claim_move(@side, goal)) else fail Halt.canceled
+  next = track_changed.wait_for_item(() => {
+    @fail_if_blocked(goal)
+    claim_move(@side, goal)
+  })
+
+  :ok(move) = next else fail Halt.canceled
   move
 }
 
@@ -95,6 +149,35 @@ fn claim_move(side: Side, goal: Int) -> Move? {
   }
 }
 
-fn Arm.perform(self, step: Step) {
-  if Arms.perform(@side, step) is not :done { fail Halt.no_answer }
+// An arm that doesn't answer is treated as stalled, since it may be anywhere in its step.
+fn Arm.perform(edit self, step: Step) {
+  if not @try_step(step) {
+    @announce(:stalled)
+    @retry_step(step)
+    @announce(:working)
+  }
+
+  @steps_done += 1
+}
+
+fn Arm.try_step(self, step: Step) -> Bool { Arms.perform(@side, @steps_done + 1, step) is :done }
+
+fn Arm.retry_step(self, step: Step) {
+  stalled_at = Clock.monotonic()
+  while Clock.monotonic() - stalled_at < @patience.limit {
+    if tasks.sleep(@patience.retry_every) is not :woke { fail Halt.canceled }
+    if @try_step(step) { return }
+  }
+
+  fail Halt.stalled_too_long
+}
+
+fn Arm.announce(self, condition: Condition) {
+  Track.set_condition(@side, condition)
+  track_changed.wake_all()
+  jobs_changed.wake_all()
+}
+
+fn wait(change: tasks.Notify, is_ready: nonblocking fn() -> Bool fails Halt) {
+  if not change.wait_until(forever, is_ready) { fail Halt.canceled }
 }

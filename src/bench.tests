@@ -14,7 +14,12 @@ pub type Event =
 pub type Histories = Map<Text, List<Event>>
 
 type Tip { wells: Set<Text> = Set(), samples: Set<Text> = Set(), load: Event? = none }
-type Hand { column: Int, entering: Int, tip: Tip? = none, is_busy: Bool = false }
+type Hand { column: Int, entering: Int, tip: Tip? = none, is_busy: Bool = false, steps: Int = 0 }
+
+pub type JamPoint = at_step(Int) | aspirating | entering(column: Int)
+
+// The arm stalls partway through a step, for so many tries, or for good.
+pub data Jam { side: Side, point: JamPoint, tries: Int? = none }
 
 pub type Model {
   protocol: Protocol,
@@ -23,6 +28,7 @@ pub type Model {
   samples: Map<Text, Set<Text>> = Map(),
   histories: Histories = Map(),
   overlaps: Int = 0,
+  jams: List<Jam>,
 }
 
 pub shared port Bench = Model {
@@ -34,10 +40,11 @@ pub shared port Bench = Model {
   overlap_count,
 }
 
-pub fn Model.new(protocol: Protocol) -> Model {
+pub fn Model.new(protocol: Protocol, jams: [Jam] = []) -> Model {
   ends: [Int] = [-1, protocol.deck.last_column + 2]
   Model {
     protocol,
+    jams,
     hands: ends.map(column => Hand { column, entering: column }),
     full_slots: Set.of(protocol.deck.rack.full_slots.map(slot => Int(slot))),
   }
@@ -57,7 +64,9 @@ fn Model.well_histories(self) -> Histories { @histories }
 // How many times one arm began to pipette while the other was pipetting.
 fn Model.overlap_count(self) -> Int { @overlaps }
 
-fn Model.start(edit self, side: Side, step: Step) {
+fn Model.start(edit self, side: Side, number: Int, step: Step) {
+  if number <= @hands[Int(side)].steps { return }
+  expect number == @hands[Int(side)].steps + 1
   is_other_busy = @hands[1 - Int(side)].is_busy
   edit hand = @hands[Int(side)]
   match step {
@@ -75,8 +84,25 @@ fn Model.start(edit self, side: Side, step: Step) {
   }
 }
 
-fn Model.finish(edit self, side: Side, step: Step) {
+fn JamPoint.is_at(self, number: Int, step: Step) -> Bool {
+  match self {
+    :at_step(jammed) => number == jammed
+    :aspirating => step is :aspirate(_, _)
+    :entering(column) => step == :move(column)
+  }
+}
+
+// Returns false if the arm is jammed.
+fn Model.finish(edit self, side: Side, number: Int, step: Step) -> Bool {
   var hand = @hands[Int(side)]
+  if number <= hand.steps { return true }
+  for edit jam in @jams {
+    if jam.side == side and jam.point.is_at(number, step) and jam.tries != 0 {
+      jam.tries = jam.tries.map(tries => tries - 1)
+      return false
+    }
+  }
+
   match step {
     :move(column) => hand.column = column
     :take_tip(slot) => {
@@ -89,13 +115,15 @@ fn Model.finish(edit self, side: Side, step: Step) {
       @use_tip(edit tip, well, step)
     }
     :discard_tip => {
-      expect hand.tip is some(tip) and tip.load is none
+      expect hand.tip is some(tip) and tip.load is none  // No liquid is thrown away.
       hand.tip = none
     }
   }
 
   hand.is_busy = false
+  hand.steps = number
   @hands[Int(side)] = hand
+  true
 }
 
 fn Model.use_tip(edit self, edit tip: Tip, well: Well, step: Step) {
@@ -164,10 +192,9 @@ pub fn by_hand(protocol: Protocol) -> Histories {
 pub data FakeArms {}
 
 pub FakeArms is Arms {
-  fn perform(self, side: Side, step: Step) -> Arms.perform {
-    Bench.start(side, step)
+  fn perform(self, side: Side, number: Int, step: Step) -> Arms.perform {
+    Bench.start(side, number, step)
     _ = tasks.sleep(if step is :move(_) { 200ms } else { 1s })
-    Bench.finish(side, step)
-    :done
+    if Bench.finish(side, number, step) { :done } else { :stalled }
   }
 }

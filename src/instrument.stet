@@ -12,6 +12,7 @@ pub type Step =
   | discard_tip
 
 pub port Arms {
-  // Answers once the step is finished.
-  perform(side: Side, step: Step) within 10s -> done
+  // Answers once the step is finished, or the arm has stalled partway through it. Each arm's steps
+  // are numbered from 1, and it makes each only once, so it's safe to ask for one again.
+  perform(side: Side, number: Int, step: Step) within 10s -> done | stalled
 }

@@ -14,6 +14,9 @@ pub table Side | other: Side {
 // An arm holds the column that it's in. While it moves, it also holds the one that it's entering.
 pub data Carriage { column: Int, entering: Int }
 
+// A stalled arm may move again, and a stopped one won't. Both keep the columns that they hold.
+pub type Condition = working | stalled | stopped
+
 pub data Trip { side: Side, goal: Int }
 pub type Move = enter(Int) | arrived
 
@@ -21,6 +24,7 @@ pub type Rail {
   pub readonly left: Carriage,
   pub readonly right: Carriage,
   pub readonly right_of_way: Trip? = none,
+  conditions: [Condition; 2] = [:working, :working],
 }
   // The arms never hold the same column or neighboring ones, and never cross.
   claim @right.column - @left.column > 1 and @right.column - @left.entering > 1
@@ -51,6 +55,18 @@ pub fn Rail.ask_for_way(edit self, side: Side, goal: Int) {
 
 pub fn Rail.give_up_way(edit self, side: Side) {
   if @right_of_way?.side == side { @right_of_way = none }
+}
+
+pub fn Rail.condition(self, side: Side) -> Condition { @conditions[Int(side)] }
+
+pub fn Rail.set_condition(edit self, side: Side, condition: Condition) {
+  @conditions[Int(side)] = condition
+  if condition is not :working { @give_up_way(side) }
+}
+
+// Whether the arm can get to the column, supposing that the other backs off if it's able to.
+pub fn Rail.can_reach(self, side: Side, column: Int) -> Bool {
+  @condition(side.other) is :working or @is_clear(side, column)
 }
 
 // Returns what an arm that's heading for `goal` can do now, or none if it has to wait.

@@ -1,12 +1,13 @@
 // Runs a plan on both arms at once.
 import tasks
-import ./arm { Jobs, Track }
+import ./arm { Halt, Jobs, Patience, Track }
 import ./board { Board }
 import ./plan { Plan }
 import ./rail { Rail }
 
-pub fn run(plan: Plan) {
+// Returns why the left and the right arm stopped early, if they did.
+pub fn run(plan: Plan, patience: Patience) -> (Halt?, Halt?) {
   with Track = Rail.new(plan.deck.last_column), Jobs = Board.new(plan) {
-    _ = tasks.all(() => arm.work(:left, plan), () => arm.work(:right, plan))
+    tasks.all(() => arm.work(:left, plan, patience), () => arm.work(:right, plan, patience))
   }
 }
