@@ -16,6 +16,7 @@ pub shared port Track = Rail {
   condition,
   set_condition,
   can_reach,
+  reach_alone,
 }
 
 pub shared port Jobs = Board { has_waiting_jobs, next_job, begin, finish }
@@ -52,7 +53,7 @@ pub fn work(side: Side, plan: Plan, patience: Patience) -> Halt? {
 fn Arm.make_jobs(edit self) {
   while @wait_for_job() {
     @travel(@plan.deck.rack.column) catch :blocked { continue }
-    ticket = Jobs.begin(@side) else continue
+    ticket = Jobs.begin(@side, Track.reach_alone(@side)) else continue
     jobs_changed.wake_all()
     @perform(:take_tip(ticket.slot))
 
@@ -76,9 +77,7 @@ fn Arm.wait_for_job(edit self) -> Bool {
 
 fn Arm.is_alone(self) -> Bool { Track.condition(@side.other) is :stopped }
 
-fn Arm.has_job(self) -> Bool {
-  Jobs.next_job(@side) is not none and Track.can_reach(@side, @plan.deck.rack.column)
-}
+fn Arm.has_job(self) -> Bool { Jobs.next_job(@side, Track.reach_alone(@side)) is not none }
 
 fn Arm.make_job(edit self, ticket: Ticket) {
   for transfer in @plan.jobs[ticket.job].batch.transfers { @pipette(transfer) }

@@ -1,7 +1,7 @@
 // Which jobs have been handed out during a run, and which tips are left.
-import ./plan { Plan }
+import ./plan { Job, Plan }
 import ./protocol { Slot }
-import ./rail { Side }
+import ./rail { Side, Span }
 
 pub type Status = waiting | begun | done
 
@@ -27,21 +27,28 @@ pub fn Board.new(take plan: Plan) -> Board {
 
 pub fn Board.has_waiting_jobs(self) -> Bool { @statuses.has(:waiting) }
 
-// The earliest job that the arm could begin now.
-pub fn Board.next_job(self, side: Side) -> Int? {
+// The earliest job that the arm could begin now. `reach` is what's left to it while the other arm
+// is stalled or stopped.
+pub fn Board.next_job(self, side: Side, reach: Span?) -> Int? {
   for at, job in @plan.jobs {
-    if @statuses[at] is :waiting
-        and job.arm == side
-        and job.waits_for.all(earlier => @statuses[earlier] is :done) {
-      return at
-    }
+    if @statuses[at] is :waiting and @is_for(job, side, reach) and @is_ready(job) { return at }
   }
 
   none
 }
 
-pub fn Board.begin(edit self, side: Side) -> Ticket? {
-  claim (result is none) == ((old self).next_job(side) is none)
+// An arm that's on its own takes any job that it can finish, whichever arm that was planned for.
+fn Board.is_for(self, job: Job, side: Side, reach: Span?) -> Bool {
+  columns = reach else return job.arm == side
+  columns.covers(job.span.including(@plan.deck.rack.column).including(@plan.deck.waste))
+}
+
+fn Board.is_ready(self, job: Job) -> Bool {
+  job.waits_for.all(earlier => @statuses[earlier] is :done)
+}
+
+pub fn Board.begin(edit self, side: Side, reach: Span?) -> Ticket? {
+  claim (result is none) == ((old self).next_job(side, reach) is none)
 
   // A job is handed out only once, and only when those that it waits for are done.
   claim if result is some(ticket) {
@@ -59,7 +66,7 @@ pub fn Board.begin(edit self, side: Side) -> Ticket? {
 
   claim (old @full_slots).has_all(@full_slots)
 
-  job = try @next_job(side)
+  job = try @next_job(side, reach)
   slot = @full_slots.keys().min() else panic("there's a tip for every waiting job")
   @full_slots.swap_remove(slot)
   @statuses[job] = :begun

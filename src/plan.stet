@@ -1,12 +1,9 @@
 // Splits a protocol between the arms, and works out what has to wait for what.
 import ./batches { Batch }
 import ./protocol { Deck, Mistake, Protocol }
-import ./rail { Side }
+import ./rail { Side, Span }
 import ./volumes { Volume }
 import ./wells
-
-// The columns from `low` to `high`, including both.
-pub data Span { low: Int, high: Int }
 
 // A batch, as it's scheduled. `waits_for` has the indexes of earlier jobs that must be done first.
 pub data Job { batch: Batch, arm: Side, waits_for: List<Int>, span: Span }
@@ -38,10 +35,6 @@ pub fn Plan.new(protocol: Protocol) -> Plan {
   })
 
   Plan { deck: protocol.deck, jobs }
-}
-
-pub fn Span.including(self, column: Int) -> Span {
-  Span { low: min(@low, column), high: max(@high, column) }
 }
 
 fn span_of(batch: Batch) -> Span {

@@ -17,6 +17,9 @@ pub data Carriage { column: Int, entering: Int }
 // A stalled arm may move again, and a stopped one won't. Both keep the columns that they hold.
 pub type Condition = working | stalled | stopped
 
+// The columns from `low` to `high`, including both.
+pub data Span { low: Int, high: Int }
+
 pub data Trip { side: Side, goal: Int }
 pub type Move = enter(Int) | arrived
 
@@ -29,6 +32,12 @@ pub type Rail {
   // The arms never hold the same column or neighboring ones, and never cross.
   claim @right.column - @left.column > 1 and @right.column - @left.entering > 1
   claim @right.entering - @left.column > 1 and @right.entering - @left.entering > 1
+
+pub fn Span.including(self, column: Int) -> Span {
+  Span { low: min(@low, column), high: max(@high, column) }
+}
+
+pub fn Span.covers(self, other: Span) -> Bool { @low <= other.low and other.high <= @high }
 
 pub fn parking(side: Side, last_column: Column) -> Int {
   match side {
@@ -62,6 +71,19 @@ pub fn Rail.condition(self, side: Side) -> Condition { @conditions[Int(side)] }
 pub fn Rail.set_condition(edit self, side: Side, condition: Condition) {
   @conditions[Int(side)] = condition
   if condition is not :working { @give_up_way(side) }
+}
+
+// The columns that are left to this arm while the other can't move, or none if the other can.
+pub fn Rail.reach_alone(self, side: Side) -> Span? {
+  claim if result is some(span) {
+    every column: Int { (span.low <= column <= span.high) == @is_clear(side, column) }
+  }
+
+  if @condition(side.other) is :working { return none }
+  match side {
+    :left => Span { low: Int.min_value(), high: min(@right.column, @right.entering) - clearance }
+    :right => Span { low: max(@left.column, @left.entering) + clearance, high: Int.max_value() }
+  }
 }
 
 // Whether the arm can get to the column, supposing that the other backs off if it's able to.

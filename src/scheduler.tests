@@ -75,3 +75,17 @@ test "an arm that's blocked for good with liquid in its tip keeps it" {
   )
   expect halts == (:stalled_too_long, :blocked) and filled.is_empty()
 }
+
+test "a stalled arm's jobs move to the other arm, as far as that can reach them" {
+  (halts, filled) = run_with_jam(
+    [
+      "5uL from serum:A1 to assay:A1",
+      "5uL from buffer to assay:A2",
+      "5uL from stock:A1 to standards:A1",
+      "5uL from stock:A2 to standards:A2",
+    ],
+    Jam { side: :left, point: :entering(0) },
+  )
+  expect halts == (:stalled_too_long, none)
+  expect filled == ["assay:A2", "standards:A1", "standards:A2"]
+}
