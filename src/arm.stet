@@ -1,11 +1,12 @@
 // One arm's part in a run. The two arms share the rail and the board.
 import tasks
+import ./audit { Attempt, Progress }
 import ./board { Board, Ticket }
 import ./instrument { Arms, Step }
-import ./plan { Job, Plan }
-import ./protocol { Transfer }
+import ./plan { Plan }
+import ./protocol { Transfer, Well }
 import ./rail { Condition, Move, Rail, Side }
-import ./volumes
+import ./volumes { Volume }
 
 pub shared port Track = Rail {
   ask_for_way,
@@ -30,24 +31,29 @@ pub data Patience { retry_every: Duration, limit: Duration }
 // Why an arm can't go on. It's blocked if the other arm has stopped in its way.
 pub type Halt = stalled_too_long | blocked | canceled
 
+// What an arm did in a run. `attempted` has the numbers of the transfers that it has logged.
+pub data Shift { attempted: Set<Int> = Set(), done: Int = 0, halt: Halt? = none }
+
 type Arm {
   side: Side,
   plan: read Plan,
   patience: Patience,
   steps_done: Int = 0,
-  in_tip: Int = 0,  // In nanolitres.
+  progress: Progress = Progress {},  // Of its latest transfer.
+  shift: Shift = Shift {},
 }
 
-// Makes jobs until there are none left for this arm, and leaves it parked. If it has to stop where
-// it is instead, this returns why.
-pub fn work(side: Side, plan: Plan, patience: Patience) -> Halt? {
+// Makes jobs until there are none left for this arm, and leaves it parked, unless it has to stop
+// where it is.
+pub fn work(side: Side, plan: Plan, patience: Patience) -> Shift {
   var arm = Arm { side, plan, patience }
   arm.make_jobs() catch halt {
     arm.announce(:stopped)
-    return halt
+    audit.arm_stopped(side, halt.name)
+    arm.shift.halt = halt
   }
 
-  none
+  arm.shift
 }
 
 fn Arm.make_jobs(edit self) {
@@ -56,14 +62,16 @@ fn Arm.make_jobs(edit self) {
     ticket = Jobs.begin(@side, Track.reach_alone(@side)) else continue
     jobs_changed.wake_all()
     @perform(:take_tip(ticket.slot))
+    audit.tip_taken(@side, ticket.slot)
 
     // A blocked arm goes on to other jobs, unless that would throw away what's in its tip.
     @make_job(ticket) catch :blocked {
-      if @in_tip > 0 { fail Halt.blocked }
+      if @progress.in_tip > 0 { fail Halt.blocked }
     }
 
     @travel(@plan.deck.waste)
     @perform(:discard_tip)
+    audit.tip_discarded(@side, ticket.slot)
   }
 }
 
@@ -80,28 +88,53 @@ fn Arm.is_alone(self) -> Bool { Track.condition(@side.other) is :stopped }
 fn Arm.has_job(self) -> Bool { Jobs.next_job(@side, Track.reach_alone(@side)) is not none }
 
 fn Arm.make_job(edit self, ticket: Ticket) {
-  for transfer in @plan.jobs[ticket.job].batch.transfers { @pipette(transfer) }
+  for transfer in @plan.jobs[ticket.job].batch.transfers { @make_transfer(transfer, ticket) }
   Jobs.finish(ticket.job)
   jobs_changed.wake_all()
 }
 
+fn Arm.make_transfer(edit self, transfer: Transfer, ticket: Ticket) {
+  started = Clock.now()
+  var halt: Halt? = none
+  @pipette(transfer) catch e { halt = e }
+
+  is_done = halt is none
+  attempt = Attempt { arm: @side, slot: ticket.slot, started, progress: @progress, is_done }
+  audit.transfer_ended(transfer, @plan.jobs[ticket.job].arm, attempt)
+  @shift.attempted.add(transfer.number)
+  if halt is some(reason) { fail reason }
+  @shift.done += 1
+}
+
 fn Arm.pipette(edit self, transfer: Transfer) {
-  var left: Int = transfer.volume
-  while left > 0 {
-    piece = volumes.next_piece(left, @plan.deck.rack.capacity)
+  @progress = Progress {}
+  while @progress.dispensed < transfer.volume {
+    piece = volumes.next_piece(transfer.volume - @progress.dispensed, @plan.deck.rack.capacity)
     @travel(transfer.source.column)
     @wait_for_access(transfer.destination.column)
-    @perform(:aspirate(transfer.source, piece))
-    @in_tip = piece
+    @aspirate(transfer.source, piece)
     @travel(transfer.destination.column)
-    @perform(:dispense(transfer.destination, piece))
-    @in_tip = 0
-    left -= piece
+    @dispense(transfer.destination, piece)
   }
 
-  if transfer.mix is some(mix) {
-    for _ in 0..mix.cycles { @perform(:mix(transfer.destination, mix.volume)) }
+  mix = transfer.mix else return
+  while @progress.mix_cycles < mix.cycles {
+    @perform(:mix(transfer.destination, mix.volume))
+    @progress.mix_cycles += 1
   }
+}
+
+fn Arm.aspirate(edit self, well: Well, piece: Volume) {
+  @perform(:aspirate(well, piece))
+  @progress.in_tip = piece
+}
+
+fn Arm.dispense(edit self, well: Well, piece: Volume) {
+  @perform(:dispense(well, piece))
+  @progress.in_tip = 0
+  @progress.dispensed += piece
+  @progress.pieces += 1
+  @progress.largest_piece = max(@progress.largest_piece, piece)
 }
 
 // Liquid isn't drawn while a stalled arm is in the way of where it has to go.
@@ -152,8 +185,10 @@ fn claim_move(side: Side, goal: Int) -> Move? {
 fn Arm.perform(edit self, step: Step) {
   if not @try_step(step) {
     @announce(:stalled)
+    audit.arm_stalled(@side, step)
     @retry_step(step)
     @announce(:working)
+    audit.arm_resumed(@side)
   }
 
   @steps_done += 1

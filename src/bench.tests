@@ -157,7 +157,7 @@ fn Model.use_tip(edit self, edit tip: Tip, well: Well, step: Step) {
 
 fn drawn(histories: Histories, source: Str, nanolitres: Int) -> Event {
   history: List<Event> = histories.get(source) else []
-  had = history.sum(event => if event is :given(_, _, _, amount) { amount } else { 0 })
+  had = total_given(histories, source)
   :given(source, had, history.count(event => event is :mixed(_)), nanolitres)
 }
 
@@ -171,6 +171,12 @@ fn record(edit histories: Histories, well: Str, event: Event) {
   } else {
     history.push(event)
   }
+}
+
+// How much a well has been given in all.
+pub fn total_given(histories: Histories, well: Str) -> Int {
+  history: List<Event> = histories.get(well) else []
+  history.sum(event => if event is :given(_, _, _, amount) { amount } else { 0 })
 }
 
 // What the wells would have been through if someone had made each transfer by hand, in order.

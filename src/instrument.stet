@@ -11,6 +11,17 @@ pub type Step =
   | mix(Well, Volume)       // Draws the volume up and puts it back, once.
   | discard_tip
 
+pub fn Step.describe(self) -> Text {
+  match self {
+    :move(column) => "move to column {column}"
+    :take_tip(slot) => "take the tip in slot {slot}"
+    :aspirate(well, volume) => "aspirate {volumes.format(volume)} from {well.name}"
+    :dispense(well, volume) => "dispense {volumes.format(volume)} into {well.name}"
+    :mix(well, volume) => "mix {volumes.format(volume)} in {well.name}"
+    :discard_tip => "discard the tip"
+  }
+}
+
 pub port Arms {
   // Answers once the step is finished, or the arm has stalled partway through it. Each arm's steps
   // are numbered from 1, and it makes each only once, so it's safe to ask for one again.

@@ -37,6 +37,8 @@ pub fn Plan.new(protocol: Protocol) -> Plan {
   Plan { deck: protocol.deck, jobs }
 }
 
+pub fn Plan.transfer_count(self) -> Int { @jobs.sum(job => job.batch.transfers.size) }
+
 fn span_of(batch: Batch) -> Span {
   source = batch.transfers[0].source.column
   var span = Span { low: source, high: source }

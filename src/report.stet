@@ -17,7 +17,7 @@ pub fn describe_plan(planned: Plan) -> Text {
     }
   }
 
-  transfers = planned.jobs.sum(job => job.batch.transfers.size).with_noun("transfer", "transfers")
+  transfers = planned.transfer_count().with_noun("transfer", "transfers")
   tips = planned.deck.rack.full_slots.size.with_noun("tip", "tips")
   text + "{transfers}, using {planned.jobs.size} of {tips}\n"
 }

@@ -1,4 +1,6 @@
-import ./bench { Bench, FakeArms, Jam, Model, by_hand }
+import sim
+import system { FakeLog }
+import ./bench { Bench, FakeArms, Jam, Model, by_hand, total_given }
 import ./helpers { Recipe, protocol_of }
 import ./instrument { Arms }
 import ./parser
@@ -6,6 +8,8 @@ import ./protocol { Protocol }
 import ./rail { Side }
 
 const bradford_bytes: [u8] = embed "../protocols/bradford.txt"
+
+with Log = FakeLog.new()
 
 fn bradford() -> Protocol { parser.parse(bradford_bytes.utf8_lossy()) }
 
@@ -15,13 +19,14 @@ const patience = Patience { retry_every: 5s, limit: 30m }
 fn run_on_bench(protocol: Protocol) -> (Halt?, Halt?) {
   plan = Plan.new(protocol)
   with Arms = FakeArms {} {
-    always(() => Bench.are_arms_apart(), () => simulate(() => run(plan, patience)))
+    always(() => Bench.are_arms_apart(), () => simulate(() => run(plan, patience).halts))
   }
 }
 
 test "the arms make a Bradford assay together" with Bench = Model.new(bradford()) {
   expect run_on_bench(bradford()) == (none, none)
   expect Bench.well_histories() == by_hand(bradford())
+  expect_true_log(bradford())
   expect Bench.is_tidy() and Bench.overlap_count() > 10
 }
 
@@ -39,7 +44,52 @@ test "on any deck, stalls that clear leave the wells as if the transfers were ma
     expect run_on_bench(protocol) == (none, none)
     expect Bench.well_histories() == by_hand(protocol)
     expect Bench.is_tidy()
+    expect_true_log(protocol)
   }
+}
+
+test "if an arm stalls for good, the run ends, and the log has each transfer once" (
+  recipe: Recipe,
+  side: Side,
+  number: StepNumber,
+  other_stall: (StepNumber, Tries?),
+) {
+  protocol = recipe.protocol()
+  jams = [
+    Jam { side, point: :at_step(number) },
+    Jam { side: side.other, point: :at_step(other_stall.0), tries: other_stall.1.map(n => Int(n)) },
+  ]
+  plan = Plan.new(protocol)
+  with Bench = Model.new(protocol, jams) {
+    with Arms = FakeArms {} {
+      _ = always(() => Bench.are_arms_apart(), () => simulate(only: [], () => run(plan, patience)))
+    }
+
+    expect_true_log(protocol)
+  }
+}
+
+fn field(line: Str, name: Str) -> Text? {
+  line.words()
+    .filter_map(word => word.strip_prefix("{name}=").map(value => value.replace(`"`, "")))
+    .first()
+}
+
+// Each transfer has one entry, and the entries agree with what reached the wells.
+fn expect_true_log(protocol: Protocol) {
+  var logged = Map<Text, Int>()
+  for transfer in protocol.transfers {
+    entries = Log.lines.filter(line => field(line, "transfer") == "{transfer.number}")
+    expect entries.size == 1
+    dispensed = field(entries[0], "dispensed_nl")?.to_int() else 0
+    cycles = field(entries[0], "mix_cycles")?.to_int() else 0
+    is_whole = dispensed == transfer.volume and cycles == (transfer.mix?.cycles else 0)
+    expect (field(entries[0], "outcome") == "done") == is_whole
+    logged.get_or_insert(transfer.destination.name, 0) += dispensed
+  }
+
+  histories = Bench.well_histories()
+  for well, total in logged { expect total == total_given(histories, well) }
 }
 
 // Without faults, so that a test can say just where each arm will be.
@@ -48,7 +98,7 @@ fn run_with_jam(transfers: [Str], jam: Jam) -> ((Halt?, Halt?), List<Text>) {
   plan = Plan.new(protocol)
   with Bench = Model.new(protocol, [jam]) {
     with Arms = FakeArms {} {
-      halts = always(() => Bench.are_arms_apart(), () => run(plan, patience))
+      halts = always(() => Bench.are_arms_apart(), () => run(plan, patience).halts)
       (halts, Bench.well_histories().keys().sorted())
     }
   }
@@ -74,6 +124,9 @@ test "an arm that's blocked for good with liquid in its tip keeps it" {
     Jam { side: :left, point: :aspirating },
   )
   expect halts == (:stalled_too_long, :blocked) and filled.is_empty()
+  expect Log.lines.any(
+    line => field(line, "transfer") == "2" and field(line, "in_tip_nl") == "5000"
+  )
 }
 
 test "a stalled arm's jobs move to the other arm, as far as that can reach them" {
@@ -88,4 +141,27 @@ test "a stalled arm's jobs move to the other arm, as far as that can reach them"
   )
   expect halts == (:stalled_too_long, none)
   expect filled == ["assay:A2", "standards:A1", "standards:A2"]
+}
+
+test "the log has each tip change, stall and transfer" {
+  sim.set_max_delay(0ms)
+  _ = run_with_jam(["250uL from buffer to assay:A1 mix 2 x 50uL"], Jam {
+    side: :left,
+    point: :aspirating,
+    tries: 1,
+  })
+
+  started = field(Log.lines[4], "started") else panic("the transfer has its start")
+  expect started.starts_with("2027-03-01T09:00:02.2")
+  expect Log.lines == [
+    `info: run started transfers=1`,
+    `info: tip taken arm="left" slot=2`,
+    `warn: arm stalled arm="left" step="aspirate 83.334uL from buffer"`,
+    `info: arm resumed arm="left"`,
+    `info: transfer outcome="done" from="buffer" to="assay:A1" planned_arm="left" arm="left" `
+      + "started={started} transfer=1 requested_nl=250000 dispensed_nl=250000 pieces=3 "
+      + "largest_piece_nl=83334 mix_cycles=2 slot=2",
+    `info: tip discarded arm="left" slot=2`,
+    `info: run ended done=1 interrupted=0 not_started=0`,
+  ]
 }
