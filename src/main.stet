@@ -2,16 +2,28 @@
 import cli
 import io
 import system
+import ./arm { Patience }
+import ./instrument { Arms }
 import ./parser
 import ./plan { Plan }
 import ./protocol { Mistake }
 import ./report
+import ./scheduler { Summary }
+import ./simulator { SimulatedArms, Speed, Stall }
 
 // Schedules two pipetting arms over a shared plate deck.
 type Command =
-  | plan(protocol: cli.File)  // check a protocol, and show how the arms would share it
+  | plan(protocol: cli.File)             // check a protocol, and show how the arms would share it
+  | run(protocol: cli.File, RunOptions)  // make a protocol's transfers, on simulated arms
+
+data RunOptions {
+  stall_limit: Duration = 30m,  // give up on an arm that has been stalled this long
+  speed: Speed = 1,             // make the simulated run N times as fast
+  stalls: List<Stall>,          // stall an arm from one second of the run to another, or for good
+}
 
 Command is cli.Cli
+RunOptions is cli.Cli { stalls as "--stall ARM:FROM[-UNTIL]" }
 
 // Why a command ends early, with the message for the user.
 type Failure = refused(Text) | output_lost(Text)
@@ -30,12 +42,28 @@ fn print(text: Str) {
   }
 }
 
+fn run_on_simulator(plan: Plan, options: RunOptions) -> Summary {
+  patience = Patience {
+    retry_every: 1s / options.speed,
+    limit: options.stall_limit / options.speed,
+  }
+
+  with Arms = SimulatedArms.new(options.speed, options.stalls) { scheduler.run(plan, patience) }
+}
+
+fn run(plan: Plan, options: RunOptions) -> u8 {
+  summary = run_on_simulator(plan, options)
+  print(report.describe_run(summary))
+  if summary.totals.done == plan.transfer_count() { 0 } else { 1 }
+}
+
 fn execute(command: Command) -> u8 {
   match command {
     :plan(file) => {
       print(report.describe_plan(load_plan(file)))
       0
     }
+    :run(file, options) => run(load_plan(file), options)
   }
 }
 

@@ -55,3 +55,33 @@ test "a reader that goes away ends the tool with 141" with scenarios {
     expect process.wait_for_exit(1m) == 141
   })
 }
+
+fn outcome(arguments: Str) -> (Int, Text) {
+  process = start_command(arguments)
+  (process.wait_for_exit(2h) else panic("the run ends"), process.stdout())
+}
+
+test "run makes every transfer, even after stalls that clear" with scenarios {
+  options = each("", "--speed 100", "--stall left:10-600 --stall right:0-20")
+  with_tool(() => {
+    expect outcome("run bradford {options}")
+      == (0, "transfers: 28 done, 0 interrupted, 0 not started\n")
+  })
+}
+
+test "run says what a stall that doesn't clear has cost" with scenarios {
+  stopped = "the left arm stopped: it was stalled for too long\n"
+  with_tool(() => {
+    expect outcome("run small --stall left:0-600 --stall-limit 1m")
+      == (1, stopped + "transfers: 1 done, 0 interrupted, 3 not started\n")
+  })
+}
+
+test "the left arm can do it all if the right one stalls before it leaves its end" with scenarios {
+  stopped = "the right arm stopped: it was stalled for too long\n"
+  with_tool(() => {
+    write_file("spare", small + "\ntrough 12 unused")
+    expect outcome("run spare --stall right:0")
+      == (0, stopped + "transfers: 4 done, 0 interrupted, 0 not started\n")
+  })
+}

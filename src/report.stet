@@ -1,6 +1,9 @@
 // What the commands print for the scientist.
+import ./arm { Halt }
+import ./audit { Totals }
 import ./plan { Plan }
 import ./protocol { Transfer }
+import ./scheduler { Summary }
 import ./volumes { Volume }
 
 pub fn describe_plan(planned: Plan) -> Text {
@@ -32,4 +35,18 @@ fn describe_transfer(transfer: Transfer, capacity: Volume) -> Text {
   }
 
   text
+}
+
+pub fn describe_run(summary: Summary) -> Text {
+  var text = ""
+  if summary.halts.0 is some(halt) { text.add("the left arm stopped: {explain(halt)}\n") }
+  if summary.halts.1 is some(halt) { text.add("the right arm stopped: {explain(halt)}\n") }
+  Totals { done, interrupted, not_started } = summary.totals
+  text + "transfers: {done} done, {interrupted} interrupted, {not_started} not started\n"
+}
+
+table explain(halt: Halt) -> Str {
+  :stalled_too_long => "it was stalled for too long"
+  :blocked          => "the other arm is in its way"
+  :canceled         => "the run was canceled"
 }
