@@ -41,7 +41,7 @@ pub shared port Bench = Model {
 }
 
 pub fn Model.new(protocol: Protocol, jams: [Jam] = []) -> Model {
-  ends: [Int] = [-1, protocol.deck.last_column + 2]
+  ends: [Int] = [-2, protocol.deck.last_column + 3]
   Model {
     protocol,
     jams,
@@ -71,7 +71,7 @@ fn Model.start(edit self, side: Side, number: Int, step: Step) {
   edit hand = @hands[Int(side)]
   match step {
     :move(column) => {
-      expect (column - hand.column).abs() == 1 and -1 <= column <= @protocol.deck.last_column + 2
+      expect (column - hand.column).abs() == 1 and -2 <= column <= @protocol.deck.last_column + 3
       hand.entering = column
     }
     :aspirate(well, _) | :dispense(well, _) | :mix(well, _) => {

@@ -72,16 +72,17 @@ test "run makes every transfer, even after stalls that clear" with scenarios {
 test "run says what a stall that doesn't clear has cost" with scenarios {
   stopped = "the left arm stopped: it was stalled for too long\n"
   with_tool(() => {
-    expect outcome("run small --stall left:0-600 --stall-limit 1m")
+    // By then the left arm is on the deck, between the other arm and the serum.
+    expect outcome("run small --stall left:1-600 --stall-limit 1m")
       == (1, stopped + "transfers: 1 done, 0 interrupted, 3 not started\n")
   })
 }
 
-test "the left arm can do it all if the right one stalls before it leaves its end" with scenarios {
-  stopped = "the right arm stopped: it was stalled for too long\n"
+test "one arm does it all if the other never moves" with scenarios {
+  side = each("left", "right")
+  stopped = "the {side} arm stopped: it was stalled for too long\n"
   with_tool(() => {
-    write_file("spare", small + "\ntrough 12 unused")
-    expect outcome("run spare --stall right:0")
+    expect outcome("run small --stall {side}:0")
       == (0, stopped + "transfers: 4 done, 0 interrupted, 0 not started\n")
   })
 }

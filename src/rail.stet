@@ -1,7 +1,7 @@
 // Where the two arms are on their rail, and which of them may move.
 //
-// The arms can't pass each other. The rail runs two columns past each end of the deck, so an arm
-// that's parked there leaves the whole deck to the other.
+// The arms can't pass each other. The rail runs three columns past each end of the deck, so an arm
+// leaves the whole deck to the other when it's parked there, or stalls in its first move.
 import ./protocol { Column }
 
 const clearance = 2  // One column always stays empty between the arms.
@@ -41,8 +41,8 @@ pub fn Span.covers(self, other: Span) -> Bool { @low <= other.low and other.high
 
 pub fn parking(side: Side, last_column: Column) -> Int {
   match side {
-    :left => 1 - clearance
-    :right => last_column + clearance
+    :left => 1 - (clearance + 1)
+    :right => last_column + (clearance + 1)
   }
 }
 

@@ -51,7 +51,7 @@ test "whatever their goals and turns, both arms arrive, and stay on the rail" (
   for side in turns + fair_turns {
     edit remaining = goals[Int(side)]
     if rail.take_turn(side, remaining.last() else parking(side, 6)) { _ = remaining.pop() }
-    expect rail.left.entering >= -1 and rail.right.entering <= 8
+    expect rail.left.entering >= -2 and rail.right.entering <= 9
   }
 
   expect goals.all(remaining => remaining.is_empty())

@@ -152,7 +152,7 @@ test "the log has each tip change, stall and transfer" {
   })
 
   started = field(Log.lines[4], "started") else panic("the transfer has its start")
-  expect started.starts_with("2027-03-01T09:00:02.2")
+  expect started.starts_with("2027-03-01T09:00:02.4")  // Seven moves, and taking the tip.
   expect Log.lines == [
     `info: run started transfers=1`,
     `info: tip taken arm="left" slot=2`,
