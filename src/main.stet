@@ -4,6 +4,7 @@ import io
 import system
 import ./arm { Patience }
 import ./instrument { Arms }
+import ./logged_run
 import ./parser
 import ./plan { Plan }
 import ./protocol { Mistake }
@@ -17,13 +18,14 @@ type Command =
   | run(protocol: cli.File, RunOptions)  // make a protocol's transfers, on simulated arms
 
 data RunOptions {
+  log: cli.File,                // the audit log to write, which has to be a new file
   stall_limit: Duration = 30m,  // give up on an arm that has been stalled this long
   speed: Speed = 1,             // make the simulated run N times as fast
   stalls: List<Stall>,          // stall an arm from one second of the run to another, or for good
 }
 
 Command is cli.Cli
-RunOptions is cli.Cli { stalls as "--stall ARM:FROM[-UNTIL]" }
+RunOptions is cli.Cli { log as "--log FILE", stalls as "--stall ARM:FROM[-UNTIL]" }
 
 // Why a command ends early, with the message for the user.
 type Failure = refused(Text) | output_lost(Text)
@@ -48,11 +50,17 @@ fn run_on_simulator(plan: Plan, options: RunOptions) -> Summary {
     limit: options.stall_limit / options.speed,
   }
 
-  with Arms = SimulatedArms.new(options.speed, options.stalls) { scheduler.run(plan, patience) }
+  with Arms = SimulatedArms.new(options.speed, options.stalls) {
+    logged_run.run(plan, patience, options.log.path())
+  }
 }
 
 fn run(plan: Plan, options: RunOptions) -> u8 {
-  summary = run_on_simulator(plan, options)
+  io.save_new(options.log.path(), "") catch e { fail Failure.refused(e.unquoted()) }
+  summary = run_on_simulator(plan, options) catch e {
+    fail Failure.output_lost("the run ended with its log incomplete: {e.unquoted()}")
+  }
+
   print(report.describe_run(summary))
   if summary.totals.done == plan.transfer_count() { 0 } else { 1 }
 }

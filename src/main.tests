@@ -1,5 +1,8 @@
 // These tests run the real main on a simulated machine.
-import server/scenarios { CommandResult, run_command, start_command, write_file }
+import json
+import server/scenarios {
+  CommandResult, main_host, read_file, run_command, start_command, wait, write_file,
+}
 import ./helpers { deck }
 
 const bradford: [u8] = embed "../protocols/bradford.txt"
@@ -10,6 +13,8 @@ const small = deck + """
   transfer 250uL from dye to assay:A1
   transfer 50uL from dye to standards:A1 mix 2 x 40uL
   """
+
+data Entry is json.Json { time: Moment, msg: Text, transfer: Int?, outcome: Text? }
 
 fn with_tool(scene: fn()) {
   scenarios.run(main, autostart: false, files: [("small", small), ("bradford", bradford)], scene)
@@ -57,8 +62,20 @@ test "a reader that goes away ends the tool with 141" with scenarios {
 }
 
 fn outcome(arguments: Str) -> (Int, Text) {
-  process = start_command(arguments)
+  process = start_command("{arguments} --log log")
   (process.wait_for_exit(2h) else panic("the run ends"), process.stdout())
+}
+
+// Checks that the log is whole and in time order, with one entry for each transfer.
+fn logged_outcomes(transfers: Int) -> List<Text> {
+  lines = (read_file("log") else panic("there's a log")).lines().map(line => "{line}")
+  entries = lines.map(line => json.decode<Entry>(line))
+  expect entries[0].msg == "run started" and entries[entries.size - 1].msg == "run ended"
+  expect entries.map(entry => entry.time).is_sorted()
+  logged =
+    entries.filter(entry => entry.msg == "transfer").sorted_by(entry => entry.transfer else 0)
+  expect logged.filter_map(entry => entry.transfer) == List.filled_by(transfers, at => at + 1)
+  logged.filter_map(entry => entry.outcome)
 }
 
 test "run makes every transfer, even after stalls that clear" with scenarios {
@@ -66,6 +83,7 @@ test "run makes every transfer, even after stalls that clear" with scenarios {
   with_tool(() => {
     expect outcome("run bradford {options}")
       == (0, "transfers: 28 done, 0 interrupted, 0 not started\n")
+    expect logged_outcomes(28).all(logged => logged == "done")
   })
 }
 
@@ -75,6 +93,7 @@ test "run says what a stall that doesn't clear has cost" with scenarios {
     // By then the left arm is on the deck, between the other arm and the serum.
     expect outcome("run small --stall left:1-600 --stall-limit 1m")
       == (1, stopped + "transfers: 1 done, 0 interrupted, 3 not started\n")
+    expect logged_outcomes(4) == ["not_started", "done", "not_started", "not_started"]
   })
 }
 
@@ -84,5 +103,33 @@ test "one arm does it all if the other never moves" with scenarios {
   with_tool(() => {
     expect outcome("run small --stall {side}:0")
       == (0, stopped + "transfers: 4 done, 0 interrupted, 0 not started\n")
+  })
+}
+
+test "a log never replaces a file, and a refused protocol leaves none" with scenarios {
+  with_tool(() => {
+    expect run_command("run small --log small") == refusal("small: it already exists")
+    expect read_file("small") == small
+    expect run_command("run missing --log log").exit_code == 2
+    expect read_file("log") is none
+  })
+}
+
+test "the arms stop if the log can't be saved" with scenarios {
+  with_tool(() => {
+    process = start_command("run bradford --log log")
+    wait(20s)
+    main_host().edit_disk(disk => disk.free_bytes = 0)
+    expect process.wait_for_exit(20s) == 3
+    shown = process.stderr()
+    expect shown.contains("assay: the run ended with its log incomplete: log: ")
+    expect shown.count(" transfer=") == 28 and shown.contains("not_started\"")
+  })
+}
+
+test "if a run succeeds, its log is whole, whatever the disk did" with scenarios {
+  with_tool(() => {
+    ran = simulate(except: [:clock_jump], () => run_command("run small --log log --speed 10"))
+    if ran.exit_code == 0 { expect logged_outcomes(4).all(logged => logged == "done") }
   })
 }

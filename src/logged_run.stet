@@ -1,0 +1,60 @@
+// A run whose log is saved to a file. A third task does that, so the arms never wait for the disk.
+import io
+import system
+import tasks
+import ./arm { Patience }
+import ./plan { Plan }
+import ./scheduler { Summary }
+
+type Backlog { lines: Text = "", is_closed: Bool = false }
+
+shared port Unsaved = Backlog { add, close, has_news, take_lines }
+
+const backlog_changed = tasks.Notify.new()
+
+fn Backlog.add(edit self, line: Str) {
+  @lines.add("{line}\n")
+  backlog_changed.wake_all()
+}
+
+fn Backlog.close(edit self) {
+  @is_closed = true
+  backlog_changed.wake_all()
+}
+
+fn Backlog.has_news(self) -> Bool { @is_closed or not @lines.is_empty() }
+
+fn Backlog.take_lines(edit self) -> Text { replace(edit @lines, "") }
+
+// Queues each entry as JSON, with its time, and also shows it on standard error.
+data QueuedLog {}
+
+QueuedLog is Log {
+  forward is_enabled, line
+
+  fn record(self, record: system.LogRecord) {
+    Unsaved.add(record.json(Clock.now()))
+    Log.record(record)
+  }
+}
+
+// If the log can't be saved, this stops the arms and fails, since they mustn't go on unrecorded.
+pub fn run(plan: Plan, patience: Patience, log: Path) -> Summary {
+  with Unsaved = Backlog {} {
+    tasks.all(() => run_and_close(plan, patience), () => save_until_closed(log)).0
+  }
+}
+
+fn run_and_close(plan: Plan, patience: Patience) -> Summary {
+  summary = with Log = QueuedLog {} { scheduler.run(plan, patience) }
+  Unsaved.close()
+  summary
+}
+
+fn save_until_closed(path: Path) {
+  while backlog_changed.wait_until(forever, () => Unsaved.has_news()) {
+    lines = Unsaved.take_lines()
+    if lines.is_empty() { return }
+    io.append_lines(path, lines)
+  }
+}
