@@ -194,7 +194,11 @@ fn Arm.perform(edit self, step: Step) {
   @steps_done += 1
 }
 
-fn Arm.try_step(self, step: Step) -> Bool { Arms.perform(@side, @steps_done + 1, step) is :done }
+// A cancel lets the step that's under way finish, so that the log can say just what was moved.
+fn Arm.try_step(self, step: Step) -> Bool {
+  if tasks.is_canceled() { fail Halt.canceled }
+  as_cleanup(() => Arms.perform(@side, @steps_done + 1, step)) is :done
+}
 
 fn Arm.retry_step(self, step: Step) {
   stalled_at = Clock.monotonic()

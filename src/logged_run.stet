@@ -41,7 +41,12 @@ QueuedLog is Log {
 // If the log can't be saved, this stops the arms and fails, since they mustn't go on unrecorded.
 pub fn run(plan: Plan, patience: Patience, log: Path) -> Summary {
   with Unsaved = Backlog {} {
-    tasks.all(() => run_and_close(plan, patience), () => save_until_closed(log)).0
+    (summary, _) = tasks.all(
+      () => run_and_close(plan, patience),
+      // A canceled run still has entries to save, for the transfers that it didn't make.
+      () => tasks.uncanceled(forever, () => save_until_closed(log)),
+    )
+    summary
   }
 }
 

@@ -1,6 +1,7 @@
 // The command line, and the files that it names.
 import cli
 import io
+import sockets
 import system
 import ./arm { Patience }
 import ./instrument { Arms }
@@ -11,6 +12,9 @@ import ./protocol { Mistake }
 import ./report
 import ./scheduler { Summary }
 import ./simulator { SimulatedArms, Speed, Stall }
+
+// After a signal, this is time for each arm to finish its step, and for the log to be saved.
+const time_to_stop = 30s
 
 // Schedules two pipetting arms over a shared plate deck.
 type Command =
@@ -57,11 +61,16 @@ fn run_on_simulator(plan: Plan, options: RunOptions) -> Summary {
 
 fn run(plan: Plan, options: RunOptions) -> u8 {
   io.save_new(options.log.path(), "") catch e { fail Failure.refused(e.unquoted()) }
-  summary = run_on_simulator(plan, options) catch e {
+  (summary, received) = sockets.until_signal(
+    [:int, :term, :hup],
+    time_to_stop,
+    () => run_on_simulator(plan, options),
+  ) catch e {
     fail Failure.output_lost("the run ended with its log incomplete: {e.unquoted()}")
   }
 
   print(report.describe_run(summary))
+  if received is some(signal) { Signals.exit_with_signal(signal) }
   if summary.totals.done == plan.transfer_count() { 0 } else { 1 }
 }
 

@@ -1,5 +1,6 @@
 // These tests run the real main on a simulated machine.
 import json
+import unix
 import server/scenarios {
   CommandResult, main_host, read_file, run_command, start_command, wait, write_file,
 }
@@ -131,5 +132,17 @@ test "if a run succeeds, its log is whole, whatever the disk did" with scenarios
   with_tool(() => {
     ran = simulate(except: [:clock_jump], () => run_command("run small --log log --speed 10"))
     if ran.exit_code == 0 { expect logged_outcomes(4).all(logged => logged == "done") }
+  })
+}
+
+test "a signal stops the arms, and the log still has each transfer once" with scenarios {
+  (signal, exit_code) = each((unix.SignalKind.int, 130), (unix.SignalKind.term, 143))
+  with_tool(() => {
+    process = start_command("run bradford --log log --stall left:40")
+    wait(each(1s, 30s, 50s))
+    process.signal(signal)
+    expect process.wait_for_exit(5s) == exit_code
+    expect logged_outcomes(28).has("not_started")
+    expect process.stdout().starts_with("the left arm stopped: the run was canceled\n")
   })
 }

@@ -1,5 +1,6 @@
 import sim
 import system { FakeLog }
+import tasks
 import ./bench { Bench, FakeArms, Jam, Model, by_hand, total_given }
 import ./helpers { Recipe, protocol_of }
 import ./instrument { Arms }
@@ -66,6 +67,30 @@ test "if an arm stalls for good, the run ends, and the log has each transfer onc
     }
 
     expect_true_log(protocol)
+  }
+}
+
+type Milliseconds = Int where 0 <= it <= 40_000
+
+test "whenever a run is canceled, the log says what reached the wells" (
+  recipe: Recipe,
+  delay: Milliseconds,
+) {
+  protocol = recipe.protocol()
+  plan = Plan.new(protocol)
+  with Bench = Model.new(protocol) {
+    with Arms = FakeArms {} {
+      _ = always(
+        () => Bench.are_arms_apart(),
+        () => tasks.cancel_when(
+          () => run(plan, patience),
+          () => { _ = tasks.sleep(Duration.from_ms(delay)) },
+        ),
+      )
+    }
+
+    expect_true_log(protocol)
+    expect not Log.lines.any(line => line.contains("stalled"))
   }
 }
 
