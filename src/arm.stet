@@ -94,6 +94,12 @@ fn Arm.make_job(edit self, ticket: Ticket) {
 }
 
 fn Arm.make_transfer(edit self, transfer: Transfer, ticket: Ticket) {
+  // However the transfer ends, it's logged once, and as done only if it was.
+  claim audit.transfer_ended.calls.size == 1
+  claim before audit.transfer_ended(logged, _, attempt) {
+    logged == transfer and attempt?.is_done == (Arm.pipette returned _)
+  }
+
   started = Clock.now()
   var halt: Halt? = none
   @pipette(transfer) catch e { halt = e }
@@ -107,6 +113,19 @@ fn Arm.make_transfer(edit self, transfer: Transfer, ticket: Ticket) {
 }
 
 fn Arm.pipette(edit self, transfer: Transfer) {
+  // Every piece fits the tip, and all of it goes between the transfer's own wells.
+  claim before Arm.aspirate(arm, well, piece) {
+    well == transfer.source and arm.progress.in_tip == 0 and piece <= arm.plan.deck.rack.capacity
+  }
+
+  claim before Arm.dispense(arm, well, piece) {
+    well == transfer.destination and piece == arm.progress.in_tip
+  }
+
+  // The pieces add up to exactly the volume that was asked for, and never to more.
+  claim @progress.dispensed + @progress.in_tip <= transfer.volume
+  claim if succeeds { @progress.dispensed == transfer.volume }
+
   @progress = Progress {}
   while @progress.dispensed < transfer.volume {
     piece = volumes.next_piece(transfer.volume - @progress.dispensed, @plan.deck.rack.capacity)
@@ -125,11 +144,19 @@ fn Arm.pipette(edit self, transfer: Transfer) {
 }
 
 fn Arm.aspirate(edit self, well: Well, piece: Volume) {
+  claim before Arms.perform(_, _, step) { step == :aspirate(well, piece) }
+  claim @progress.in_tip == if Arms.perform returned :done { piece } else { old @progress.in_tip }
+
   @perform(:aspirate(well, piece))
   @progress.in_tip = piece
 }
 
 fn Arm.dispense(edit self, well: Well, piece: Volume) {
+  // A piece is counted if, and only if, the arm has confirmed it.
+  claim before Arms.perform(_, _, step) { step == :dispense(well, piece) }
+  claim @progress.dispensed - old @progress.dispensed
+    == if Arms.perform returned :done { piece } else { 0 }
+
   @perform(:dispense(well, piece))
   @progress.in_tip = 0
   @progress.dispensed += piece

@@ -139,7 +139,7 @@ pub fn Rail.finish_move(edit self, side: Side) {
 }
 
 // When both arms want to go somewhere, they're never both told to wait.
-pub proof fn one_arm_can_move(rail: Rail, left_goal: Int, right_goal: Int) {
+pub proof fn one_arm_can_move(rail: Rail, left_goal: i32, right_goal: i32) {
   require rail.left.entering == rail.left.column and rail.right.entering == rail.right.column
   require rail.right_of_way == Trip { side: :left, goal: left_goal }
     or rail.right_of_way == Trip { side: :right, goal: right_goal }
