@@ -22,7 +22,7 @@ pub fn describe_plan(planned: Plan) -> Text {
 
   transfers = planned.transfer_count().with_noun("transfer", "transfers")
   tips = planned.deck.rack.full_slots.size.with_noun("tip", "tips")
-  text + "{transfers}, using {planned.jobs.size} of {tips}\n"
+  text + "{transfers}, using {planned.jobs.size.with_commas()} of {tips}\n"
 }
 
 fn describe_transfer(transfer: Transfer, capacity: Volume) -> Text {
