@@ -13,3 +13,20 @@
 5. Every transfer in my protocol is in the log exactly once, and the log says truly what became of it.
 6. Every well ends up as it would have if one arm had made my transfers in the order that I wrote them.
 7. The arms never wait for each other forever, and a stall that clears costs only time.
+
+## Other rules
+- An arm holds both columns while it moves between them, and the arms can't pass each other. They park three columns past the ends of the deck.
+- The deck has one tip rack and one waste chute. A protocol that needs more tips than the rack has is refused before anything moves.
+- Neighboring transfers from one source share a tip, until one of them mixes. One arm makes them all.
+- Transfers may run out of order if they share no well, or only draw from the same one. No time between them is promised.
+- A well keeps its sample even after it's emptied. A sample that's diluted or given reagent is still the same sample.
+- A transfer is split into as few pieces as will do, which differ by at most 1 nL.
+- A protocol is refused if it draws or mixes more than a `plate` well holds by then, or mixes more than a tip holds. Troughs and sample wells are taken to have enough, and no well is checked for overflowing.
+- Columns, slots, mix cycles and wells in a row go up to 65,535, and rows from A to Z.
+- An arm that doesn't answer within 10 s counts as stalled, and its step is asked for again each second.
+- Transfers wait with a stalled arm if it has begun to take their tip. Its others move to the other arm, if that can reach their wells, the rack and the chute.
+- If an arm that's been given up on blocks the other, that one drops the rest of its tip's transfers and goes on to what it can reach. But if it has liquid in its tip, or can't reach the chute, it stops.
+- If any of a tip's transfers isn't made, neither is anything that waits for that tip.
+- Ctrl-C, SIGTERM and SIGHUP stop each arm after its current step. The log is completed, and the program then ends by that signal. After SIGKILL or a power cut the log has no `run ended`, and lacks the transfers that hadn't ended or been saved.
+- If the log can't be saved, the arms stop in the same way, and the remaining entries go only to standard error.
+- The log's times are real ones, whatever `--speed` is.
