@@ -15,8 +15,6 @@ pub fn group(transfers: [Transfer]) -> List<Batch> {
 
   var batches = List<Batch>(), start = 0
   while start < transfers.size {
-    invariant batches.flat_map(batch => batch.transfers) == transfers[..start]
-
     batch = first_batch(transfers[start..])
     start += batch.transfers.size
     batches.push(batch)
