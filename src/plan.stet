@@ -16,6 +16,11 @@ pub type Plan { pub readonly deck: Deck, pub readonly jobs: List<Job> }
 type WellUse { last_filled_by: Int? = none, drawn_since_by: List<Int> = [] }
 
 pub fn Plan.new(protocol: Protocol) -> Plan {
+  // Each batch is exactly one job, so each transfer is in exactly one.
+  claim if succeeds {
+    result.jobs.map(job => job.batch) == batches.group(protocol.transfers)
+  }
+
   wells.check(protocol)
   grouped = batches.group(protocol.transfers)
   rack = protocol.deck.rack

@@ -59,6 +59,9 @@ fn Rail.carriage(self, side: Side) -> Carriage {
 // The first arm to ask has the right of way until it arrives, and the other backs off for it.
 // Otherwise two arms that wanted each other's columns would wait forever.
 pub fn Rail.ask_for_way(edit self, side: Side, goal: Int) {
+  claim @right_of_way == Trip { side, goal }
+    or (@right_of_way == old @right_of_way and @right_of_way?.side == side.other)
+
   if @right_of_way?.side != side.other { @right_of_way = Trip { side, goal } }
 }
 

@@ -14,7 +14,11 @@ fn Rail.take_turn(edit self, side: Side, goal: Int) -> Bool {
   false
 }
 
-fn rail_with(left: Int, right: Int) -> Rail { Rail { left: at_rest(left), right: at_rest(right) } }
+fn rail_with(left: Int, right: Int) -> Rail {
+  require right - left > 1
+
+  Rail { left: at_rest(left), right: at_rest(right) }
+}
 
 test "while one arm is in column 4, the other may be in 9 or 6, but not in 5" {
   rail = rail_with(4, 9)
