@@ -5,9 +5,9 @@ Schedules two pipetting arms over a shared plate deck. It checks a protocol, spl
     stet build -o tmp/assay
     tmp/assay plan protocols/bradford.txt
     tmp/assay run protocols/bradford.txt --log tmp/first.jsonl --speed 20
-    tmp/assay run protocols/bradford.txt --log tmp/second.jsonl --speed 20 --stall right:1-60
+    tmp/assay run protocols/bradford.txt --log tmp/second.jsonl --speed 20 --stall right:0-60
 
-`plan` shows each tip's transfers and its arm, and moves nothing. `run` makes the transfers. `--stall right:1-60` jams the right arm from second 1 of the run to second 60, and `--stall right:1` jams it for good. An arm is given up on after `--stall-limit`, which is 30m by default. `--speed` shortens all of those times too.
+`plan` shows each tip's transfers and its arm, and moves nothing. `run` makes the transfers. `--stall right:0-60` jams the right arm for the first 60 seconds of the run, and `--stall right:30` jams it for good from second 30. An arm is given up on after `--stall-limit`, which is 30m by default. `--speed` shortens all of those times too.
 
 The exit code is 0 if every transfer was made, 1 if some weren't, 2 if the command or the protocol was refused before anything moved, and 3 if the log or the output couldn't be written.
 
