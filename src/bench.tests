@@ -9,6 +9,7 @@ import ./rail { Side }
 // and `source_mixes` how often it had been mixed, which together say what liquid this was.
 pub type Event =
   | given(source: Text, source_had: Int, source_mixes: Int, nanolitres: Int)
+  | taken(Int)
   | mixed(Int)
 
 pub type Histories = Map<Text, List<Event>>
@@ -139,7 +140,7 @@ fn Model.use_tip(edit self, edit tip: Tip, well: Well, step: Step) {
     :aspirate(_, volume) => {
       expect volume <= @protocol.deck.rack.capacity
       expect tip.wells.size == 1  // Nothing is carried back into a source.
-      tip.load = drawn(@histories, well.name, volume)
+      tip.load = draw(edit @histories, well.name, volume)
     }
     :dispense(_, volume) => {
       load = tip.load.take() else panic("the tip is empty")
@@ -155,21 +156,38 @@ fn Model.use_tip(edit self, edit tip: Tip, well: Well, step: Step) {
   }
 }
 
-fn drawn(histories: Histories, source: Str, nanolitres: Int) -> Event {
-  history: List<Event> = histories.get(source) else []
-  had = total_given(histories, source)
-  :given(source, had, history.count(event => event is :mixed(_)), nanolitres)
+// Takes liquid from a well, and returns what giving it to another would be.
+fn draw(edit histories: Histories, source: Str, nanolitres: Int) -> Event {
+  record(edit histories, source, :taken(nanolitres))
+  mixes = histories[source].count(event => event is :mixed(_))
+  :given(source, total_given(histories, source), mixes, nanolitres)
 }
 
 // Pieces of the same liquid are added together, so a history doesn't depend on the split.
 fn record(edit histories: Histories, well: Str, event: Event) {
   edit history = histories.get_or_insert(well, [])
-  if event is :given(source, had, mixes, more)
-      and history.last() is some(:given(a, b, c, amount))
-      and (a, b, c) == (source, had, mixes) {
-    history[history.size - 1] = :given(source, had, mixes, amount + more)
+  if history.last() is some(last) and last.joined(event) is some(both) {
+    history[history.size - 1] = both
   } else {
     history.push(event)
+  }
+}
+
+fn Event.joined(self, next: Event) -> Event? {
+  match (self, next) {
+    (:given(source, had, mixes, amount), :given(a, b, c, more))
+      if (a, b, c) == (source, had, mixes) => :given(source, had, mixes, amount + more)
+    (:taken(amount), :taken(more)) => :taken(amount + more)
+    else => none
+  }
+}
+
+fn Event.is_part_of(self, whole: Event) -> Bool {
+  match (self, whole) {
+    (:given(source, had, mixes, amount), :given(a, b, c, total)) =>
+      (a, b, c) == (source, had, mixes) and amount <= total
+    (:taken(amount), :taken(total)) => amount <= total
+    else => self == whole
   }
 }
 
@@ -183,7 +201,7 @@ pub fn total_given(histories: Histories, well: Str) -> Int {
 pub fn by_hand(protocol: Protocol) -> Histories {
   var histories: Histories = Map()
   for transfer in protocol.transfers {
-    liquid = drawn(histories, transfer.source.name, transfer.volume)
+    liquid = draw(edit histories, transfer.source.name, transfer.volume)
     record(edit histories, transfer.destination.name, liquid)
     if transfer.mix is some(mix) {
       for _ in 0..mix.cycles {
@@ -193,6 +211,16 @@ pub fn by_hand(protocol: Protocol) -> Histories {
   }
 
   histories
+}
+
+// However early a run ends, no well may have skipped anything that it would have had by hand.
+pub fn expect_start_of_run_by_hand(protocol: Protocol) {
+  whole = by_hand(protocol)
+  for well, history in Bench.well_histories() {
+    last = history.size - 1
+    expect whole.has(well) and history.size <= whole[well].size
+    expect history[..last] == whole[well][..last] and history[last].is_part_of(whole[well][last])
+  }
 }
 
 pub data FakeArms {}

@@ -1,7 +1,7 @@
 import sim
 import system { FakeLog }
 import tasks
-import ./bench { Bench, FakeArms, Jam, Model, by_hand, total_given }
+import ./bench { Bench, FakeArms, Jam, Model, by_hand, expect_start_of_run_by_hand, total_given }
 import ./helpers { Recipe, protocol_of }
 import ./instrument { Arms }
 import ./parser
@@ -66,6 +66,7 @@ test "if an arm stalls for good, the run ends, and the log has each transfer onc
       _ = always(() => Bench.are_arms_apart(), () => simulate(only: [], () => run(plan, patience)))
     }
 
+    expect_start_of_run_by_hand(protocol)
     expect_true_log(protocol)
   }
 }
@@ -89,6 +90,7 @@ test "whenever a run is canceled, the log says what reached the wells" (
       )
     }
 
+    expect_start_of_run_by_hand(protocol)
     expect_true_log(protocol)
     expect not Log.lines.any(line => line.contains("stalled"))
   }
@@ -124,7 +126,10 @@ fn run_with_jam(transfers: [Str], jam: Jam) -> ((Halt?, Halt?), List<Text>) {
   with Bench = Model.new(protocol, [jam]) {
     with Arms = FakeArms {} {
       halts = always(() => Bench.are_arms_apart(), () => run(plan, patience).halts)
-      (halts, Bench.well_histories().keys().sorted())
+      expect_start_of_run_by_hand(protocol)
+      expect_true_log(protocol)
+      histories = Bench.well_histories()
+      (halts, histories.keys().filter(well => total_given(histories, well) > 0).sorted())
     }
   }
 }
@@ -140,6 +145,45 @@ test "an arm that's blocked for good goes on to a job that it can reach" {
     Jam { side: :left, point: :aspirating },
   )
   expect halts == (:stalled_too_long, none) and filled == ["standards:A1", "standards:A2"]
+}
+
+test "what waits for a dropped transfer isn't made, even if it's within reach" {
+  // The right arm fills standards:A1, and is then kept from assay:A2, and so from standards:A2.
+  later = each(
+    "5uL from standards:A2 to standards:A3",
+    "5uL from dye to standards:A2 mix 1 x 5uL",
+    "5uL from dye to stock:A1",
+  )
+  (halts, filled) = run_with_jam(
+    [
+      "900uL from serum:A1 to assay:A1",
+      "5uL from stock:A1 to standards:A1",
+      "5uL from stock:A1 to assay:A2",
+      "5uL from stock:A1 to standards:A2",
+      later,
+    ],
+    Jam { side: :left, point: :aspirating },
+  )
+  expect halts == (:stalled_too_long, none) and filled == ["standards:A1"]
+}
+
+// Each arm has work on its own side, work that crosses the deck, and work that waits for that.
+const interlocked: [Str] = [
+  "150uL from serum:A1 to assay:A1",
+  "5uL from stock:A1 to standards:A1",
+  "5uL from stock:A1 to assay:A2",
+  "5uL from stock:A1 to standards:A2",
+  "5uL from assay:A1 to assay:B1",
+  "5uL from assay:A1 to standards:B1",
+  "5uL from assay:A1 to assay:B2",
+  "2uL from standards:A2 to standards:A3 mix 2 x 1uL",
+  "5uL from buffer to assay:B2 mix 2 x 1uL",
+]
+
+test "whichever step an arm stalls in for good, the wells and the log are right so far" {
+  side = each(Side.all)
+  (halts, _) = run_with_jam(interlocked, Jam { side, point: :at_step(each(1..=70)) })
+  expect (if side is :left { halts.0 } else { halts.1 }) == :stalled_too_long
 }
 
 test "an arm that's blocked for good with liquid in its tip keeps it" {
