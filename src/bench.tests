@@ -15,7 +15,15 @@ pub type Event =
 pub type Histories = Map<Text, List<Event>>
 
 type Tip { wells: Set<Text> = Set(), samples: Set<Text> = Set(), load: Event? = none }
-type Hand { column: Int, entering: Int, tip: Tip? = none, is_busy: Bool = false, steps: Int = 0 }
+
+type Hand {
+  column: Int,
+  entering: Int,
+  tip: Tip? = none,
+  is_busy: Bool = false,
+  steps: Int = 0,
+  actions: List<Step> = [],
+}
 
 pub type JamPoint = at_step(Int) | aspirating | entering(column: Int)
 
@@ -38,6 +46,7 @@ pub shared port Bench = Model {
   are_arms_apart,
   is_tidy,
   well_histories,
+  actions_of,
   overlap_count,
 }
 
@@ -61,6 +70,9 @@ fn Model.is_tidy(self) -> Bool {
 }
 
 fn Model.well_histories(self) -> Histories { @histories }
+
+// The steps that an arm has finished, apart from its moves.
+fn Model.actions_of(self, side: Side) -> List<Step> { @hands[Int(side)].actions }
 
 // How many times one arm began to pipette while the other was pipetting.
 fn Model.overlap_count(self) -> Int { @overlaps }
@@ -121,6 +133,7 @@ fn Model.finish(edit self, side: Side, number: Int, step: Step) -> Bool {
     }
   }
 
+  if step is not :move(_) { hand.actions.push(step) }
   hand.is_busy = false
   hand.steps = number
   @hands[Int(side)] = hand

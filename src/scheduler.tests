@@ -1,6 +1,7 @@
 import sim
 import system { FakeLog }
 import tasks
+import ./auditor { expect_true_log, field }
 import ./bench { Bench, FakeArms, Jam, Model, by_hand, expect_start_of_run_by_hand, total_given }
 import ./helpers { Recipe, protocol_of }
 import ./instrument { Arms }
@@ -27,7 +28,7 @@ fn run_on_bench(protocol: Protocol) -> (Halt?, Halt?) {
 test "the arms make a Bradford assay together" with Bench = Model.new(bradford()) {
   expect run_on_bench(bradford()) == (none, none)
   expect Bench.well_histories() == by_hand(bradford())
-  expect_true_log(bradford())
+  expect_true_log(bradford(), Log.lines)
   expect Bench.is_tidy() and Bench.overlap_count() > 10
 }
 
@@ -45,7 +46,7 @@ test "on any deck, stalls that clear leave the wells as if the transfers were ma
     expect run_on_bench(protocol) == (none, none)
     expect Bench.well_histories() == by_hand(protocol)
     expect Bench.is_tidy()
-    expect_true_log(protocol)
+    expect_true_log(protocol, Log.lines)
   }
 }
 
@@ -67,7 +68,7 @@ test "if an arm stalls for good, the run ends, and the log has each transfer onc
     }
 
     expect_start_of_run_by_hand(protocol)
-    expect_true_log(protocol)
+    expect_true_log(protocol, Log.lines)
   }
 }
 
@@ -91,32 +92,9 @@ test "whenever a run is canceled, the log says what reached the wells" (
     }
 
     expect_start_of_run_by_hand(protocol)
-    expect_true_log(protocol)
+    expect_true_log(protocol, Log.lines)
     expect not Log.lines.any(line => line.contains("stalled"))
   }
-}
-
-fn field(line: Str, name: Str) -> Text? {
-  line.words()
-    .filter_map(word => word.strip_prefix("{name}=").map(value => value.replace(`"`, "")))
-    .first()
-}
-
-// Each transfer has one entry, and the entries agree with what reached the wells.
-fn expect_true_log(protocol: Protocol) {
-  var logged = Map<Text, Int>()
-  for transfer in protocol.transfers {
-    entries = Log.lines.filter(line => field(line, "transfer") == "{transfer.number}")
-    expect entries.size == 1
-    dispensed = field(entries[0], "dispensed_nl")?.to_int() else 0
-    cycles = field(entries[0], "mix_cycles")?.to_int() else 0
-    is_whole = dispensed == transfer.volume and cycles == (transfer.mix?.cycles else 0)
-    expect (field(entries[0], "outcome") == "done") == is_whole
-    logged.get_or_insert(transfer.destination.name, 0) += dispensed
-  }
-
-  histories = Bench.well_histories()
-  for well, total in logged { expect total == total_given(histories, well) }
 }
 
 // Without faults, so that a test can say just where each arm will be.
@@ -127,7 +105,7 @@ fn run_with_jam(transfers: [Str], jam: Jam) -> ((Halt?, Halt?), List<Text>) {
     with Arms = FakeArms {} {
       halts = always(() => Bench.are_arms_apart(), () => run(plan, patience).halts)
       expect_start_of_run_by_hand(protocol)
-      expect_true_log(protocol)
+      expect_true_log(protocol, Log.lines)
       histories = Bench.well_histories()
       (halts, histories.keys().filter(well => total_given(histories, well) > 0).sorted())
     }
@@ -210,6 +188,19 @@ test "a stalled arm's jobs move to the other arm, as far as that can reach them"
   )
   expect halts == (:stalled_too_long, none)
   expect filled == ["assay:A2", "standards:A1", "standards:A2"]
+
+  moved = Log.lines.first_where(line => field(line, "transfer") == "2") else panic("it's logged")
+  expect field(moved, "planned_arm") == "left" and field(moved, "arm") == "right"
+}
+
+test "a tip that a jammed arm still holds isn't logged as discarded" {
+  // Seven moves, the tip, two moves, a draw, a move, a dispense and four moves come first.
+  _ = run_with_jam(["5uL from buffer to assay:A1"], Jam { side: :left, point: :at_step(18) })
+  expect Log.lines[3..] == [
+    `warn: arm stalled arm="left" step="discard the tip"`,
+    `error: arm stopped arm="left" reason="stalled_too_long"`,
+    `info: run ended done=1 interrupted=0 not_started=0`,
+  ]
 }
 
 test "the log has each tip change, stall and transfer" {

@@ -1,0 +1,94 @@
+// Reads a run's log as README.md describes it, and holds it to what the bench saw the arms do.
+import ./bench { Bench }
+import ./instrument { Step }
+import ./plan { Plan }
+import ./protocol { Protocol, Transfer }
+import ./rail { Side }
+
+pub fn field(line: Str, name: Str) -> Text? {
+  line.words()
+    .filter_map(word => word.strip_prefix("{name}=").map(value => value.replace(`"`, "")))
+    .first()
+}
+
+fn number(line: Str, name: Str) -> Int {
+  field(line, name)?.to_int() else panic("an entry lacks one of its numbers")
+}
+
+pub fn expect_true_log(protocol: Protocol, lines: [Text]) {
+  entries =
+    lines.filter(line => line.contains(": transfer ")).sorted_by(line => number(line, "transfer"))
+  expect entries.size == protocol.transfers.size
+  for job in Plan.new(protocol).jobs {
+    for transfer in job.batch.transfers {
+      expect_entry_for(transfer, job.arm, entries[transfer.number - 1])
+    }
+  }
+
+  totals = ["done", "interrupted", "not_started"].map(
+    outcome => "{outcome}={entries.count(entry => field(entry, "outcome") == outcome)}"
+  )
+  expect lines.first() == "info: run started transfers={entries.size}"
+  expect lines.last() == "info: run ended {totals.join(" ")}"
+
+  for side in Side.all {
+    expect_true_account(protocol, side, lines.filter(line => field(line, "arm") == side.name))
+  }
+}
+
+fn expect_entry_for(transfer: Transfer, planned_arm: Side, entry: Str) {
+  expect number(entry, "transfer") == transfer.number
+  expect number(entry, "requested_nl") == transfer.volume
+  expect field(entry, "from") == transfer.source.name
+  expect field(entry, "to") == transfer.destination.name
+  expect field(entry, "planned_arm") == planned_arm.name
+  if field(entry, "arm") is none {
+    expect field(entry, "outcome") == "not_started" and field(entry, "dispensed_nl") is none
+    return
+  }
+
+  is_whole = number(entry, "dispensed_nl") == transfer.volume
+    and number(entry, "mix_cycles") == (transfer.mix?.cycles else 0)
+  expect field(entry, "outcome") == if is_whole { "done" } else { "interrupted" }
+  expect (field(entry, "in_tip_nl") is none) == is_whole
+}
+
+// An arm's entries account for each thing that it did, in order, and for nothing else.
+fn expect_true_account(protocol: Protocol, side: Side, lines: [Text]) {
+  var actions = Bench.actions_of(side).reversed(), tip: Int? = none
+  for line in lines {
+    if line.contains(": tip taken ") {
+      tip = number(line, "slot")
+      expect actions.pop() is some(:take_tip(slot)) and slot == tip
+    } else if line.contains(": tip discarded ") {
+      expect actions.pop() == :discard_tip and number(line, "slot") == tip
+    } else if line.contains(": transfer ") {
+      expect number(line, "slot") == tip
+      expect_true_transfer(protocol.transfers[number(line, "transfer") - 1], line, edit actions)
+    }
+  }
+
+  expect actions.is_empty()
+}
+
+// Removes the actions that the entry accounts for. The next one is at the end of the list.
+fn expect_true_transfer(transfer: Transfer, entry: Str, edit actions: List<Step>) {
+  var pieces = List<Int>()
+  for _ in 0..number(entry, "pieces") {
+    some(:aspirate(source, piece)) = actions.pop() else panic("a logged piece was never drawn")
+    expect source == transfer.source and actions.pop() == :dispense(transfer.destination, piece)
+    pieces.push(piece)
+  }
+
+  expect number(entry, "dispensed_nl") == pieces.sum()
+  expect number(entry, "largest_piece_nl") == (pieces.max() else 0)
+
+  if field(entry, "in_tip_nl")?.to_int() is some(in_tip) and in_tip != 0 {
+    expect actions.pop() == :aspirate(transfer.source, in_tip)
+  }
+
+  for _ in 0..number(entry, "mix_cycles") {
+    mix = transfer.mix else panic("a mix was logged that wasn't asked for")
+    expect actions.pop() == :mix(transfer.destination, mix.volume)
+  }
+}
