@@ -146,3 +146,16 @@ test "a signal stops the arms, and the log still has each transfer once" with sc
     expect process.stdout().starts_with("the left arm stopped: the run was canceled\n")
   })
 }
+
+test "a second Ctrl-C doesn't cut the log short" with scenarios {
+  (first, exit_code) = each((unix.SignalKind.int, 130), (unix.SignalKind.hup, 129))
+  with_tool(() => {
+    process = start_command("run bradford --log log")
+    wait(2s)  // The right arm has begun to take a tip.
+    process.signal(first)
+    wait(400ms)
+    process.signal(:int)
+    expect process.wait_for_exit(5s) == exit_code
+    expect logged_outcomes(28).has("not_started")
+  })
+}
