@@ -224,7 +224,7 @@ fn Arm.perform(edit self, step: Step) {
 // A cancel lets the step that's under way finish, so that the log can say just what was moved.
 fn Arm.try_step(self, step: Step) -> Bool {
   if tasks.is_canceled() { fail Halt.canceled }
-  as_cleanup(() => Arms.perform(@side, @steps_done + 1, step)) is :done
+  tasks.uncanceled(forever, () => Arms.perform(@side, @steps_done + 1, step)) is :done
 }
 
 fn Arm.retry_step(self, step: Step) {

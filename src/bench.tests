@@ -236,12 +236,12 @@ pub fn expect_start_of_run_by_hand(protocol: Protocol) {
   }
 }
 
-pub data FakeArms {}
+pub data FakeArms { action_time: Duration = 1s }
 
 pub FakeArms is Arms {
   fn perform(self, side: Side, number: Int, step: Step) -> Arms.perform {
     Bench.start(side, number, step)
-    _ = tasks.sleep(if step is :move(_) { 200ms } else { 1s })
+    _ = tasks.sleep(if step is :move(_) { 200ms } else { @action_time })
     if Bench.finish(side, number, step) { :done } else { :stalled }
   }
 }

@@ -97,6 +97,20 @@ test "whenever a run is canceled, the log says what reached the wells" (
   }
 }
 
+test "a cancel lets a step finish, even one that takes nearly as long as an arm may" {
+  protocol = protocol_of(["5uL from buffer to assay:A1"])
+  plan = Plan.new(protocol)
+  with Bench = Model.new(protocol) {
+    with Arms = FakeArms { action_time: 9s } {
+      // The arm has just begun to dispense.
+      summary = tasks.cancel_when(() => run(plan, patience), () => { _ = tasks.sleep(21s) })
+      expect summary.totals.done == 1
+    }
+
+    expect_true_log(protocol, Log.lines)
+  }
+}
+
 // Without faults, so that a test can say just where each arm will be.
 fn run_with_jam(transfers: [Str], jam: Jam) -> ((Halt?, Halt?), List<Text>) {
   protocol = protocol_of(transfers)
