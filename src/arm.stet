@@ -46,6 +46,39 @@ type Arm {
 // Makes jobs until there are none left for this arm, and leaves it parked, unless it has to stop
 // where it is.
 pub fn work(side: Side, plan: Plan, patience: Patience) -> Shift {
+  // The arm acts only for itself.
+  claim before Arms.perform(mover, _, _) { mover == side }
+  claim before Track.enter(mover, _) { mover == side }
+  claim before Track.finish_move(mover) { mover == side }
+
+  // It moves only into a column that the rail has given it.
+  claim before Track.enter(_, column) {
+    last Track.next_move(side, _) returned some(:enter(column))
+  }
+
+  claim before Arms.perform(_, _, step) {
+    if step is :move(column) { is_entering(column) }
+  }
+
+  // It frees the column behind it only once it's known to be out, and before it asks for another.
+  claim before Track.finish_move(_) {
+    last Arms.perform(_, _, step) returned :done and step is :move(column) and is_entering(column)
+  }
+
+  claim before Track.next_move(_, _) {
+    after Track.enter returned _ { Track.finish_move called }
+  }
+
+  // It does everything else in the right column.
+  claim before Arms.perform(_, _, step) {
+    match step {
+      :move(_) => true
+      :take_tip(_) => has_arrived(side, plan.deck.rack.column)
+      :aspirate(well, _) | :dispense(well, _) | :mix(well, _) => has_arrived(side, well.column)
+      :discard_tip => has_arrived(side, plan.deck.waste)
+    }
+  }
+
   var arm = Arm { side, plan, patience }
   arm.make_jobs() catch halt {
     arm.announce(:stopped)
@@ -54,6 +87,14 @@ pub fn work(side: Side, plan: Plan, patience: Patience) -> Shift {
   }
 
   arm.shift
+}
+
+spec fn is_entering(column: Int) -> Bool {
+  last Track.enter(_, entered) returned _ and entered == column
+}
+
+spec fn has_arrived(side: Side, column: Int) -> Bool {
+  last Track.next_move(side, goal) returned some(:arrived) and goal == column
 }
 
 fn Arm.make_jobs(edit self) {
@@ -189,13 +230,13 @@ fn Arm.travel(edit self, goal: Int) {
 }
 
 fn Arm.wait_for_move(self, goal: Int) -> Move {
-  next = track_changed.wait_for_item(() => {
+  while not tasks.is_canceled() {
     @fail_if_blocked(goal)
-    claim_move(@side, goal)
-  })
+    if claim_move(@side, goal) is some(move) { return move }
+    if track_changed.wait() is not :woke { break }
+  }
 
-  :ok(move) = next else fail Halt.canceled
-  move
+  fail Halt.canceled
 }
 
 // Finding a column clear and entering it are one step, so the other arm can't come between them.
@@ -210,6 +251,14 @@ fn claim_move(side: Side, goal: Int) -> Move? {
 
 // An arm that doesn't answer is treated as stalled, since it may be anywhere in its step.
 fn Arm.perform(edit self, step: Step) {
+  // However often it's asked for, the step keeps its number, so the arm makes it only once.
+  claim before Arms.perform(side, number, asked) {
+    side == old @side and number == old @steps_done + 1 and asked == step
+  }
+
+  claim succeeds == (Arms.perform returned :done)
+  claim @steps_done == old @steps_done + if succeeds { 1 } else { 0 }
+
   if not @try_step(step) {
     @announce(:stalled)
     audit.arm_stalled(@side, step)

@@ -32,6 +32,8 @@ pub type Rail {
   // The arms never hold the same column or neighboring ones, and never cross.
   claim @right.column - @left.column > 1 and @right.column - @left.entering > 1
   claim @right.entering - @left.column > 1 and @right.entering - @left.entering > 1
+  // Nothing but a move changes which columns are held. In particular, a stalled arm keeps its own.
+  claim every method except [enter, finish_move] { @left == old @left and @right == old @right }
 
 pub fn Span.including(self, column: Int) -> Span {
   Span { low: min(@low, column), high: max(@high, column) }
@@ -132,12 +134,17 @@ pub fn Rail.is_clear(self, side: Side, column: Int) -> Bool {
 
 pub fn Rail.enter(edit self, side: Side, column: Int) {
   require @is_clear(side, column)
+  claim @carriage(side) == Carriage { column: (old self).carriage(side).column, entering: column }
+  claim @carriage(side.other) == (old self).carriage(side.other)
 
   if side is :left { @left.entering = column } else { @right.entering = column }
 }
 
 // Frees the column that the arm has left.
 pub fn Rail.finish_move(edit self, side: Side) {
+  claim @carriage(side) == at_rest((old self).carriage(side).entering)
+  claim @carriage(side.other) == (old self).carriage(side.other)
+
   if side is :left { @left.column = @left.entering } else { @right.column = @right.entering }
 }
 

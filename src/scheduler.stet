@@ -3,6 +3,7 @@ import tasks
 import ./arm { Halt, Jobs, Patience, Track }
 import ./audit { Totals }
 import ./board { Board }
+import ./instrument { Arms }
 import ./plan { Plan }
 import ./rail { Rail }
 
@@ -10,6 +11,11 @@ import ./rail { Rail }
 pub data Summary { totals: Totals, halts: (Halt?, Halt?) }
 
 pub fn run(plan: Plan, patience: Patience) -> Summary {
+  // What's proved of one arm's work covers every step of the run.
+  claim never uses Arms except [arm.work]
+  claim if succeeds { arm.work.calls.size == 2 }
+  claim arm.work(:left) called and arm.work(:right) called
+
   audit.run_started(plan.transfer_count())
   (left, right) = with Track = Rail.new(plan.deck.last_column), Jobs = Board.new(plan) {
     tasks.all(() => arm.work(:left, plan, patience), () => arm.work(:right, plan, patience))
