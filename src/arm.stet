@@ -4,7 +4,7 @@ import ./audit { Attempt, Progress }
 import ./board { Board, Ticket }
 import ./instrument { Arms, Step }
 import ./plan { Plan }
-import ./protocol { Transfer, Well }
+import ./protocol { Slot, Transfer, Well }
 import ./rail { Condition, Move, Rail, Side }
 import ./volumes { Volume }
 
@@ -79,6 +79,12 @@ pub fn work(side: Side, plan: Plan, patience: Patience) -> Shift {
     }
   }
 
+  // Nothing goes around the claims below.
+  claim Arm.make_jobs.calls.size == 1
+  claim never uses Arms except [Arm.make_jobs]
+  claim never uses audit.tip_taken except [Arm.take_tip]
+  claim never uses audit.tip_discarded except [Arm.discard_tip]
+
   var arm = Arm { side, plan, patience }
   arm.make_jobs() catch halt {
     arm.announce(:stopped)
@@ -98,12 +104,37 @@ spec fn has_arrived(side: Side, column: Int) -> Bool {
 }
 
 fn Arm.make_jobs(edit self) {
+  // It takes the tip on its ticket, and takes no other until it has discarded that one.
+  claim before Arm.take_tip(_, slot) {
+    last Jobs.begin returned some(ticket) and slot == ticket.slot
+  }
+
+  claim before Arm.take_tip(_, _) {
+    Arm.take_tip never failed
+      and after Arm.take_tip returned _ {
+        Arm.discard_tip returned _ and Jobs.begin returned some(_)
+      }
+  }
+
+  claim before Arm.discard_tip(_, slot) { last Arm.take_tip(_, slot) returned _ }
+
+  // It makes the job on its ticket with that tip, and no other job.
+  claim before Arm.make_job(_, ticket) {
+    last Jobs.begin returned some(ticket) and last Arm.take_tip(_, ticket.slot) returned _
+  }
+
+  claim before Arm.make_job(_, _) {
+    after Arm.make_job returned _ { Arm.take_tip returned _ }
+      and after Arm.make_job failed _ { Arm.take_tip returned _ }
+  }
+
+  claim never uses Arms except [Arm.travel, Arm.take_tip, Arm.make_job, Arm.discard_tip]
+
   while @wait_for_job() {
     @travel(@plan.deck.rack.column) catch :blocked { continue }
     ticket = Jobs.begin(@side, Track.reach_alone(@side)) else continue
     jobs_changed.wake_all()
-    @perform(:take_tip(ticket.slot))
-    audit.tip_taken(@side, ticket.slot)
+    @take_tip(ticket.slot)
 
     // A blocked arm goes on to other jobs, unless that would throw away what's in its tip.
     @make_job(ticket) catch :blocked {
@@ -111,9 +142,35 @@ fn Arm.make_jobs(edit self) {
     }
 
     @travel(@plan.deck.waste)
-    @perform(:discard_tip)
-    audit.tip_discarded(@side, ticket.slot)
+    @discard_tip(ticket.slot)
   }
+}
+
+fn Arm.take_tip(edit self, slot: Slot) {
+  // A tip change is logged if, and only if, the arm has confirmed it.
+  claim before Arms.perform(_, _, step) { step == :take_tip(slot) }
+  claim before audit.tip_taken(side, logged) {
+    side == old @side and logged == slot and Arms.perform returned :done
+  }
+
+  claim succeeds == (Arms.perform returned :done)
+  claim audit.tip_taken.calls.size == if succeeds { 1 } else { 0 }
+
+  @perform(:take_tip(slot))
+  audit.tip_taken(@side, slot)
+}
+
+fn Arm.discard_tip(edit self, slot: Slot) {
+  claim before Arms.perform(_, _, step) { step == :discard_tip }
+  claim before audit.tip_discarded(side, logged) {
+    side == old @side and logged == slot and Arms.perform returned :done
+  }
+
+  claim succeeds == (Arms.perform returned :done)
+  claim audit.tip_discarded.calls.size == if succeeds { 1 } else { 0 }
+
+  @perform(:discard_tip)
+  audit.tip_discarded(@side, slot)
 }
 
 // Returns false if no job will come. An idle arm parks, so it never has to be asked to give way.
@@ -154,6 +211,17 @@ fn Arm.make_transfer(edit self, transfer: Transfer, ticket: Ticket) {
 }
 
 fn Arm.pipette(edit self, transfer: Transfer) {
+  // The tip enters only the transfer's own wells, and the destination only if that's to be mixed.
+  claim before Arms.perform(_, _, step) {
+    match step {
+      :move(_) => true
+      :aspirate(well, _) => well == transfer.source
+      :dispense(well, _) => well == transfer.destination
+      :mix(well, volume) => well == transfer.destination and volume == transfer.mix?.volume
+      :take_tip(_) | :discard_tip => false
+    }
+  }
+
   // Every piece fits the tip, and all of it goes between the transfer's own wells.
   claim before Arm.aspirate(arm, well, piece) {
     well == transfer.source and arm.progress.in_tip == 0 and piece <= arm.plan.deck.rack.capacity
@@ -169,6 +237,8 @@ fn Arm.pipette(edit self, transfer: Transfer) {
 
   @progress = Progress {}
   while @progress.dispensed < transfer.volume {
+    invariant @progress.dispensed == 0 or has_arrived(@side, transfer.destination.column)
+
     piece = volumes.next_piece(transfer.volume - @progress.dispensed, @plan.deck.rack.capacity)
     @travel(transfer.source.column)
     @wait_for_access(transfer.destination.column)
@@ -219,6 +289,12 @@ fn Arm.fail_if_blocked(self, column: Int) {
 
 // Goes a column at a time. Once it's there, the arm keeps its column until it next travels.
 fn Arm.travel(edit self, goal: Int) {
+  claim before Arms.perform(_, _, step) { step is :move(_) }
+  claim if succeeds { has_arrived(@side, goal) }
+  claim if succeeds or fails :blocked {
+    after Track.enter returned _ { Track.finish_move called }
+  }
+
   while @wait_for_move(goal) is :enter(column) {
     @perform(:move(column))
     Track.finish_move(@side)
