@@ -82,6 +82,7 @@ pub fn work(side: Side, plan: Plan, patience: Patience) -> Shift {
   // Nothing goes around the claims below.
   claim Arm.make_jobs.calls.size == 1
   claim never uses Arms except [Arm.make_jobs]
+  claim never uses Jobs.finish except [Arm.make_job]
   claim never uses audit.tip_taken except [Arm.take_tip]
   claim never uses audit.tip_discarded except [Arm.discard_tip]
 
@@ -186,6 +187,25 @@ fn Arm.is_alone(self) -> Bool { Track.condition(@side.other) is :stopped }
 fn Arm.has_job(self) -> Bool { Jobs.next_job(@side, Track.reach_alone(@side)) is not none }
 
 fn Arm.make_job(edit self, ticket: Ticket) {
+  spec transfers = (old @plan).jobs[ticket.job].batch.transfers
+
+  // The transfers are made in order, each once, and none after one that failed.
+  claim before Arm.make_transfer(_, transfer, given) {
+    given == ticket
+      and transfers.get(Arm.make_transfer.calls.size) == transfer
+      and Arm.make_transfer never failed
+  }
+
+  // What waits for this job is let go ahead if, and only if, they've all been made.
+  claim before Jobs.finish(job) {
+    job == ticket.job
+      and Arm.make_transfer.calls.size == transfers.size
+      and Arm.make_transfer never failed
+  }
+
+  claim succeeds == (Jobs.finish called)
+  claim never uses Arms except [Arm.make_transfer]
+
   for transfer in @plan.jobs[ticket.job].batch.transfers { @make_transfer(transfer, ticket) }
   Jobs.finish(ticket.job)
   jobs_changed.wake_all()
@@ -197,6 +217,17 @@ fn Arm.make_transfer(edit self, transfer: Transfer, ticket: Ticket) {
   claim before audit.transfer_ended(logged, _, attempt) {
     logged == transfer and attempt?.is_done == (Arm.pipette returned _)
   }
+
+  // The entry has the arm and the tip that made it, and all that the arm confirmed.
+  claim every audit.transfer_ended(_, _, attempt) returned _ {
+    attempt is some(Attempt { arm, slot, progress, .. })
+      and arm == @side
+      and slot == ticket.slot
+      and progress == @progress
+  }
+
+  claim Arm.pipette.calls.size == 1 and succeeds == (Arm.pipette(_, transfer) returned _)
+  claim never uses Arms except [Arm.pipette]
 
   started = Clock.now()
   var halt: Halt? = none
@@ -215,7 +246,7 @@ fn Arm.pipette(edit self, transfer: Transfer) {
   claim before Arms.perform(_, _, step) {
     match step {
       :move(_) => true
-      :aspirate(well, _) => well == transfer.source
+      :aspirate(well, piece) => well == transfer.source and piece <= (old @plan).deck.rack.capacity
       :dispense(well, _) => well == transfer.destination
       :mix(well, volume) => well == transfer.destination and volume == transfer.mix?.volume
       :take_tip(_) | :discard_tip => false
@@ -234,6 +265,12 @@ fn Arm.pipette(edit self, transfer: Transfer) {
   // The pieces add up to exactly the volume that was asked for, and never to more.
   claim @progress.dispensed + @progress.in_tip <= transfer.volume
   claim if succeeds { @progress.dispensed == transfer.volume }
+  claim @progress.dispensed == confirmed_volume()
+
+  // It's mixed as often as was asked, after the last piece.
+  claim before Arm.mix(arm, _, _) { arm.progress.dispensed == transfer.volume }
+  claim if succeeds { @progress.mix_cycles == (transfer.mix?.cycles else 0) }
+  claim if succeeds { @progress.mix_cycles == Arm.mix.calls.size }
 
   @progress = Progress {}
   while @progress.dispensed < transfer.volume {
@@ -248,10 +285,14 @@ fn Arm.pipette(edit self, transfer: Transfer) {
   }
 
   mix = transfer.mix else return
-  while @progress.mix_cycles < mix.cycles {
-    @perform(:mix(transfer.destination, mix.volume))
-    @progress.mix_cycles += 1
-  }
+  while @progress.mix_cycles < mix.cycles { @mix(transfer.destination, mix.volume) }
+}
+
+// How much the arm has said that it dispensed.
+spec fn confirmed_volume() -> Int {
+  Arms.perform.calls.sum(call => {
+    if call.result == :done and call.args.step is :dispense(_, piece) { piece } else { 0 }
+  })
 }
 
 fn Arm.aspirate(edit self, well: Well, piece: Volume) {
@@ -275,6 +316,15 @@ fn Arm.dispense(edit self, well: Well, piece: Volume) {
   @progress.largest_piece = max(@progress.largest_piece, piece)
 }
 
+fn Arm.mix(edit self, well: Well, volume: Volume) {
+  claim before Arms.perform(_, _, step) { step == :mix(well, volume) }
+  claim @progress.mix_cycles - old @progress.mix_cycles
+    == if Arms.perform returned :done { 1 } else { 0 }
+
+  @perform(:mix(well, volume))
+  @progress.mix_cycles += 1
+}
+
 // Liquid isn't drawn while a stalled arm is in the way of where it has to go.
 fn Arm.wait_for_access(self, column: Int) {
   wait(track_changed, () => {
@@ -290,6 +340,7 @@ fn Arm.fail_if_blocked(self, column: Int) {
 // Goes a column at a time. Once it's there, the arm keeps its column until it next travels.
 fn Arm.travel(edit self, goal: Int) {
   claim before Arms.perform(_, _, step) { step is :move(_) }
+  claim confirmed_volume() == 0
   claim if succeeds { has_arrived(@side, goal) }
   claim if succeeds or fails :blocked {
     after Track.enter returned _ { Track.finish_move called }
@@ -333,6 +384,7 @@ fn Arm.perform(edit self, step: Step) {
   }
 
   claim succeeds == (Arms.perform returned :done)
+  claim confirmed_volume() == if succeeds and step is :dispense(_, piece) { piece } else { 0 }
   claim @steps_done == old @steps_done + if succeeds { 1 } else { 0 }
 
   if not @try_step(step) {
