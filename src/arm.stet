@@ -79,9 +79,13 @@ pub fn work(side: Side, plan: Plan, patience: Patience) -> Shift {
     }
   }
 
+  // It reports exactly the transfers that it has logged.
+  claim every number: Int { result.attempted.has(number) == audit.is_logged(number) }
+
   // Nothing goes around the claims below.
   claim Arm.make_jobs.calls.size == 1
   claim never uses Arms except [Arm.make_jobs]
+  claim never uses audit.transfer_ended except [Arm.make_transfer]
   claim never uses Jobs.finish except [Arm.make_job]
   claim never uses audit.tip_taken except [Arm.take_tip]
   claim never uses audit.tip_discarded except [Arm.discard_tip]
@@ -102,6 +106,12 @@ spec fn is_entering(column: Int) -> Bool {
 
 spec fn has_arrived(side: Side, column: Int) -> Bool {
   last Track.next_move(side, goal) returned some(:arrived) and goal == column
+}
+
+spec fn has_noted_entries(earlier: Shift, later: Shift) -> Bool {
+  every number: Int {
+    later.attempted.has(number) == (earlier.attempted.has(number) or audit.is_logged(number))
+  }
 }
 
 fn Arm.make_jobs(edit self) {
@@ -130,6 +140,7 @@ fn Arm.make_jobs(edit self) {
   }
 
   claim never uses Arms except [Arm.travel, Arm.take_tip, Arm.make_job, Arm.discard_tip]
+  claim has_noted_entries(old @shift, @shift)
 
   while @wait_for_job() {
     @travel(@plan.deck.rack.column) catch :blocked { continue }
@@ -205,6 +216,7 @@ fn Arm.make_job(edit self, ticket: Ticket) {
 
   claim succeeds == (Jobs.finish called)
   claim never uses Arms except [Arm.make_transfer]
+  claim has_noted_entries(old @shift, @shift)
 
   for transfer in @plan.jobs[ticket.job].batch.transfers { @make_transfer(transfer, ticket) }
   Jobs.finish(ticket.job)
@@ -228,6 +240,7 @@ fn Arm.make_transfer(edit self, transfer: Transfer, ticket: Ticket) {
 
   claim Arm.pipette.calls.size == 1 and succeeds == (Arm.pipette(_, transfer) returned _)
   claim never uses Arms except [Arm.pipette]
+  claim has_noted_entries(old @shift, @shift)
 
   started = Clock.now()
   var halt: Halt? = none

@@ -48,6 +48,10 @@ pub fn arm_stopped(arm: Side, reason: Str) {
   logging.error("arm stopped", [("arm", "{arm.name}"), ("reason", "{reason}")])
 }
 
+pub spec fn is_logged(number: Int) -> Bool {
+  any transfer_ended(transfer, _, _) returned _ { transfer.number == number }
+}
+
 // This is the only entry that names a transfer. It has no attempt if no arm began it.
 pub fn transfer_ended(transfer: Transfer, planned_arm: Side, attempt: Attempt?) {
   (level, outcome) = describe_outcome(attempt)

@@ -17,8 +17,11 @@ type Parser {
   used_columns: Set<Column> = Set(),
   transfers: List<Transfer> = [],
 }
+  claim protocol.are_numbered(@transfers)
 
 pub fn parse(text: Str) -> Protocol {
+  claim if succeeds { protocol.are_numbered(result.transfers) }
+
   var parser = Parser {}
   for index, line in text.trim_prefix("\u{feff}").lines() {
     parser.line = index + 1

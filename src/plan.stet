@@ -1,6 +1,6 @@
 // Splits a protocol between the arms, and works out what has to wait for what.
 import ./batches { Batch }
-import ./protocol { Deck, Mistake, Protocol }
+import ./protocol { Deck, Mistake, Protocol, Transfer, are_numbered }
 import ./rail { Side, Span }
 import ./volumes { Volume }
 import ./wells
@@ -11,15 +11,25 @@ pub data Job { batch: Batch, arm: Side, waits_for: List<Int>, span: Span }
 // Only a protocol that has passed every check becomes a Plan.
 pub type Plan { pub readonly deck: Deck, pub readonly jobs: List<Job> }
   claim @jobs.size <= @deck.rack.full_slots.size  // There's a tip for every job.
+  claim are_numbered(transfers_of(@jobs))
+
+pub spec fn transfers_of(jobs: [Job]) -> [Transfer] {
+  jobs.map(job => job.batch).flat_map(batch => batch.transfers)
+}
 
 // The jobs that have used a well, as far as a later job has to care.
 type WellUse { last_filled_by: Int? = none, drawn_since_by: List<Int> = [] }
 
 pub fn Plan.new(protocol: Protocol) -> Plan {
+  proved require are_numbered(protocol.transfers)
+
   // Each batch is exactly one job, so each transfer is in exactly one.
   claim if succeeds {
     result.jobs.map(job => job.batch) == batches.group(protocol.transfers)
   }
+
+  claim if succeeds { transfers_of(result.jobs) == protocol.transfers }
+  claim if succeeds { identical(result.deck, protocol.deck) }
 
   wells.check(protocol)
   grouped = batches.group(protocol.transfers)
@@ -39,10 +49,25 @@ pub fn Plan.new(protocol: Protocol) -> Plan {
     span: span_of(grouped[at]),
   })
 
+  prove jobs.map(job => job.batch) == grouped
   Plan { deck: protocol.deck, jobs }
 }
 
 pub fn Plan.transfer_count(self) -> Int { @jobs.sum(job => job.batch.transfers.size) }
+
+// Each job's transfers are numbered on from those of the jobs before it.
+pub proof fn Plan.numbers_in_job(self, at: Int) {
+  require 0 <= at < @jobs.size
+
+  spec earlier = transfers_of(@jobs[..at])
+  spec own = @jobs[at].batch.transfers
+  claim transfers_of(@jobs[..at + 1]).size == earlier.size + own.size
+  claim every offset, transfer in own { transfer.number == earlier.size + offset + 1 }
+
+  prove transfers_of(@jobs[..at + 1]) == earlier + own
+  prove transfers_of(@jobs) == transfers_of(@jobs[..at + 1]) + transfers_of(@jobs[at + 1..])
+  prove every offset, transfer in own { transfers_of(@jobs)[earlier.size + offset] == transfer }
+}
 
 fn span_of(batch: Batch) -> Span {
   source = batch.transfers[0].source.column

@@ -22,6 +22,11 @@ pub data Transfer {
   mix: Mix?,  // This is done in the destination, after the last piece.
 }
 
+// The log tells transfers apart by their numbers.
+pub spec fn are_numbered(transfers: [Transfer]) -> Bool {
+  every at, transfer in transfers { transfer.number == at + 1 }
+}
+
 pub data TipRack { column: Column, capacity: Volume, full_slots: Set<Slot> }
 pub data Deck { rack: TipRack, waste: Column, last_column: Column }
 pub data Protocol { deck: Deck, transfers: List<Transfer> }

@@ -4,7 +4,7 @@ import ./arm { Halt, Jobs, Patience, Track }
 import ./audit { Totals }
 import ./board { Board }
 import ./instrument { Arms }
-import ./plan { Plan }
+import ./plan { Plan, transfers_of }
 import ./rail { Rail }
 
 // `halts` has why the left and the right arm stopped early, if they did.
@@ -13,8 +13,17 @@ pub data Summary { totals: Totals, halts: (Halt?, Halt?) }
 pub fn run(plan: Plan, patience: Patience) -> Summary {
   // What's proved of one arm's work covers every step of the run.
   claim never uses Arms except [arm.work]
+  claim never uses audit.transfer_ended except [arm.work, log_not_started]
   claim if succeeds { arm.work.calls.size == 2 }
   claim arm.work(:left) called and arm.work(:right) called
+
+  // However the run ends, every transfer is logged.
+  claim every transfer in transfers_of(plan.jobs) { audit.is_logged(transfer.number) }
+
+  // A transfer is logged as not started only if it has no other entry.
+  claim before log_not_started(_, attempted) {
+    every number: Int { attempted.has(number) == audit.is_logged(number) }
+  }
 
   audit.run_started(plan.transfer_count())
   (left, right) = with Track = Rail.new(plan.deck.last_column), Jobs = Board.new(plan) {
@@ -23,11 +32,7 @@ pub fn run(plan: Plan, patience: Patience) -> Summary {
 
   // The arms have logged each transfer that they began, which leaves the rest.
   attempted = left.attempted.union(right.attempted)
-  for job in plan.jobs {
-    for transfer in job.batch.transfers {
-      if not attempted.has(transfer.number) { audit.transfer_ended(transfer, job.arm, none) }
-    }
-  }
+  log_not_started(plan, attempted)
 
   done = left.done + right.done
   totals = Totals {
@@ -38,4 +43,32 @@ pub fn run(plan: Plan, patience: Patience) -> Summary {
 
   audit.run_ended(totals)
   Summary { totals, halts: (left.halt, right.halt) }
+}
+
+fn log_not_started(plan: Plan, attempted: Set<Int>) {
+  claim before audit.transfer_ended(transfer, _, attempt) {
+    attempt is none and not attempted.has(transfer.number) and not audit.is_logged(transfer.number)
+  }
+
+  claim every transfer in transfers_of(plan.jobs) {
+    attempted.has(transfer.number) or audit.is_logged(transfer.number)
+  }
+
+  for at, job in plan.jobs {
+    invariant has_logged_up_to(transfers_of(plan.jobs[..at]).size, attempted)
+
+    spec earlier = transfers_of(plan.jobs[..at]).size
+    proof plan.numbers_in_job(at)
+    for offset, transfer in job.batch.transfers {
+      invariant has_logged_up_to(earlier + offset, attempted)
+
+      if not attempted.has(transfer.number) { audit.transfer_ended(transfer, job.arm, none) }
+    }
+  }
+}
+
+spec fn has_logged_up_to(last: Int, attempted: Set<Int>) -> Bool {
+  every number: Int {
+    audit.is_logged(number) == (1 <= number <= last and not attempted.has(number))
+  }
 }
