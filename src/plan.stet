@@ -1,5 +1,6 @@
 // Splits a protocol between the arms, and works out what has to wait for what.
 import ./batches { Batch }
+import ./order
 import ./protocol { Deck, Mistake, Protocol, Transfer, are_numbered }
 import ./rail { Side, Span }
 import ./volumes { Volume }
@@ -12,13 +13,11 @@ pub data Job { batch: Batch, arm: Side, waits_for: List<Int>, span: Span }
 pub type Plan { pub readonly deck: Deck, pub readonly jobs: List<Job> }
   claim @jobs.size <= @deck.rack.full_slots.size  // There's a tip for every job.
   claim are_numbered(transfers_of(@jobs))
+  claim order.is_kept(@jobs.map(job => job.batch), @jobs.map(job => job.waits_for))
 
 pub spec fn transfers_of(jobs: [Job]) -> [Transfer] {
   jobs.map(job => job.batch).flat_map(batch => batch.transfers)
 }
-
-// The jobs that have used a well, as far as a later job has to care.
-type WellUse { last_filled_by: Int? = none, drawn_since_by: List<Int> = [] }
 
 pub fn Plan.new(protocol: Protocol) -> Plan {
   proved require are_numbered(protocol.transfers)
@@ -41,7 +40,7 @@ pub fn Plan.new(protocol: Protocol) -> Plan {
   }
 
   arms = assign_arms(grouped, rack.capacity)
-  waits = find_waits(grouped)
+  waits = order.find_waits(grouped)
   jobs = List.filled_by(grouped.size, at => Job {
     batch: grouped[at],
     arm: arms[at],
@@ -50,6 +49,7 @@ pub fn Plan.new(protocol: Protocol) -> Plan {
   })
 
   prove jobs.map(job => job.batch) == grouped
+  prove jobs.map(job => job.waits_for) == waits
   Plan { deck: protocol.deck, jobs }
 }
 
@@ -99,26 +99,4 @@ fn strokes(batch: Batch, capacity: Volume) -> F64 {
   1.0 + batch.transfers.sum(transfer => {
     F64(volumes.piece_count(transfer.volume, capacity)) + F64(transfer.mix?.cycles else 0)
   })
-}
-
-// Batches that use one well keep the protocol's order, unless both only draw from it.
-fn find_waits(grouped: [Batch]) -> List<List<Int>> {
-  var well_uses = Map<Text, WellUse>(), waits = List<List<Int>>()
-  for at, batch in grouped {
-    var earlier = Set<Int>()
-    edit source = well_uses.get_or_insert(batch.transfers[0].source.name, WellUse {})
-    if source.last_filled_by is some(filler) { earlier.add(filler) }
-    source.drawn_since_by.push(at)
-
-    for transfer in batch.transfers {
-      edit destination = well_uses.get_or_insert(transfer.destination.name, WellUse {})
-      if destination.last_filled_by is some(filler) and filler != at { earlier.add(filler) }
-      earlier.extend(destination.drawn_since_by)
-      destination = WellUse { last_filled_by: at }
-    }
-
-    waits.push(earlier.keys().sorted())
-  }
-
-  waits
 }
