@@ -1,4 +1,5 @@
 // Which jobs have been handed out during a run, and which tips are left.
+import ./order { does_order_matter }
 import ./plan { Job, Plan }
 import ./protocol { Slot }
 import ./rail { Side, Span }
@@ -16,9 +17,21 @@ pub type Board {
   claim @statuses.size == @plan.jobs.size
   // The rack never runs out.
   claim @statuses.count(status => status == :waiting) <= @full_slots.size
+  // No job is begun until every earlier one is done, if their order matters to a well.
+  claim every later, status in @statuses {
+    every earlier in 0..later {
+      if status != :waiting
+          and does_order_matter(@plan.jobs[earlier].batch, @plan.jobs[later].batch) {
+        @statuses[earlier] == :done
+      }
+    }
+  }
+
+  claim every method { identical(@plan, old @plan) }
 
 pub fn Board.new(take plan: Plan) -> Board {
   claim result.full_slots == (old plan).deck.rack.full_slots
+  claim identical(result.plan, old plan) and every status in result.statuses { status == :waiting }
 
   statuses = List.filled(plan.jobs.size, Status.waiting)
   full_slots = copy plan.deck.rack.full_slots
@@ -30,11 +43,22 @@ pub fn Board.has_waiting_jobs(self) -> Bool { @statuses.has(:waiting) }
 // The earliest job that the arm could begin now. `reach` is what's left to it while the other arm
 // is stalled or stopped.
 pub fn Board.next_job(self, side: Side, reach: Span?) -> Int? {
+  claim if result is some(at) { 0 <= at < @statuses.size and @can_begin(at, side, reach) }
+  claim if result is none {
+    every at in 0..@statuses.size { not @can_begin(at, side, reach) }
+  }
+
   for at, job in @plan.jobs {
     if @statuses[at] is :waiting and @is_for(job, side, reach) and @is_ready(job) { return at }
   }
 
   none
+}
+
+spec fn Board.can_begin(self, at: Int, side: Side, reach: Span?) -> Bool {
+  @statuses[at] is :waiting
+    and @is_for(@plan.jobs[at], side, reach)
+    and every earlier in @plan.jobs[at].waits_for { @statuses[earlier] == :done }
 }
 
 // An arm that's on its own takes any job that it can finish, whichever arm that was planned for.
@@ -82,4 +106,14 @@ pub fn Board.finish(edit self, job: Int) {
   claim @full_slots == old @full_slots
 
   @statuses[job] = :done
+}
+
+// While jobs are waiting and none is under way, one of two working arms has a job to begin.
+pub proof fn one_job_can_begin(board: Board) {
+  require board.has_waiting_jobs() and not board.statuses.has(:begun)
+  claim board.next_job(:left, none) is not none or board.next_job(:right, none) is not none
+
+  if board.statuses.find(:waiting) is some(first) {
+    prove every earlier in board.plan.jobs[first].waits_for { board.statuses[earlier] == :done }
+  }
 }
