@@ -284,6 +284,7 @@ fn Arm.pipette(edit self, transfer: Transfer) {
   claim before Arm.mix(arm, _, _) { arm.progress.dispensed == transfer.volume }
   claim if succeeds { @progress.mix_cycles == (transfer.mix?.cycles else 0) }
   claim if succeeds { @progress.mix_cycles == Arm.mix.calls.size }
+  claim never uses Arms except [Arm.travel, Arm.aspirate, Arm.dispense, Arm.mix]
 
   @progress = Progress {}
   while @progress.dispensed < transfer.volume {

@@ -13,6 +13,7 @@ pub data Job { batch: Batch, arm: Side, waits_for: List<Int>, span: Span }
 pub type Plan { pub readonly deck: Deck, pub readonly jobs: List<Job> }
   claim @jobs.size <= @deck.rack.full_slots.size  // There's a tip for every job.
   claim are_numbered(transfers_of(@jobs))
+  claim wells.keep_samples_apart(transfers_of(@jobs))
   claim order.is_kept(@jobs.map(job => job.batch), @jobs.map(job => job.waits_for))
 
 pub spec fn transfers_of(jobs: [Job]) -> [Transfer] {
@@ -63,10 +64,28 @@ pub proof fn Plan.numbers_in_job(self, at: Int) {
   spec own = @jobs[at].batch.transfers
   claim transfers_of(@jobs[..at + 1]).size == earlier.size + own.size
   claim every offset, transfer in own { transfer.number == earlier.size + offset + 1 }
+  claim every transfer in own { transfers_of(@jobs).get(transfer.number - 1) == transfer }
 
   prove transfers_of(@jobs[..at + 1]) == earlier + own
   prove transfers_of(@jobs) == transfers_of(@jobs[..at + 1]) + transfers_of(@jobs[at + 1..])
   prove every offset, transfer in own { transfers_of(@jobs)[earlier.size + offset] == transfer }
+}
+
+// All through its job, a tip meets only one sample.
+pub proof fn Plan.one_sample_for_each_tip(self, job: Int, i: Int, j: Int, a: Text, b: Text) {
+  require 0 <= job < @jobs.size
+
+  spec own = @jobs[job].batch.transfers
+  spec all = transfers_of(@jobs)
+
+  require 0 <= i <= j < own.size
+
+  claim if wells.meets(a, all, own[i].number - 1) and wells.meets(b, all, own[j].number - 1) {
+    a == b
+  }
+
+  @numbers_in_job(job)
+  wells.source_keeps_samples(all, own[i].number - 1, own[j].number - 1, a)
 }
 
 fn span_of(batch: Batch) -> Span {

@@ -15,21 +15,75 @@ spec fn may_hold(samples: Samples, sample: Text) -> Bool {
   samples is :several or (samples is :one(only) and only == sample)
 }
 
+// Whether the sample started in the well, or could have been carried there by these transfers.
+spec fn has_reached(sample: Text, well: Well, transfers: [Transfer]) -> Bool {
+  last = transfers.last() else return well.labware is :samples and well.name == sample
+  earlier = transfers[..transfers.size - 1]
+  has_reached(sample, well, earlier)
+    or (last.destination == well and has_reached(sample, last.source, earlier))
+}
+
+// Whether a tip could meet the sample while it makes the transfer at that index.
+pub spec fn meets(sample: Text, transfers: [Transfer], at: Int) -> Bool {
+  transfer = transfers.get(at) else return false
+  has_reached(sample, transfer.source, transfers[..at])
+    or (transfer.mix is not none and has_reached(sample, transfer.destination, transfers[..at]))
+}
+
+pub spec fn keep_samples_apart(transfers: [Transfer]) -> Bool {
+  every at: Int, a: Text, b: Text {
+    if meets(a, transfers, at) and meets(b, transfers, at) { a == b }
+  }
+}
+
 pub fn check(protocol: Protocol) {
-  var changed = Map<Text, Contents>()
-  for transfer in protocol.transfers {
+  claim if succeeds { keep_samples_apart(protocol.transfers) }
+
+  var changed = Map<Well, Contents>()
+  for done, transfer in protocol.transfers {
+    invariant every sample: Text, well: Well {
+      if has_reached(sample, well, protocol.transfers[..done]) {
+        may_hold(contents_of(changed, well).samples, sample)
+      }
+    }
+
+    invariant every at: Int, a: Text, b: Text {
+      if at < done and meets(a, protocol.transfers, at) and meets(b, protocol.transfers, at) {
+        a == b
+      }
+    }
+
     var source = contents_of(changed, transfer.source)
     var destination = contents_of(changed, transfer.destination)
     destination.samples = samples_after(transfer, source.samples, destination.samples)
     move_volume(transfer, edit source.nanolitres, edit destination.nanolitres)
     check_mix(transfer, destination.nanolitres, protocol.deck.rack.capacity)
-    changed[transfer.source.name] = source
-    changed[transfer.destination.name] = destination
+    changed[transfer.source] = source
+    changed[transfer.destination] = destination
   }
 }
 
-fn contents_of(changed: Map<Text, Contents>, well: Well) -> Contents {
-  if changed.get(well.name) is some(contents) { return contents }
+// A well keeps each sample that has reached it.
+pub proof fn source_keeps_samples(transfers: [Transfer], earlier: Int, later: Int, sample: Text) {
+  require 0 <= earlier <= later < transfers.size
+  require transfers[earlier].source == transfers[later].source
+  require earlier == later or transfers[earlier].mix is none
+  claim if meets(sample, transfers, earlier) { meets(sample, transfers, later) }
+
+  stays(sample, transfers[later].source, transfers, earlier, later)
+}
+
+proof fn stays(sample: Text, well: Well, transfers: [Transfer], earlier: Int, later: Int) {
+  require 0 <= earlier <= later <= transfers.size
+  claim if has_reached(sample, well, transfers[..earlier]) {
+    has_reached(sample, well, transfers[..later])
+  }
+
+  if earlier < later { stays(sample, well, transfers, earlier, later - 1) }
+}
+
+fn contents_of(changed: Map<Well, Contents>, well: Well) -> Contents {
+  if changed.get(well) is some(contents) { return contents }
   match well.labware {
     :samples => Contents { samples: :one(well.name), nanolitres: none }
     :plate => Contents { samples: :no_sample, nanolitres: 0 }
