@@ -32,7 +32,9 @@ pub fn expect_true_log(protocol: Protocol, lines: [Text]) {
   expect lines.last() == "info: run ended {totals.join(" ")}"
 
   for side in Side.all {
-    expect_true_account(protocol, side, lines.filter(line => field(line, "arm") == side.name))
+    own = lines.filter(line => field(line, "arm") == side.name)
+    expect_true_account(protocol, side, own)
+    expect_stalls_to_end(own)
   }
 }
 
@@ -43,13 +45,15 @@ fn expect_entry_for(transfer: Transfer, planned_arm: Side, entry: Str) {
   expect field(entry, "to") == transfer.destination.name
   expect field(entry, "planned_arm") == planned_arm.name
   if field(entry, "arm") is none {
-    expect field(entry, "outcome") == "not_started" and field(entry, "dispensed_nl") is none
+    expect entry.starts_with(`warn: transfer outcome="not_started"`)
+    expect field(entry, "dispensed_nl") is none
     return
   }
 
   is_whole = number(entry, "dispensed_nl") == transfer.volume
     and number(entry, "mix_cycles") == (transfer.mix?.cycles else 0)
   expect field(entry, "outcome") == if is_whole { "done" } else { "interrupted" }
+  expect entry.starts_with(if is_whole { "info" } else { "error" })
   expect (field(entry, "in_tip_nl") is none) == is_whole
 }
 
@@ -91,4 +95,23 @@ fn expect_true_transfer(transfer: Transfer, entry: Str, edit actions: List<Step>
     mix = transfer.mix else panic("a mix was logged that wasn't asked for")
     expect actions.pop() == :mix(transfer.destination, mix.volume)
   }
+}
+
+// A stalled arm does nothing until it resumes, and a stopped one does nothing more.
+fn expect_stalls_to_end(lines: [Text]) {
+  var is_stalled = false
+  for at, line in lines {
+    if line.contains(": arm resumed ") {
+      expect is_stalled
+      is_stalled = false
+    } else if line.contains(": arm stopped ") {
+      expect at == lines.size - 1
+      return
+    } else if field(line, "outcome") != "interrupted" {
+      expect not is_stalled
+      is_stalled = line.contains(": arm stalled ")
+    }
+  }
+
+  expect not is_stalled
 }

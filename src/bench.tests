@@ -45,6 +45,7 @@ pub shared port Bench = Model {
   finish,
   are_arms_apart,
   is_tidy,
+  is_parked,
   well_histories,
   actions_of,
   overlap_count,
@@ -64,9 +65,12 @@ fn Model.are_arms_apart(self) -> Bool {
   max(@hands[0].column, @hands[0].entering) + 1 < min(@hands[1].column, @hands[1].entering)
 }
 
-// Whether both arms are off the deck, with no tips.
-fn Model.is_tidy(self) -> Bool {
-  @hands.all(hand => hand.tip is none and not (1 <= hand.column <= @protocol.deck.last_column))
+fn Model.is_tidy(self) -> Bool { @is_parked(:left) and @is_parked(:right) }
+
+// Whether the arm is off the deck, with no tip.
+fn Model.is_parked(self, side: Side) -> Bool {
+  hand = @hands[Int(side)]
+  hand.tip is none and not (1 <= hand.column <= @protocol.deck.last_column)
 }
 
 fn Model.well_histories(self) -> Histories { @histories }

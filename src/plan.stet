@@ -89,6 +89,11 @@ pub proof fn Plan.one_sample_for_each_tip(self, job: Int, i: Int, j: Int, a: Tex
 }
 
 fn span_of(batch: Batch) -> Span {
+  claim every transfer in batch.transfers {
+    result.low <= transfer.source.column <= result.high
+      and result.low <= transfer.destination.column <= result.high
+  }
+
   source = batch.transfers[0].source.column
   var span = Span { low: source, high: source }
   for transfer in batch.transfers { span = span.including(transfer.destination.column) }

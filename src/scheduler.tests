@@ -32,6 +32,23 @@ test "the arms make a Bradford assay together" with Bench = Model.new(bradford()
   expect Bench.is_tidy() and Bench.overlap_count() > 10
 }
 
+// This run is short, so that the simulation can try far more of its faults and orders.
+test "two arms that want the same columns both get their turn" {
+  protocol = parser.parse("""
+    samples 1 serum 1x2
+    tips 2 10uL 1-2
+    plate 3 assay 1x2
+    waste 4
+    transfer 5uL from serum:A1 to assay:A1
+    transfer 5uL from serum:A2 to assay:A2
+    """)
+  with Bench = Model.new(protocol) {
+    expect run_on_bench(protocol) == (none, none)
+    expect Bench.well_histories() == by_hand(protocol) and Bench.is_tidy()
+    expect_true_log(protocol, Log.lines)
+  }
+}
+
 type StepNumber = Int where 1 <= it <= 80
 type Tries = Int where 1 <= it <= 20
 
@@ -61,12 +78,10 @@ test "if an arm stalls for good, the run ends, and the log has each transfer onc
     Jam { side, point: :at_step(number) },
     Jam { side: side.other, point: :at_step(other_stall.0), tries: other_stall.1.map(n => Int(n)) },
   ]
-  plan = Plan.new(protocol)
   with Bench = Model.new(protocol, jams) {
-    with Arms = FakeArms {} {
-      _ = always(() => Bench.are_arms_apart(), () => simulate(only: [], () => run(plan, patience)))
-    }
-
+    (left, right) = run_on_bench(protocol)
+    expect_true_ending(:left, left)
+    expect_true_ending(:right, right)
     expect_start_of_run_by_hand(protocol)
     expect_true_log(protocol, Log.lines)
   }
@@ -97,6 +112,22 @@ test "whenever a run is canceled, the log says what reached the wells" (
   }
 }
 
+test "a run that's canceled during a stall has a true log too" {
+  protocol = protocol_of(interlocked)
+  plan = Plan.new(protocol)
+  jam = Jam { side: each(Side.all), point: :at_step(each(1..=30)) }
+  with Bench = Model.new(protocol, [jam]) {
+    with Arms = FakeArms {} {
+      summary = tasks.cancel_when(() => run(plan, patience), () => { _ = tasks.sleep(10m) })
+      expect_true_ending(:left, summary.halts.0)
+      expect_true_ending(:right, summary.halts.1)
+    }
+
+    expect_start_of_run_by_hand(protocol)
+    expect_true_log(protocol, Log.lines)
+  }
+}
+
 test "a cancel lets a step finish, even one that takes nearly as long as an arm may" {
   protocol = protocol_of(["5uL from buffer to assay:A1"])
   plan = Plan.new(protocol)
@@ -111,6 +142,13 @@ test "a cancel lets a step finish, even one that takes nearly as long as an arm 
   }
 }
 
+// An arm ends up parked, or else the log says why not.
+fn expect_true_ending(side: Side, halt: Halt?) {
+  stop = Log.lines.first_where(line => line.starts_with(`error: arm stopped arm="` + side.name))
+  expect stop.map(line => field(line, "reason") else "") == halt.map(reason => "{reason.name}")
+  expect halt is not none or Bench.is_parked(side)
+}
+
 // Without faults, so that a test can say just where each arm will be.
 fn run_with_jam(transfers: [Str], jam: Jam) -> ((Halt?, Halt?), List<Text>) {
   protocol = protocol_of(transfers)
@@ -120,6 +158,11 @@ fn run_with_jam(transfers: [Str], jam: Jam) -> ((Halt?, Halt?), List<Text>) {
       halts = always(() => Bench.are_arms_apart(), () => run(plan, patience).halts)
       expect_start_of_run_by_hand(protocol)
       expect_true_log(protocol, Log.lines)
+      expect_true_ending(:left, halts.0)
+      expect_true_ending(:right, halts.1)
+      stalls = Log.lines.filter(line => line.contains(": arm stalled "))
+      expect stalls.map(line => field(line, "arm")) == [jam.side.name]
+
       histories = Bench.well_histories()
       (halts, histories.keys().filter(well => total_given(histories, well) > 0).sorted())
     }
@@ -205,6 +248,16 @@ test "a stalled arm's jobs move to the other arm, as far as that can reach them"
 
   moved = Log.lines.first_where(line => field(line, "transfer") == "2") else panic("it's logged")
   expect field(moved, "planned_arm") == "left" and field(moved, "arm") == "right"
+}
+
+test "the other arm takes over at once, and not only when a stalled one is given up on" {
+  (halts, _) = run_with_jam(
+    ["5uL from buffer to assay:A1", "5uL from stock:A1 to standards:A1"],
+    Jam { side: :left, point: :at_step(1), tries: 20 },
+  )
+  expect halts == (none, none)
+  entries = Log.lines.filter(line => field(line, "transfer") is not none)
+  expect entries.map(entry => field(entry, "arm")) == ["right", "right"]
 }
 
 test "a tip that a jammed arm still holds isn't logged as discarded" {
