@@ -98,6 +98,52 @@ test "run says what a stall that doesn't clear has cost" with scenarios {
   })
 }
 
+test "an arm is given up on at the stall limit, and no sooner, at any speed" with scenarios {
+  speed = each(1, 10)
+  (until, is_given_up_on) = each((55, false), (65, true))
+  with_tool(() => {
+    (_, report) = outcome("run small --stall left:0-{until} --stall-limit 1m --speed {speed}")
+    expect report.starts_with("the left arm stopped") == is_given_up_on
+  })
+}
+
+test "a run fails if its only transfer is interrupted" with scenarios {
+  with_tool(() => {
+    write_file("p", deck + "transfer 900uL from buffer to assay:A1")
+    expect outcome("run p --stall left:10 --stall-limit 1m")
+      == (
+        1,
+        "the left arm stopped: it was stalled for too long\n"
+          + "transfers: 0 done, 1 interrupted, 0 not started\n",
+      )
+    expect logged_outcomes(1) == ["interrupted"]
+  })
+}
+
+test "the file has every entry, with its fields and the time that it was made" with scenarios {
+  with_tool(() => {
+    write_file("p", deck + "transfer 5uL from buffer to assay:A1")
+    began = Clock.now()
+    expect outcome("run p --stall left:4-5").0 == 0
+    lines = (read_file("log") else panic("there's a log")).lines().map(line => "{line}")
+    entries = lines.map(line => json.decode<Entry>(line))
+    expect entries.map(entry => (entry.msg, (entry.time - began).seconds())) == [
+      ("run started", 0),
+      ("tip taken", 3),
+      ("arm stalled", 5),
+      ("arm resumed", 8),
+      ("transfer", 11),
+      ("tip discarded", 12),
+      ("run ended", 14),
+    ]
+    expect lines[4].contains(`"from":"buffer","to":"assay:A1","planned_arm":"left","arm":"left",`)
+    expect lines[4].ends_with(
+      `"transfer":1,"requested_nl":5000,"dispensed_nl":5000,"pieces":1,`
+        + `"largest_piece_nl":5000,"mix_cycles":0,"slot":2}`
+    )
+  })
+}
+
 test "one arm does it all if the other never moves" with scenarios {
   side = each("left", "right")
   stopped = "the {side} arm stopped: it was stalled for too long\n"
