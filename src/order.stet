@@ -59,6 +59,9 @@ pub fn find_waits(grouped: [Batch]) -> List<List<Int>> {
   var well_uses: WellUses = Map(), waits = List<List<Int>>()
   for at, batch in grouped {
     invariant waits.size == at and every done in 0..at { is_enough(grouped, done, waits[done]) }
+
+    // The map names only earlier batches. It accounts for each one that has used a well, either as
+    // coming no later than the last to fill it, or as having drawn from it since.
     invariant are_before(well_uses, at)
     invariant every well: Text {
       if filler(well_uses, well) is some(last) { fills(grouped[last].transfers, well) }

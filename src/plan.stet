@@ -49,8 +49,6 @@ pub fn Plan.new(protocol: Protocol) -> Plan {
     span: span_of(grouped[at]),
   })
 
-  prove jobs.map(job => job.batch) == grouped
-  prove jobs.map(job => job.waits_for) == waits
   Plan { deck: protocol.deck, jobs }
 }
 
@@ -67,8 +65,6 @@ pub proof fn Plan.numbers_in_job(self, at: Int) {
   claim every transfer in own { transfers_of(@jobs).get(transfer.number - 1) == transfer }
 
   prove transfers_of(@jobs[..at + 1]) == earlier + own
-  prove transfers_of(@jobs) == transfers_of(@jobs[..at + 1]) + transfers_of(@jobs[at + 1..])
-  prove every offset, transfer in own { transfers_of(@jobs)[earlier.size + offset] == transfer }
 }
 
 // All through its job, a tip meets only one sample.

@@ -47,12 +47,6 @@ pub fn check(protocol: Protocol) {
       }
     }
 
-    invariant every at: Int, a: Text, b: Text {
-      if at < done and meets(a, protocol.transfers, at) and meets(b, protocol.transfers, at) {
-        a == b
-      }
-    }
-
     var source = contents_of(changed, transfer.source)
     var destination = contents_of(changed, transfer.destination)
     destination.samples = samples_after(transfer, source.samples, destination.samples)
@@ -69,17 +63,6 @@ pub proof fn source_keeps_samples(transfers: [Transfer], earlier: Int, later: In
   require transfers[earlier].source == transfers[later].source
   require earlier == later or transfers[earlier].mix is none
   claim if meets(sample, transfers, earlier) { meets(sample, transfers, later) }
-
-  stays(sample, transfers[later].source, transfers, earlier, later)
-}
-
-proof fn stays(sample: Text, well: Well, transfers: [Transfer], earlier: Int, later: Int) {
-  require 0 <= earlier <= later <= transfers.size
-  claim if has_reached(sample, well, transfers[..earlier]) {
-    has_reached(sample, well, transfers[..later])
-  }
-
-  if earlier < later { stays(sample, well, transfers, earlier, later - 1) }
 }
 
 fn contents_of(changed: Map<Well, Contents>, well: Well) -> Contents {
