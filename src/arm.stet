@@ -139,6 +139,10 @@ fn Arm.make_jobs(edit self) {
       and after Arm.make_job failed _ { Arm.take_tip returned _ }
   }
 
+  claim before Arm.discard_tip(_, _) {
+    after Arm.take_tip returned _ { Arm.make_job called }
+  }
+
   claim never uses Arms except [Arm.travel, Arm.take_tip, Arm.make_job, Arm.discard_tip]
   claim has_noted_entries(old @shift, @shift)
 
@@ -353,6 +357,7 @@ fn Arm.fail_if_blocked(self, column: Int) {
 
 // Goes a column at a time. Once it's there, the arm keeps its column until it next travels.
 fn Arm.travel(edit self, goal: Int) {
+  // It only moves, and leaves no move half made unless the arm has to stop.
   claim before Arms.perform(_, _, step) { step is :move(_) }
   claim confirmed_volume() == 0
   claim if succeeds { has_arrived(@side, goal) }

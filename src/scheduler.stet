@@ -16,6 +16,8 @@ pub fn run(plan: Plan, patience: Patience) -> Summary {
   claim never uses audit.transfer_ended except [arm.work, log_not_started]
   claim if succeeds { arm.work.calls.size == 2 }
   claim arm.work(:left) called and arm.work(:right) called
+  claim before arm.work(_, given, _) { identical(given, plan) }
+  claim before Board.new(given) { identical(given, plan) }
 
   // However the run ends, every transfer is logged.
   claim every transfer in transfers_of(plan.jobs) { audit.is_logged(transfer.number) }
