@@ -38,16 +38,44 @@ Volumes are in nL, uL or mL. A mix is done in the destination, after the last pi
 An `outcome` is `done`, `interrupted` or `not_started`. An interrupted transfer also has `in_tip_nl`. Its amounts are those that the arm confirmed, so they leave out a step that it stalled in and never finished.
 
 ## What's proved
-- The scheduler never gives the arms the same column or neighboring ones, and of two arms that are ready to travel, it never tells both to wait.
-- A tip's transfers all draw from one well, and only the last of them mixes. Given what its two wells hold, a transfer is refused if its tip would touch two samples.
+**The arms keep apart.**
+- The rail never gives the arms the same column or neighboring ones, even while one is moving or stalled.
+- An arm is sent only into a column that the rail has given it, and frees the one behind only once it has confirmed the move. It takes a tip, pipettes and discards only when the rail says that it's in the right column.
+
+**Tips.**
+- In a protocol that's accepted, the transfers that share a tip can't meet two different samples, however those are carried from well to well. They all draw from one well, and only the last of them mixes.
 - A slot is handed out only if it had a tip, and only once. There's a tip left for all the work that's waiting.
-- Each piece fits the tip. The pieces never add up to more than was asked for, and add up to exactly that if the transfer is done.
-- Each transfer belongs to exactly one tip, and each tip's work is handed out at most once. An arm logs each transfer that it begins once, and as done only if it was.
+- An arm takes the tip that it was handed, and uses it only for that tip's transfers, in their own wells. It takes no other until it has confirmed the discard.
+
+**Volumes.**
+- Each piece fits the tip. The pieces that the arm confirms never add up to more than was asked for. If the transfer is done, they add up to exactly that, and it has been mixed as often as was asked.
+
+**Order.**
+- A tip's transfers are made in order. They aren't handed out until all the earlier work on their wells is done, except where both only draw from a well. Work counts as done only if every one of its transfers was made, so that holds in a run that's cut short too.
+
+**The log.**
+- Whether a run finishes, stalls or is canceled, every transfer is logged. One that no arm began is logged once, and one is logged as not started only if it has no other entry.
+- Each transfer belongs to exactly one tip, and each tip's work is handed out at most once. An arm logs each transfer that it begins once, and as done only if it was. The entry is made from that arm, its slot and the volume that it confirmed.
+- A tip is logged as taken or discarded if, and only if, the arm has confirmed that.
+
+**Waiting.**
+- Of two arms that are ready to travel, the rail never tells both to wait. While work is waiting and none is under way, there's some that one of two working arms may begin.
+
+### Where the proofs stop
+- The rail, the handing out of work, and an arm are each proved alone. No proof follows both arms through a run, so it takes those parts together to show that they never meet, or never both make a transfer.
+- The proofs end at the steps that are sent to the arms. They take it that each arm starts parked, makes a numbered step only once, and confirms it only when it's made.
+- They end at the calls of src/audit.stet too, and don't cover the words of an entry.
+- They start from the protocol as it was read. Of the reading, only the numbering of the transfers is proved.
+- They don't show that a good protocol is accepted, that a run ends, or that it never panics.
+
+## What's checked at run time
+The program panics if an arm would enter a column that isn't clear, or would finish work that wasn't begun.
 
 ## What's only tested
-- That the arms go only where the scheduler says, use the slot that they were given, and discard each tip before the next.
-- Following samples from well to well, and reading the protocol.
-- That the wells end up as if the transfers were made in order, and that every run ends.
-- That transfers which were never begun are logged, and that the log reaches its file.
+- Reading the protocol, accepting a good one, and refusing to draw or mix more than a well holds.
+- That the wells end up as if the transfers were made by hand, in order, and that in a run that's cut short each well has had just the start of that.
+- That every run ends, that a stall which clears costs only time, when work moves to the other arm, and when an arm is given up on.
+- That each entry's fields say what the arm really did, the entries for stalls and stops, the totals, and the exit code.
+- That the log reaches its file, with the right times, even after a signal.
 
-The tests run generated decks and protocols against a separate model of the deck, with stalls, cancels, and lost or late commands. They check the gap between the arms at every simulated step.
+The tests run generated decks and protocols against a separate model of the deck, with stalls, cancels, and lost or late commands. They check the gap between the arms at every simulated step, and replay each arm's log against the steps that the model saw.
