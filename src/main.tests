@@ -2,7 +2,7 @@
 import json
 import unix
 import server/scenarios {
-  CommandResult, main_host, read_file, run_command, start_command, wait, write_file,
+  CommandResult, main_host, read_file, run_command, set_disk_fault, start_command, wait, write_file,
 }
 import ./helpers { deck }
 
@@ -202,6 +202,20 @@ test "a second Ctrl-C doesn't cut the log short" with scenarios {
     wait(400ms)
     process.signal(:int)
     expect process.wait_for_exit(5s) == exit_code
+    expect logged_outcomes(28).has("not_started")
+  })
+}
+
+test "a second Ctrl-C doesn't cut the log short while an entry is being saved" with scenarios {
+  with_tool(() => {
+    process = start_command("run bradford --log log")
+    wait(2s)
+    set_disk_fault(:slow(2s))
+    wait(2s)  // The right arm's tip has just been logged.
+    process.signal(:int)
+    wait(400ms)
+    process.signal(:int)
+    expect process.wait_for_exit(30s) == 130
     expect logged_outcomes(28).has("not_started")
   })
 }
