@@ -2,7 +2,8 @@
 import json
 import unix
 import server/scenarios {
-  CommandResult, main_host, read_file, run_command, set_disk_fault, start_command, wait, write_file,
+  CommandResult, DiskFault, main_host, read_file, run_command, set_disk_fault, start_command, wait,
+  write_file,
 }
 import ./helpers { deck }
 
@@ -217,5 +218,26 @@ test "a second Ctrl-C doesn't cut the log short while an entry is being saved" w
     process.signal(:int)
     expect process.wait_for_exit(30s) == 130
     expect logged_outcomes(28).has("not_started")
+  })
+}
+
+test "however many signals come, and whenever, each transfer is accounted for" with scenarios {
+  fault = each(DiskFault.ok, DiskFault.slow(2s), DiskFault.full)
+  first = each(unix.SignalKind.int, unix.SignalKind.term)
+  with_tool(() => {
+    process = start_command("run small --log log")
+    wait(1s)
+    set_disk_fault(fault, optional: true)
+    wait(500ms * each(0..12))
+    process.signal(first)
+    for _ in 0..100 {
+      wait(300ms)
+      if process.exit_code() is not none { break }
+      for signal in [unix.SignalKind.int, :term, :hup] { process.signal(signal) }
+    }
+
+    expect process.exit_code() is not none
+    expect process.stderr().count(" transfer=") == 4
+    if fault is not :full { expect logged_outcomes(4).has("not_started") }
   })
 }
