@@ -1,6 +1,5 @@
 // A run whose log is saved to a file. A third task does that, so the arms never wait for the disk.
 import io
-import sockets
 import system
 import tasks
 import ./arm { Patience }
@@ -42,7 +41,6 @@ QueuedLog is Log {
 // If the log can't be saved, this stops the arms and fails, since they mustn't go on unrecorded.
 pub fn run(plan: Plan, patience: Patience, log: Path) -> Summary {
   with Unsaved = Backlog {} {
-    // Saving comes first, since only main's own task can ignore a signal.
     (_, summary) = tasks.all(() => save_whole_log(log), () => run_and_close(plan, patience))
     summary
   }
@@ -54,19 +52,13 @@ fn run_and_close(plan: Plan, patience: Patience) -> Summary {
   summary
 }
 
+// This outlasts a cancel, since the transfers that weren't made still have to be logged.
 fn save_whole_log(path: Path) {
-  save_until_closed(path)
-
-  // A canceled run still has entries to save, for the transfers that it didn't make. They would be
-  // lost if a second Ctrl-C ended the program at once, as it usually does.
-  sockets.ignore_signals([:int], () => tasks.uncanceled(forever, () => save_until_closed(path)))
-}
-
-// A cancel ends this early, but never in the middle of a write.
-fn save_until_closed(path: Path) {
-  while backlog_changed.wait_until(forever, () => Unsaved.has_news()) {
-    lines = Unsaved.take_lines()
-    if lines.is_empty() { return }
-    tasks.uncanceled(forever, () => io.append_lines(path, lines))
-  }
+  tasks.uncanceled(forever, () => {
+    while backlog_changed.wait_until(forever, () => Unsaved.has_news()) {
+      lines = Unsaved.take_lines()
+      if lines.is_empty() { return }
+      io.append_lines(path, lines)
+    }
+  })
 }

@@ -12,9 +12,7 @@ import ./protocol { Mistake }
 import ./report
 import ./scheduler { Summary }
 import ./simulator { SimulatedArms, Speed, Stall }
-
-// After a signal, this is time for each arm to finish its step, and for the log to be saved.
-const time_to_stop = 30s
+import ./stopping
 
 // Schedules two pipetting arms over a shared plate deck.
 type Command =
@@ -61,11 +59,7 @@ fn run_on_simulator(plan: Plan, options: RunOptions) -> Summary {
 
 fn run(plan: Plan, options: RunOptions) -> u8 {
   io.save_new(options.log.path(), "") catch e { fail Failure.refused(e.unquoted()) }
-  (summary, received) = sockets.until_signal(
-    [:int, :term, :hup],
-    time_to_stop,
-    () => run_on_simulator(plan, options),
-  ) catch e {
+  (summary, received) = stopping.until_signal(() => run_on_simulator(plan, options)) catch e {
     fail Failure.output_lost("the run ended with its log incomplete: {e.unquoted()}")
   }
 
