@@ -2,8 +2,8 @@
 import json
 import unix
 import server/scenarios {
-  CommandResult, DiskFault, main_host, read_file, run_command, set_disk_fault, start_command, wait,
-  write_file,
+  CommandResult, DiskFault, main_host, read_file, remove_file, run_command, set_disk_fault,
+  start_command, wait, write_file,
 }
 import ./helpers { deck }
 
@@ -239,5 +239,15 @@ test "however many signals come, and whenever, each transfer is accounted for" w
     expect process.exit_code() is not none
     expect process.stderr().count(" transfer=") == 4
     if fault is not :full { expect logged_outcomes(4).has("not_started") }
+  })
+}
+
+test "a run fails if its log is removed partway through" with scenarios {
+  with_tool(() => {
+    process = start_command("run bradford --log log")
+    wait(1m)
+    remove_file("log")
+    expect process.wait_for_exit(20s) == 3
+    expect process.stderr().contains("assay: the run ended with its log incomplete: log: ")
   })
 }
