@@ -1,5 +1,6 @@
 // These tests run the real main on a simulated machine.
 import json
+import sim
 import unix
 import server/scenarios {
   CommandResult, DiskFault, main_host, read_file, remove_file, run_command, set_disk_fault,
@@ -249,5 +250,41 @@ test "a run fails if its log is removed partway through" with scenarios {
     remove_file("log")
     expect process.wait_for_exit(20s) == 3
     expect process.stderr().contains("assay: the run ended with its log incomplete: log: ")
+  })
+}
+
+type Meddling = removes | empties | drops_first_entry | adds_entry | starts_another_log
+
+fn meddle(meddling: Meddling) {
+  text = read_file("log") else panic("there's a log")
+  (first, rest) = text.cut('\n')
+  match meddling {
+    :removes => remove_file("log")
+    :empties => write_file("log", "")
+    :drops_first_entry => write_file("log", rest else "")
+    :adds_entry => write_file("log", "{text}{first}\n")
+    :starts_another_log => {
+      remove_file("log")
+      write_file("log", "{first}\n")
+    }
+  }
+}
+
+test "whatever changes the log, and whenever, the arms stop and the run fails" with scenarios {
+  meddling = each(Meddling.all)
+  operation = each(1..=40)  // These span more than one write.
+  with_tool(() => {
+    process = start_command("run small --log log")
+    wait(4s)
+    (exit_code, meddled) = sim.pause_at_file_operation(
+      operation,
+      1m,
+      () => process.wait_for_exit(1h),
+      _ => meddle(meddling),
+    )
+
+    expect meddled is not none and exit_code == 3
+    shown = process.stderr()
+    expect shown.count(" transfer=") == 4 and shown.contains("not_started\"")
   })
 }
