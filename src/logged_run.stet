@@ -55,10 +55,24 @@ fn run_and_close(plan: Plan, patience: Patience) -> Summary {
 // This outlasts a cancel, since the transfers that weren't made still have to be logged.
 fn save_whole_log(path: Path) {
   tasks.uncanceled(forever, () => {
+    var bookmark: io.Bookmark? = none
     while backlog_changed.wait_until(forever, () => Unsaved.has_news()) {
       lines = Unsaved.take_lines()
       if lines.is_empty() { return }
-      io.append_lines(path, lines)
+      bookmark = append(path, lines, bookmark.take())
     }
   })
+}
+
+// Fails unless the file is as this run left it, which is empty if there's no bookmark yet. A log
+// that had been removed or saved over would otherwise lose entries with no warning.
+fn append(path: Path, lines: Str, take since: io.Bookmark?) -> io.Bookmark {
+  is_first = since is none
+  var log = io.open_appender(path, since)
+  is_intact = if is_first { log.size == 0 } else { log.change is :same }
+  if not is_intact { fail io.error(path, :changed) }
+
+  log.add(lines)
+  log.sync()
+  log.into_bookmark() else fail io.error(path, :changed)
 }
