@@ -1,4 +1,5 @@
 // These tests run the real main on a simulated machine.
+import io
 import json
 import sim
 import unix
@@ -286,5 +287,19 @@ test "whatever changes the log, and whenever, the arms stop and the run fails" w
     expect meddled is not none and exit_code == 3
     shown = process.stderr()
     expect shown.count(" transfer=") == 4 and shown.contains("not_started\"")
+  })
+}
+
+test "the arms wait while another program keeps the log locked" with scenarios {
+  with_tool(() => {
+    process = start_command("run bradford --log log")
+    wait(1s)
+    main_host().run_function(() => {
+      _lock = io.lock("log", shared: true)
+      wait(1h)
+      expect not process.stderr().contains("run ended")
+    })
+
+    expect process.wait_for_exit(1h) == 0
   })
 }
