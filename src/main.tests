@@ -303,3 +303,53 @@ test "the arms wait while another program keeps the log locked" with scenarios {
     expect process.wait_for_exit(1h) == 0
   })
 }
+
+type Delay = lock | hung_disk
+
+// Keeps anything from being saved to the log until `meanwhile` has returned.
+fn hold_up_log(delay: Delay, meanwhile: fn()) {
+  match delay {
+    :lock => main_host().run_function(() => {
+      _lock = io.lock("log", shared: true)
+      meanwhile()
+    })
+    :hung_disk => {
+      set_disk_fault(:stalled("log"))
+      meanwhile()
+      set_disk_fault(:ok)
+    }
+  }
+}
+
+test "whatever holds up the log, the arms soon wait for it, and it costs only time" with scenarios {
+  delay = each(Delay.all)
+  with_tool(() => {
+    process = start_command("run bradford --log log")
+    wait(each(1s, 20s, 45s, 70s))
+    hold_up_log(delay, () => {
+      wait(30s)
+      shown = process.stderr()
+      wait(1h)
+      expect process.stderr() == shown
+    })
+
+    expect process.wait_for_exit(1h) == 0
+    expect logged_outcomes(28).all(logged => logged == "done")
+  })
+}
+
+test "a signal stops arms that are waiting for the log" with scenarios {
+  delay = each(Delay.all)
+  with_tool(() => {
+    process = start_command("run bradford --log log")
+    wait(1s)
+    hold_up_log(delay, () => {
+      wait(1m)
+      process.signal(:term)
+      wait(10s)
+    })
+
+    expect process.wait_for_exit(5s) == 143
+    expect logged_outcomes(28).has("not_started")
+  })
+}
