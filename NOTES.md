@@ -29,4 +29,5 @@
 - If any of a tip's transfers isn't made, neither is anything that waits for that tip.
 - Ctrl-C, SIGTERM and SIGHUP stop each arm after its current step. The log is completed, and the program then ends by that signal. A second Ctrl-C doesn't hurry that. After SIGKILL, a power cut or a stop that takes over 30 s, the log has no `run ended`, and lacks the transfers that hadn't ended or been saved.
 - If the log can't be saved, the arms stop in the same way, and the remaining entries go only to standard error. That includes finding, at the next entry, that something else has moved, removed or written to the file. Reading or copying it does no harm.
+- If a write to the log has taken over 10 s, as when another program has it locked, the arms pause until it's saved, however long that takes.
 - The log's times are real ones, whatever `--speed` is.

@@ -1,6 +1,7 @@
 // One arm's part in a run. The two arms share the rail and the board.
 import tasks
 import ./audit { Attempt, Progress }
+import ./backlog { Unsaved }
 import ./board { Board, Ticket }
 import ./instrument { Arms, Step }
 import ./plan { Plan }
@@ -406,6 +407,7 @@ fn Arm.perform(edit self, step: Step) {
   claim confirmed_volume() == if succeeds and step is :dispense(_, piece) { piece } else { 0 }
   claim @steps_done == old @steps_done + if succeeds { 1 } else { 0 }
 
+  wait_for_log()
   if not @try_step(step) {
     @announce(:stalled)
     audit.arm_stalled(@side, step)
@@ -415,6 +417,11 @@ fn Arm.perform(edit self, step: Step) {
   }
 
   @steps_done += 1
+}
+
+// The arms mustn't go on unrecorded, so they pause while a write to the log is held up.
+fn wait_for_log() {
+  wait(backlog.changed, () => not Unsaved.is_behind(Clock.monotonic()))
 }
 
 // A cancel lets the step that's under way finish, so that the log can say just what was moved.

@@ -1,30 +1,11 @@
-// A run whose log is saved to a file. A third task does that, so the arms never wait for the disk.
+// A run whose log is saved to a file. A third task does that, so the arms seldom wait for the disk.
 import io
 import system
 import tasks
 import ./arm { Patience }
+import ./backlog { Backlog, Unsaved }
 import ./plan { Plan }
 import ./scheduler { Summary }
-
-type Backlog { lines: Text = "", is_closed: Bool = false }
-
-shared port Unsaved = Backlog { add, close, has_news, take_lines }
-
-const backlog_changed = tasks.Notify.new()
-
-fn Backlog.add(edit self, line: Str) {
-  @lines.add("{line}\n")
-  backlog_changed.wake_all()
-}
-
-fn Backlog.close(edit self) {
-  @is_closed = true
-  backlog_changed.wake_all()
-}
-
-fn Backlog.has_news(self) -> Bool { @is_closed or not @lines.is_empty() }
-
-fn Backlog.take_lines(edit self) -> Text { replace(edit @lines, "") }
 
 // Queues each entry as JSON, with its time, and also shows it on standard error.
 data QueuedLog {}
@@ -40,7 +21,7 @@ QueuedLog is Log {
 
 // If the log can't be saved, this stops the arms and fails, since they mustn't go on unrecorded.
 pub fn run(plan: Plan, patience: Patience, log: Path) -> Summary {
-  with Unsaved = Backlog {} {
+  with Unsaved = Backlog.new() {
     (_, summary) = tasks.all(() => save_whole_log(log), () => run_and_close(plan, patience))
     summary
   }
@@ -56,10 +37,10 @@ fn run_and_close(plan: Plan, patience: Patience) -> Summary {
 fn save_whole_log(path: Path) {
   tasks.uncanceled(forever, () => {
     var bookmark: io.Bookmark? = none
-    while backlog_changed.wait_until(forever, () => Unsaved.has_news()) {
-      lines = Unsaved.take_lines()
-      if lines.is_empty() { return }
+    while backlog.changed.wait_until(forever, () => Unsaved.has_news()) {
+      lines = Unsaved.begin_write(Clock.monotonic()) else return
       bookmark = append(path, lines, bookmark.take())
+      Unsaved.end_write()
     }
   })
 }

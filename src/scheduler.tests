@@ -2,6 +2,7 @@ import sim
 import system { FakeLog }
 import tasks
 import ./auditor { expect_true_log, field }
+import ./backlog { Backlog, Unsaved }
 import ./bench { Bench, FakeArms, Jam, Model, by_hand, expect_start_of_run_by_hand, total_given }
 import ./helpers { Recipe, protocol_of }
 import ./instrument { Arms }
@@ -11,7 +12,7 @@ import ./rail { Side }
 
 const bradford_bytes: [u8] = embed "../protocols/bradford.txt"
 
-with Log = FakeLog.new()
+with Log = FakeLog.new(), Unsaved = Backlog.new()
 
 fn bradford() -> Protocol { parser.parse(bradford_bytes.utf8_lossy()) }
 
