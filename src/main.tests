@@ -353,3 +353,11 @@ test "a signal stops arms that are waiting for the log" with scenarios {
     expect logged_outcomes(28).has("not_started")
   })
 }
+
+test "a stall that's just shorter than the limit costs only time" with scenarios {
+  with_tool(() => {
+    write_file("p", deck + "transfer 5uL from buffer to assay:A1")
+    expect outcome("run p --stall left:3-62 --stall-limit 1m")
+      == (0, "transfers: 1 done, 0 interrupted, 0 not started\n")
+  })
+}
