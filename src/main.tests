@@ -361,3 +361,26 @@ test "a stall that's just shorter than the limit costs only time" with scenarios
       == (0, "transfers: 1 done, 0 interrupted, 0 not started\n")
   })
 }
+
+test "in any step, an arm is given up on only if its stall outlasts the limit" with scenarios {
+  limit = each(2, 60)
+  from = each(0..10)
+  (beyond, is_given_up_on) = each((0, false), (6, true))
+  with_tool(() => {
+    write_file("p", deck + "transfer 5uL from buffer to assay:A1 mix 2 x 1uL")
+    (_, report) =
+      outcome("run p --stall left:{from}-{from + limit + beyond} --stall-limit {limit}s")
+    expect report.starts_with("the left arm stopped") == is_given_up_on
+  })
+}
+
+test "a stall that clears while the program is paused costs only time" with scenarios {
+  with_tool(() => {
+    write_file("p", deck + "transfer 5uL from buffer to assay:A1")
+    process = start_command("run p --log log --stall left:3-20 --stall-limit 1m")
+    wait(500ms * each(6..24))
+    main_host().pause(10m)
+    expect process.wait_for_exit(1h) == 0
+    expect process.stdout() == "transfers: 1 done, 0 interrupted, 0 not started\n"
+  })
+}
