@@ -430,10 +430,13 @@ fn Arm.try_step(self, step: Step) -> Bool {
   tasks.uncanceled(forever, () => Arms.perform(@side, @steps_done + 1, step)) is :done
 }
 
+// A failed try shows only that the arm was stuck when it began, so the last begins after the limit.
 fn Arm.retry_step(self, step: Step) {
   stalled_at = Clock.monotonic()
-  while Clock.monotonic() - stalled_at < @patience.limit {
+  var tried_at = stalled_at
+  while tried_at - stalled_at < @patience.limit {
     if tasks.sleep(@patience.retry_every) is not :woke { fail Halt.canceled }
+    tried_at = Clock.monotonic()
     if @try_step(step) { return }
   }
 
