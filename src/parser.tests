@@ -71,3 +71,10 @@ test "a well has to be on its plate" {
 test "a volume needs its unit" {
   expect refusal_on_deck("transfer 10 from dye to assay:A1").starts_with("10 isn't a volume")
 }
+
+test "a comment that ends in a lone carriage return doesn't hide the next line" {
+  expect parse(deck + "# The blank.\rtransfer 5uL from dye to assay:A1\n") fails Mistake {
+    line: 6,
+    ..,
+  }
+}
