@@ -78,3 +78,22 @@ test "a comment that ends in a lone carriage return doesn't hide the next line" 
     ..,
   }
 }
+
+test "no transfer is silently lost, whatever ends the line before it" {
+  // These are all the ways in which Unicode says that a line must end.
+  ending = each("\n", "\r\n", "\r", "\u{b}", "\u{c}", "\u{85}", "\u{2028}", "\u{2029}")
+  transfer = "transfer 5uL from dye to assay:A1"
+  before = each("", "#", "# 5 µL", "trough 1 water", "trough 1 water # fresh", "{transfer} # one")
+  text = deck + before + ending + transfer + each("", " # two", "\n")
+  protocol = parse(text) catch e {
+    expect not ending.ends_with("\n") and e.line == 6
+    return
+  }
+
+  expect protocol.transfers.size == text.count("transfer ")
+}
+
+test "a comment may hold other text, and end in stray white space" {
+  comment = each("transfer 5uL from dye to assay:A1", "5 µL\tat 37 °C – #2", "old\r", "page\u{c}")
+  expect parse(deck + "# {comment}\r\n") == parse(deck)
+}
