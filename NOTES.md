@@ -22,6 +22,7 @@
 - A well keeps its sample even after it's emptied. A sample that's diluted or given reagent is still the same sample.
 - A transfer is split into as few pieces as will do, which differ by at most 1 nL.
 - A protocol is refused if it draws or mixes more than a `plate` well holds by then, or mixes more than a tip holds. Troughs and sample wells are taken to have enough, and no well is checked for overflowing.
+- Lines end in LF or CR LF. A comment with any other kind of line break in it is refused, since it could hide a transfer.
 - Columns, slots, mix cycles and wells in a row go up to 65,535, and rows from A to Z.
 - An arm that doesn't answer within 10 s counts as stalled, and its step is asked for again each second. It's given up on only when a try that began after the stall limit has failed.
 - Transfers wait with a stalled arm if it has begun to take their tip. Its others move to the other arm, if that can reach their wells, the rack and the chute.

@@ -25,7 +25,8 @@ pub fn parse(text: Str) -> Protocol {
   var parser = Parser {}
   for index, line in text.trim_prefix("\u{feff}").lines() {
     parser.line = index + 1
-    (statement, _comment) = line.cut('#')
+    (statement, comment) = line.cut('#')
+    parser.check_comment(comment else "")
     parser.read_statement(statement.words().list())
   }
 
@@ -33,6 +34,15 @@ pub fn parse(text: Str) -> Protocol {
   waste = parser.waste else fail Mistake { line: none, message: "the deck has no waste chute" }
   last_column = parser.used_columns.keys().max() else panic("the rack has a column")
   Protocol { deck: Deck { rack, waste, last_column }, transfers: parser.transfers }
+}
+
+// Some editors end a line at these characters and others don't, so it's not safe to guess.
+const odd_line_breaks: [Str] = ["\r", "\u{b}", "\u{c}", "\u{85}", "\u{2028}", "\u{2029}"]
+
+fn Parser.check_comment(self, comment: Str) {
+  if odd_line_breaks.any(line_break => comment.trim_end().contains(line_break)) {
+    fail @mistake("a line break in this comment isn't LF or CR LF, so it could hide a transfer")
+  }
 }
 
 table usage(keyword: Str) -> Str {
