@@ -26,7 +26,7 @@ The deck comes first, with one thing in each column, and then the transfers. `#`
 Volumes are in nL, uL or mL. A mix is done in the destination, after the last piece.
 
 ## The audit log
-`--log` names a new file, which gets a line of JSON for each entry, with its `time` in UTC. The entries also go to standard error.
+`--log` names a new file, which gets a line of JSON for each entry, with its `time` in UTC. The entries also go to standard error. Read or copy the file during a run if you like, but don't move or edit it, since that stops the run.
 
 | `msg` | Its fields |
 |-|-|
@@ -64,6 +64,7 @@ An `outcome` is `done`, `interrupted` or `not_started`. An interrupted transfer 
 ### Where the proofs stop
 - The rail, the handing out of work, and an arm are each proved alone. No proof follows both arms through a run, so it takes those parts together to show that they never meet, or never both make a transfer.
 - The proofs end at the steps that are sent to the arms. They take it that each arm starts parked, makes a numbered step only once, and confirms it only when it's made.
+- They take it that dispensing touches nothing, and that a trough starts with no sample in it.
 - They end at the calls of src/audit.stet too, and don't cover the words of an entry.
 - They start from the protocol as it was read. Of the reading, only the numbering of the transfers is proved.
 - They don't show that a good protocol is accepted, that a run ends, or that it never panics.
@@ -72,10 +73,11 @@ An `outcome` is `done`, `interrupted` or `not_started`. An interrupted transfer 
 The program panics if an arm would enter a column that isn't clear, or would finish work that wasn't begun.
 
 ## What's only tested
-- Reading the protocol, accepting a good one, and refusing to draw or mix more than a well holds.
+- Reading the protocol, accepting a good one, and refusing to draw or mix more than a well holds, or to mix more than a tip holds.
 - That the wells end up as if the transfers were made by hand, in order, and that in a run that's cut short each well has had just the start of that.
+- That each new step gets a new number, so that an arm doesn't take it for one that it has made.
 - That every run ends, that a stall which clears costs only time, when work moves to the other arm, and when an arm is given up on.
 - That each entry's fields say what the arm really did, the entries for stalls and stops, the totals, and the exit code.
-- That the log reaches its file, with the right times, even after a signal.
+- That the log reaches its file, with the right times, even after a signal. That the arms pause if the file is held up, and stop if it's changed or can't be saved.
 
 The tests run generated decks and protocols against a separate model of the deck, with stalls, cancels, and lost or late commands. They check the gap between the arms at every simulated step, and replay each arm's log against the steps that the model saw.
