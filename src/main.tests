@@ -4,8 +4,8 @@ import json
 import sim
 import unix
 import server/scenarios {
-  CommandResult, DiskFault, main_host, read_file, remove_file, run_command, set_disk_fault,
-  start_command, wait, write_file,
+  CommandResult, DiskFault, kill, main_host, power_loss, read_file, remove_file, run_command,
+  set_disk_fault, start_command, wait, write_file,
 }
 import ./helpers { deck }
 
@@ -382,5 +382,31 @@ test "a stall that clears while the program is paused costs only time" with scen
     main_host().pause(10m)
     expect process.wait_for_exit(1h) == 0
     expect process.stdout() == "transfers: 1 done, 0 interrupted, 0 not started\n"
+  })
+}
+
+const dye_deck = """
+  trough 1 dye
+  plate 2 assay 8x12
+  tips 3 200uL 1-96
+  waste 4
+
+  """
+
+test "after a kill or a power cut, the log names a well that was partly filled" with scenarios {
+  with_tool(() => {
+    write_file(
+      "p",
+      dye_deck + """
+        transfer 100uL from dye to assay:A1
+        transfer 1mL from dye to assay:A2
+        transfer 100uL from dye to assay:A3
+        """,
+    )
+    _ = start_command("run p --log log")
+    wait(18s)
+    if each(false, true) { power_loss() } else { kill() }
+    log = read_file("log") else panic("there's a log")
+    expect log.contains("assay:A1") and log.contains("assay:A2") and not log.contains("assay:A3")
   })
 }
