@@ -6,7 +6,6 @@
 - **What does the log say of a transfer that couldn't be made?** It still appears once, as `interrupted` or `not_started`.
 - **Does dispensing really touch nothing?** It's taken to be done from above, so one tip gives a reagent to wells of different samples. If the instrument dips its tip, rule 2 needs a new tip for each of those wells.
 - **Should a well have a capacity?** SPEC.md gives none, so `50mL` typed for `50uL` is accepted. To refuse it, a protocol would have to say how much its wells hold.
-- **Should the log show a transfer that's under way?** It's logged once, when it ends, so after a kill or a power cut nothing names a well that was partly filled. An entry at its start would, but it would then be in the log twice.
 - **Should a changed log end the run?** It does, since the audit trail can't be trusted after that. The run could instead finish, and fail only at the end.
 
 ## Rules that must always hold
@@ -17,6 +16,7 @@
 5. Every transfer in my protocol is in the log exactly once, and the log says truly what became of it.
 6. Every well ends up as it would have if one arm had made my transfers in the order that I wrote them.
 7. The arms never wait for each other forever, and a stall that clears costs only time.
+8. However a run ends, even by a power cut, the saved log names every well that an arm drew from or dispensed into.
 
 ## Other rules
 - An arm holds both columns while it moves between them, and the arms can't pass each other. They park three columns past the ends of the deck.
@@ -31,9 +31,10 @@
 - An arm that doesn't answer within 10 s counts as stalled, and its step is asked for again each second. It's given up on only when a try that began after the stall limit has failed.
 - Transfers wait with a stalled arm if it has begun to take their tip. Its others move to the other arm, if that can reach their wells, the rack and the chute.
 - If an arm that's been given up on blocks the other, that one drops the rest of its tip's transfers and goes on to what it can reach. But if it has liquid in its tip, or can't reach the chute, it stops.
-- A transfer counts as begun once its arm has the tip and has made those before it. So an `interrupted` one may have moved nothing.
+- A transfer counts as begun once its arm has the tip and has made those before it. So one that's `interrupted`, or has only its `pipetting` entry, may have moved nothing.
+- An arm that has begun a transfer waits where it is until its `pipetting` entry is on disk, with every entry before it. If a signal comes first, or the entry can't be saved, the transfer is `interrupted` with nothing drawn.
 - If any of a tip's transfers isn't made, neither is anything that waits for that tip.
-- Ctrl-C, SIGTERM and SIGHUP stop each arm after its current step. The log is completed, and the program then ends by that signal. A second Ctrl-C doesn't hurry that, unless the program is stuck printing to a pager or on a dead mount, when it kills it. After any kill, a power cut or a stop that takes over 30 s, the log has no `run ended`, and lacks the transfers that hadn't ended or been saved.
+- Ctrl-C, SIGTERM and SIGHUP stop each arm after its current step. The log is completed, and the program then ends by that signal. A second Ctrl-C doesn't hurry that, unless the program is stuck printing to a pager or on a dead mount, when it kills it. After any kill, a power cut or a stop that takes over 30 s, the log has no `run ended`, and lacks the `transfer` entries of those that hadn't ended or been saved. A power cut may also leave its last lines torn.
 - If the log can't be saved, the arms stop in the same way, and the remaining entries go only to standard error. That includes finding, at the next entry, that something else has moved, removed or written to the file. Reading or copying it does no harm.
 - If a write to the log has taken over 10 s, as when another program has it locked, the arms pause until it's saved, however long that takes.
 - The log's times are real ones, whatever `--speed` is.

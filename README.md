@@ -33,7 +33,10 @@ Volumes are in nL, uL or mL. A mix is done in the destination, after the last pi
 | `run started`, `run ended` | how many transfers there are, and how they ended |
 | `tip taken`, `tip discarded` | `arm`, `slot` |
 | `arm stalled`, `arm resumed`, `arm stopped` | `arm`, and the `step` that it stalled in or the `reason` that it stopped |
+| `pipetting` | `arm`, `slot`, `from`, `to` |
 | `transfer` | `transfer` (its number), `outcome`, `from`, `to`, `requested_nl`, `planned_arm`. If it was begun: `arm`, `slot`, `started`, `dispensed_nl`, `pieces`, `largest_piece_nl`, `mix_cycles` |
+
+A transfer that's begun gets one `pipetting` entry, which is safely on disk before the arm draws any of it. So after a kill or a power cut, look for an arm's last `pipetting` entry. If no `transfer` entry of that arm follows it, its two wells are in doubt.
 
 An `outcome` is `done`, `interrupted` or `not_started`. An interrupted transfer also has `in_tip_nl`. Its amounts are those that the arm confirmed, so they leave out a step that it stalled in and never finished.
 

@@ -248,6 +248,7 @@ fn Arm.make_transfer(edit self, transfer: Transfer, ticket: Ticket) {
   claim has_noted_entries(old @shift, @shift)
 
   started = Clock.now()
+  audit.transfer_begun(transfer, @side, ticket.slot)
   var halt: Halt? = none
   @pipette(transfer) catch e { halt = e }
 
@@ -292,6 +293,7 @@ fn Arm.pipette(edit self, transfer: Transfer) {
   claim never uses Arms except [Arm.travel, Arm.aspirate, Arm.dispense, Arm.mix]
 
   @progress = Progress {}
+  wait_until_saved()
   while @progress.dispensed < transfer.volume {
     invariant @progress.dispensed == 0 or has_arrived(@side, transfer.destination.column)
 
@@ -305,6 +307,12 @@ fn Arm.pipette(edit self, transfer: Transfer) {
 
   mix = transfer.mix else return
   while @progress.mix_cycles < mix.cycles { @mix(transfer.destination, mix.volume) }
+}
+
+// Waits until every entry so far is on the disk, where it would outlast a power cut.
+fn wait_until_saved() {
+  size = Unsaved.log_size()
+  wait(backlog.changed, () => Unsaved.has_saved(size))
 }
 
 // How much the arm has said that it dispensed.

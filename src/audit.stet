@@ -48,11 +48,24 @@ pub fn arm_stopped(arm: Side, reason: Str) {
   logging.error("arm stopped", [("arm", "{arm.name}"), ("reason", "{reason}")])
 }
 
+pub fn transfer_begun(transfer: Transfer, arm: Side, slot: Slot) {
+  logging.log(
+    :info,
+    "pipetting",
+    [
+      ("arm", "{arm.name}"),
+      ("from", "{transfer.source.name}"),
+      ("to", "{transfer.destination.name}"),
+    ],
+    [("slot", slot)],
+  )
+}
+
 pub spec fn is_logged(number: Int) -> Bool {
   any transfer_ended(transfer, _, _) returned _ { transfer.number == number }
 }
 
-// This is the only entry that names a transfer. It has no attempt if no arm began it.
+// This is the only entry with a transfer's number. It has no attempt if no arm began it.
 pub fn transfer_ended(transfer: Transfer, planned_arm: Side, attempt: Attempt?) {
   (level, outcome) = describe_outcome(attempt)
   var fields: List<(LogLine, LogLine)> = [

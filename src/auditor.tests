@@ -25,6 +25,9 @@ pub fn expect_true_log(protocol: Protocol, lines: [Text]) {
     }
   }
 
+  expect lines.count(line => line.contains(": pipetting "))
+    == entries.count(entry => field(entry, "outcome") != "not_started")
+
   totals = ["done", "interrupted", "not_started"].map(
     outcome => "{outcome}={entries.count(entry => field(entry, "outcome") == outcome)}"
   )
@@ -34,6 +37,7 @@ pub fn expect_true_log(protocol: Protocol, lines: [Text]) {
   for side in Side.all {
     own = lines.filter(line => field(line, "arm") == side.name)
     expect_true_account(protocol, side, own)
+    expect_transfers_announced(own)
     expect_stalls_to_end(own)
   }
 }
@@ -94,6 +98,17 @@ fn expect_true_transfer(transfer: Transfer, entry: Str, edit actions: List<Step>
   for _ in 0..number(entry, "mix_cycles") {
     mix = transfer.mix else panic("a mix was logged that wasn't asked for")
     expect actions.pop() == :mix(transfer.destination, mix.volume)
+  }
+}
+
+// Each transfer that an arm begins has one `pipetting` entry, before its own.
+fn expect_transfers_announced(lines: [Text]) {
+  entries = lines.filter(line => line.contains(": pipetting ") or line.contains(": transfer "))
+  for pair in entries.chunks(2) {
+    [begun, ended] = pair else panic("a transfer lacks one of its two entries")
+    expect begun.starts_with("info: pipetting ") and field(begun, "transfer") is none
+    expect ended.contains(": transfer ")
+    for name in ["slot", "from", "to"] { expect field(begun, name) == field(ended, name) }
   }
 }
 

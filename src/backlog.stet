@@ -4,9 +4,24 @@ import tasks
 // How long the arms may go on during one write.
 const max_lag = 10s
 
-pub type Backlog { lines: Text = "", is_closed: Bool = false, write_began: MonotonicTime? = none }
+pub type Backlog {
+  lines: Text = "",
+  is_closed: Bool = false,
+  write_began: MonotonicTime? = none,
+  bytes_sent: Int = 0,   // To the file, by all the writes that have begun.
+  bytes_saved: Int = 0,  // By those that have ended.
+}
 
-pub shared port Unsaved = Backlog { add, close, has_news, begin_write, end_write, is_behind }
+pub shared port Unsaved = Backlog {
+  add,
+  close,
+  has_news,
+  begin_write,
+  end_write,
+  is_behind,
+  log_size,
+  has_saved,
+}
 
 pub const changed = tasks.Notify.new()
 
@@ -28,14 +43,21 @@ fn Backlog.has_news(self) -> Bool { @is_closed or not @lines.is_empty() }
 fn Backlog.begin_write(edit self, now: MonotonicTime) -> Text? {
   if @lines.is_empty() { return none }
   @write_began = now
+  @bytes_sent += @lines.size
   replace(edit @lines, "")
 }
 
 fn Backlog.end_write(edit self) {
   @write_began = none
+  @bytes_saved = @bytes_sent
   changed.wake_all()
 }
 
 fn Backlog.is_behind(self, now: MonotonicTime) -> Bool {
   @write_began is some(began) and now - began > max_lag
 }
+
+// How long the log will be once every entry so far is saved.
+fn Backlog.log_size(self) -> Int { @bytes_sent + @lines.size }
+
+fn Backlog.has_saved(self, size: Int) -> Bool { size <= @bytes_saved }

@@ -1,4 +1,4 @@
-// A run whose log is saved to a file. A third task does that, so the arms seldom wait for the disk.
+// A run whose log is saved to a file. A third task does that, so that no arm is stuck in a write.
 import io
 import system
 import tasks

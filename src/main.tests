@@ -4,8 +4,8 @@ import json
 import sim
 import unix
 import server/scenarios {
-  CommandResult, DiskFault, kill, main_host, power_loss, read_file, remove_file, run_command,
-  set_disk_fault, start_command, wait, write_file,
+  CommandResult, DiskFault, HostProcess, kill, main_host, power_loss, read_file, remove_file,
+  run_command, set_disk_fault, start_command, wait, write_file,
 }
 import ./helpers { deck }
 
@@ -133,14 +133,18 @@ test "the file has every entry, with its fields and the time that it was made" w
     expect entries.map(entry => (entry.msg, (entry.time - began).seconds())) == [
       ("run started", 0),
       ("tip taken", 3),
+      ("pipetting", 3),
       ("arm stalled", 5),
       ("arm resumed", 8),
       ("transfer", 11),
       ("tip discarded", 12),
       ("run ended", 14),
     ]
-    expect lines[4].contains(`"from":"buffer","to":"assay:A1","planned_arm":"left","arm":"left",`)
-    expect lines[4].ends_with(
+    expect lines[2].ends_with(
+      `"level":"info","msg":"pipetting","arm":"left","from":"buffer","to":"assay:A1","slot":2}`
+    )
+    expect lines[5].contains(`"from":"buffer","to":"assay:A1","planned_arm":"left","arm":"left",`)
+    expect lines[5].ends_with(
       `"transfer":1,"requested_nl":5000,"dispensed_nl":5000,"pieces":1,`
         + `"largest_piece_nl":5000,"mix_cycles":0,"slot":2}`
     )
@@ -408,5 +412,67 @@ test "after a kill or a power cut, the log names a well that was partly filled" 
     if each(false, true) { power_loss() } else { kill() }
     log = read_file("log") else panic("there's a log")
     expect log.contains("assay:A1") and log.contains("assay:A2") and not log.contains("assay:A3")
+  })
+}
+
+const two_fills = dye_deck + """
+  transfer 100uL from dye to assay:A1
+  transfer 100uL from dye to assay:A2
+  """
+
+// The entry for that transfer, as it was shown on standard error.
+fn shown_entry(process: HostProcess, number: Int) -> Text {
+  shown = process.stderr()
+  entry = shown.lines().first_where(line => line.contains(" transfer={number} "))
+  "{entry else panic("the transfer is logged")}"
+}
+
+test "an arm draws nothing of a transfer whose start can't be saved" with scenarios {
+  fault = each(DiskFault.full, DiskFault.error)
+  with_tool(() => {
+    write_file("p", two_fills)
+    process = start_command("run p --log log")
+    wait(5s)  // The arm is partway through the first transfer.
+    set_disk_fault(fault)
+    expect process.wait_for_exit(20s) == 3
+    expect shown_entry(process, 1).contains(`outcome="done"`)
+    expect shown_entry(process, 2).contains(" dispensed_nl=0 in_tip_nl=0 pieces=0 ")
+  })
+}
+
+test "a signal stops an arm that's waiting to draw, and it has drawn nothing" with scenarios {
+  with_tool(() => {
+    write_file("p", two_fills)
+    process = start_command("run p --log log")
+    wait(5s)
+    hold_up_log(:lock, () => {
+      wait(1m)
+      process.signal(:term)
+      wait(1s)
+      expect shown_entry(process, 2).contains(" dispensed_nl=0 in_tip_nl=0 pieces=0 ")
+    })
+
+    expect process.wait_for_exit(5s) == 143
+    expect logged_outcomes(2) == ["done", "interrupted"]
+  })
+}
+
+test "an arm pauses in the midst of a transfer if the other's entry is held up" with scenarios {
+  with_tool(() => {
+    write_file(
+      "p",
+      deck + """
+        transfer 2mL from buffer to assay:A1
+        transfer 2mL from dye to standards:A1 mix 60 x 50uL
+        """,
+    )
+    process = start_command("run p --log log")
+    wait(20s)
+    hold_up_log(:lock, () => {
+      wait(10m)  // Either transfer takes under three minutes.
+      expect process.stderr().count(" transfer=") == 1
+    })
+
+    expect process.wait_for_exit(1h) == 0
   })
 }

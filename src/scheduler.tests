@@ -264,7 +264,7 @@ test "the other arm takes over at once, and not only when a stalled one is given
 test "a tip that a jammed arm still holds isn't logged as discarded" {
   // Seven moves, the tip, two moves, a draw, a move, a dispense and four moves come first.
   _ = run_with_jam(["5uL from buffer to assay:A1"], Jam { side: :left, point: :at_step(18) })
-  expect Log.lines[3..] == [
+  expect Log.lines[4..] == [
     `warn: arm stalled arm="left" step="discard the tip"`,
     `error: arm stopped arm="left" reason="stalled_too_long"`,
     `info: run ended done=1 interrupted=0 not_started=0`,
@@ -279,11 +279,12 @@ test "the log has each tip change, stall and transfer" {
     tries: 1,
   })
 
-  started = field(Log.lines[4], "started") else panic("the transfer has its start")
+  started = field(Log.lines[5], "started") else panic("the transfer has its start")
   expect started.starts_with("2027-03-01T09:00:02.4")  // Seven moves, and taking the tip.
   expect Log.lines == [
     `info: run started transfers=1`,
     `info: tip taken arm="left" slot=2`,
+    `info: pipetting arm="left" from="buffer" to="assay:A1" slot=2`,
     `warn: arm stalled arm="left" step="aspirate 83.334uL from buffer"`,
     `info: arm resumed arm="left"`,
     `info: transfer outcome="done" from="buffer" to="assay:A1" planned_arm="left" arm="left" `
