@@ -476,3 +476,14 @@ test "an arm pauses in the midst of a transfer if the other's entry is held up" 
     expect process.wait_for_exit(1h) == 0
   })
 }
+
+test "a dispense that never finished is logged as unconfirmed" with scenarios {
+  with_tool(() => {
+    write_file("p", dye_deck + "transfer 150uL from dye to assay:A1")
+    expect outcome("run p --stall left:7 --stall-limit 5s").0 == 1
+    log = read_file("log") else panic("there's a log")
+    expect log.contains(`"step":"dispense 150uL into assay:A1"`)
+    expect log.contains(`"dispensed_nl":0,"in_tip_nl":150000,`)
+    expect log.contains(`"unconfirmed":"dispense"`) and log.contains(`"unconfirmed_nl":150000`)
+  })
+}
