@@ -38,6 +38,7 @@ pub fn expect_true_log(protocol: Protocol, lines: [Text]) {
     own = lines.filter(line => field(line, "arm") == side.name)
     expect_true_account(protocol, side, own)
     expect_transfers_announced(own)
+    expect_true_doubts(side, own)
     expect_stalls_to_end(own)
   }
 }
@@ -110,6 +111,43 @@ fn expect_transfers_announced(lines: [Text]) {
     expect ended.contains(": transfer ")
     for name in ["slot", "from", "to"] { expect field(begun, name) == field(ended, name) }
   }
+}
+
+// A step that uses a well, as the log calls it, and its volume.
+fn pipetting_of(step: Step) -> (Text, Int)? {
+  match step {
+    :aspirate(_, volume) => ("aspirate", volume)
+    :dispense(_, volume) => ("dispense", volume)
+    :mix(_, volume) => ("mix", volume)
+    else => none
+  }
+}
+
+fn doubt_in(entry: Str) -> (Text, Int)? {
+  expect (field(entry, "unconfirmed") is none) == (field(entry, "unconfirmed_nl") is none)
+  (try field(entry, "unconfirmed"), number(entry, "unconfirmed_nl"))
+}
+
+// If an arm was left partway through using a well, its last transfer says so. No other entry does.
+fn expect_true_doubts(side: Side, lines: [Text]) {
+  last = lines.find_last_where(line => line.contains(": transfer "))
+  unfinished = if Bench.unfinished_pipetting(side) is some(step) { pipetting_of(step) } else { none }
+  for at, line in lines { expect doubt_in(line) == if at == last { unfinished } else { none } }
+}
+
+// Even if commands and answers were lost, each use of a well is counted or is logged as in doubt.
+pub fn expect_no_false_certainty(side: Side, lines: [Text]) {
+  entries = lines.filter(line => line.contains(": transfer ") and field(line, "arm") == side.name)
+  counted = entries.sum(entry => {
+    is_holding = field(entry, "in_tip_nl") is some(in_tip) and in_tip != "0"
+    2 * number(entry, "pieces") + number(entry, "mix_cycles") + if is_holding { 1 } else { 0 }
+  })
+
+  var steps = Bench.actions_of(side)
+  if Bench.unfinished_pipetting(side) is some(step) { steps.push(step) }
+  uncounted = copy steps.filter_map(pipetting_of)[counted..]
+  doubts = entries.filter_map(entry => doubt_in(entry))
+  expect doubts.size <= 1 and doubts.first_items(uncounted.size) == uncounted
 }
 
 // A stalled arm does nothing until it resumes, and a stopped one does nothing more.

@@ -20,7 +20,7 @@ type Hand {
   column: Int,
   entering: Int,
   tip: Tip? = none,
-  is_busy: Bool = false,
+  unfinished: Step? = none,  // A draw, dispense or mix that it's partway through.
   steps: Int = 0,
   actions: List<Step> = [],
 }
@@ -48,6 +48,7 @@ pub shared port Bench = Model {
   is_parked,
   well_histories,
   actions_of,
+  unfinished_pipetting,
   overlap_count,
 }
 
@@ -78,13 +79,15 @@ fn Model.well_histories(self) -> Histories { @histories }
 // The steps that an arm has finished, apart from its moves.
 fn Model.actions_of(self, side: Side) -> List<Step> { @hands[Int(side)].actions }
 
+fn Model.unfinished_pipetting(self, side: Side) -> Step? { @hands[Int(side)].unfinished }
+
 // How many times one arm began to pipette while the other was pipetting.
 fn Model.overlap_count(self) -> Int { @overlaps }
 
 fn Model.start(edit self, side: Side, number: Int, step: Step) {
   if number <= @hands[Int(side)].steps { return }
   expect number == @hands[Int(side)].steps + 1
-  is_other_busy = @hands[1 - Int(side)].is_busy
+  is_other_busy = @hands[1 - Int(side)].unfinished is not none
   edit hand = @hands[Int(side)]
   match step {
     :move(column) => {
@@ -93,7 +96,7 @@ fn Model.start(edit self, side: Side, number: Int, step: Step) {
     }
     :aspirate(well, _) | :dispense(well, _) | :mix(well, _) => {
       expect hand.column == well.column
-      hand.is_busy = true
+      hand.unfinished = step
       if is_other_busy { @overlaps += 1 }
     }
     :take_tip(_) => expect hand.column == @protocol.deck.rack.column
@@ -138,7 +141,7 @@ fn Model.finish(edit self, side: Side, number: Int, step: Step) -> Bool {
   }
 
   if step is not :move(_) { hand.actions.push(step) }
-  hand.is_busy = false
+  hand.unfinished = none
   hand.steps = number
   @hands[Int(side)] = hand
   true

@@ -1,7 +1,7 @@
 import sim
 import system { FakeLog }
 import tasks
-import ./auditor { expect_true_log, field }
+import ./auditor { expect_no_false_certainty, expect_true_log, field }
 import ./backlog { Backlog, Unsaved }
 import ./bench { Bench, FakeArms, Jam, Model, by_hand, expect_start_of_run_by_hand, total_given }
 import ./helpers { Recipe, protocol_of }
@@ -85,6 +85,20 @@ test "if an arm stalls for good, the run ends, and the log has each transfer onc
     expect_true_ending(:right, right)
     expect_start_of_run_by_hand(protocol)
     expect_true_log(protocol, Log.lines)
+  }
+}
+
+test "whichever command or answer is lost, no amount that's in doubt is logged as certain" {
+  protocol =
+    protocol_of(["150uL from buffer to assay:A1 mix 2 x 50uL", "5uL from dye to standards:A1"])
+  plan = Plan.new(protocol)
+  with Bench = Model.new(protocol) {
+    with Arms = FakeArms {} {
+      // An arm is given up on at its first failed try, whether or not it made the step.
+      _ = simulate(() => run(plan, Patience { ..patience, limit: 0s }))
+    }
+
+    for side in Side.all { expect_no_false_certainty(side, Log.lines) }
   }
 }
 
