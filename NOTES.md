@@ -17,6 +17,7 @@
 6. Every well ends up as it would have if one arm had made my transfers in the order that I wrote them.
 7. The arms never wait for each other forever, and a stall that clears costs only time.
 8. However a run ends, even by a power cut, the saved log names every well that an arm drew from or dispensed into.
+9. An interrupted transfer's entry never presents an amount as certain when it isn't.
 
 ## Other rules
 - An arm holds both columns while it moves between them, and the arms can't pass each other. They park three columns past the ends of the deck.

@@ -38,7 +38,7 @@ Volumes are in nL, uL or mL. A mix is done in the destination, after the last pi
 
 A transfer that's begun gets one `pipetting` entry, which is safely on disk before the arm draws any of it. So after a kill or a power cut, look for an arm's last `pipetting` entry. If no `transfer` entry of that arm follows it, its two wells are in doubt.
 
-An `outcome` is `done`, `interrupted` or `not_started`. An interrupted transfer also has `in_tip_nl`. Its amounts are those that the arm confirmed, so they leave out a step that it stalled in and never finished.
+An `outcome` is `done`, `interrupted` or `not_started`. An interrupted transfer also has `in_tip_nl`. Its amounts are those that the arm confirmed. If the arm was given up on, or the run was stopped, while it was stalled in a step that moves liquid, the entry also has `unconfirmed`, which is `aspirate`, `dispense` or `mix`, and that step's volume as `unconfirmed_nl`. The arm may have made none, some or all of that step.
 
 ## What's proved
 **The arms keep apart.**

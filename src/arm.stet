@@ -417,9 +417,11 @@ fn Arm.perform(edit self, step: Step) {
 
   wait_for_log()
   if not @try_step(step) {
+    @progress.unconfirmed = step
     @announce(:stalled)
     audit.arm_stalled(@side, step)
     @retry_step(step)
+    @progress.unconfirmed = none
     @announce(:working)
     audit.arm_resumed(@side)
   }

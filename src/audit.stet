@@ -3,6 +3,7 @@ import logging
 import ./instrument { Step }
 import ./protocol { Slot, Transfer }
 import ./rail { Side }
+import ./volumes { Volume }
 
 // What an arm has confirmed of a transfer so far. Volumes are in nanolitres.
 pub data Progress {
@@ -11,6 +12,7 @@ pub data Progress {
   pieces: Int = 0,
   largest_piece: Int = 0,
   mix_cycles: Int = 0,
+  unconfirmed: Step? = none,  // It was asked for this too, and may have made any part of it.
 }
 
 pub data Attempt { arm: Side, slot: Slot, started: Moment, progress: Progress, is_done: Bool }
@@ -87,6 +89,10 @@ pub fn transfer_ended(transfer: Transfer, planned_arm: Side, attempt: Attempt?) 
     numbers.push(("largest_piece_nl", progress.largest_piece))
     numbers.push(("mix_cycles", progress.mix_cycles))
     numbers.push(("slot", slot))
+    if progress.unconfirmed is some(step) and describe_pipetting(step) is some((name, volume)) {
+      fields.push(("unconfirmed", "{name}"))
+      numbers.push(("unconfirmed_nl", volume))
+    }
   }
 
   logging.log(level, "transfer", fields, numbers)
@@ -95,4 +101,14 @@ pub fn transfer_ended(transfer: Transfer, planned_arm: Side, attempt: Attempt?) 
 fn describe_outcome(attempt: Attempt?) -> (logging.Level, Str) {
   made = attempt else return (:warn, "not_started")
   if made.is_done { (:info, "done") } else { (:error, "interrupted") }
+}
+
+// This is none for a step that moves no liquid, since that leaves no amount in doubt.
+fn describe_pipetting(step: Step) -> (Str, Volume)? {
+  match step {
+    :aspirate(_, volume) => ("aspirate", volume)
+    :dispense(_, volume) => ("dispense", volume)
+    :mix(_, volume) => ("mix", volume)
+    :move(_) | :take_tip(_) | :discard_tip => none
+  }
 }

@@ -131,8 +131,15 @@ fn doubt_in(entry: Str) -> (Text, Int)? {
 // If an arm was left partway through using a well, its last transfer says so. No other entry does.
 fn expect_true_doubts(side: Side, lines: [Text]) {
   last = lines.find_last_where(line => line.contains(": transfer "))
-  unfinished = if Bench.unfinished_pipetting(side) is some(step) { pipetting_of(step) } else { none }
-  for at, line in lines { expect doubt_in(line) == if at == last { unfinished } else { none } }
+  unfinished = if Bench.unfinished_pipetting(side) is some(step) {
+    pipetting_of(step)
+  } else {
+    none
+  }
+
+  for at, line in lines {
+    expect doubt_in(line) == if at == last { unfinished } else { none }
+  }
 }
 
 // Even if commands and answers were lost, each use of a well is counted or is logged as in doubt.

@@ -477,6 +477,23 @@ test "an arm pauses in the midst of a transfer if the other's entry is held up" 
   })
 }
 
+test "a step that was never asked for isn't logged as unconfirmed" with scenarios {
+  with_tool(() => {
+    write_file("p", dye_deck + "transfer 1uL from dye to assay:A1 mix 600 x 1uL")
+    process = start_command("run p --log log --stall left:20-21")
+    wait(15s)
+    hold_up_log(:lock, () => {
+      wait(1m)  // The stall has cleared, and the arm has paused for the log between two mixes.
+      process.signal(:term)
+      wait(1s)
+    })
+
+    expect process.wait_for_exit(5s) == 143
+    expect process.stderr().contains("arm resumed") and logged_outcomes(1) == ["interrupted"]
+    expect not process.stderr().contains("unconfirmed")
+  })
+}
+
 test "a dispense that never finished is logged as unconfirmed" with scenarios {
   with_tool(() => {
     write_file("p", dye_deck + "transfer 150uL from dye to assay:A1")
@@ -485,5 +502,19 @@ test "a dispense that never finished is logged as unconfirmed" with scenarios {
     expect log.contains(`"step":"dispense 150uL into assay:A1"`)
     expect log.contains(`"dispensed_nl":0,"in_tip_nl":150000,`)
     expect log.contains(`"unconfirmed":"dispense"`) and log.contains(`"unconfirmed_nl":150000`)
+  })
+}
+
+test "a mix that never finished is logged as unconfirmed" with scenarios {
+  with_tool(() => {
+    write_file("p", dye_deck + "transfer 150uL from dye to assay:A1 mix 600 x 100uL")
+    process = start_command("run p --log log --speed 100 --stall left:200 --stall-limit 5s")
+    expect process.wait_for_exit(1m) == 1
+    expect process.stdout()
+      == "the left arm stopped: it was stalled for too long\n"
+        + "transfers: 0 done, 1 interrupted, 0 not started\n"
+    entry = shown_entry(process, 1)
+    expect entry.contains(" dispensed_nl=150000 in_tip_nl=0 ")
+    expect entry.contains(` unconfirmed="mix" `) and entry.ends_with(" unconfirmed_nl=100000")
   })
 }
