@@ -1,12 +1,7 @@
 # Notes
 
 ## Open questions
-- **Is a pool of two samples one sample?** SPEC.md doesn't say, so the safer reading holds. A protocol may dispense two samples into one well, since dispensing touches nothing, but it's refused if it then mixes that well or draws from it.
-- **Which instrument?** SPEC.md names none, so `run` drives simulated arms.
-- **What does the log say of a transfer that couldn't be made?** It still appears once, as `interrupted` or `not_started`.
-- **Does dispensing really touch nothing?** It's taken to be done from above, so one tip gives a reagent to wells of different samples. If the instrument dips its tip, rule 2 needs a new tip for each of those wells.
-- **Should a well have a capacity?** SPEC.md gives none, so `50mL` typed for `50uL` is accepted. To refuse it, a protocol would have to say how much its wells hold.
-- **Should a changed log end the run?** It does, since the audit trail can't be trusted after that. The run could instead finish, and fail only at the end.
+There are none.
 
 ## Rules that must always hold
 1. The arms are never in the same column or in neighboring ones, even while one is moving or stalled.
@@ -18,15 +13,19 @@
 7. The arms never wait for each other forever, and a stall that clears costs only time.
 8. However a run ends, even by a power cut, the saved log names every well that an arm drew from or dispensed into.
 9. An interrupted transfer's entry never presents an amount as certain when it isn't.
+10. No well ever holds more than the capacity that I gave it, whichever arm gets there first.
 
 ## Other rules
+- The arms are simulated. They dispense from above, which touches nothing, so one tip may give a reagent to wells of different samples.
+- A pool of two samples isn't one sample. A protocol may dispense two samples into one well, but it's refused if it then mixes that well or draws from it.
 - An arm holds both columns while it moves between them, and the arms can't pass each other. They park three columns past the ends of the deck.
 - The deck has one tip rack and one waste chute. A protocol that needs more tips than the rack has is refused before anything moves.
 - Neighboring transfers from one source share a tip, until one of them mixes. One arm makes them all.
 - Transfers may run out of order if they share no well, or only draw from the same one. No time between them is promised.
 - A well keeps its sample even after it's emptied. A sample that's diluted or given reagent is still the same sample.
 - A transfer is split into as few pieces as will do, which differ by at most 1 nL.
-- A protocol is refused if it draws or mixes more than a `plate` well holds by then, or mixes more than a tip holds. Troughs and sample wells are taken to have enough, and no well is checked for overflowing.
+- A protocol is refused if it draws or mixes more than a `plate` well holds by then, or mixes more than a tip holds. Troughs and sample wells are taken to have enough.
+- If a `plate` line gives a capacity, the transfers are followed in the order written, and the protocol is refused at the first that would take one of its wells past that. Exactly full is fine. Drawing from a well makes room for later transfers, and doesn't excuse an earlier one. No other well is checked for overflowing.
 - Lines end in LF or CR LF. A comment with any other kind of line break in it is refused, since it could hide a transfer.
 - Columns, slots, mix cycles and wells in a row go up to 65,535, and rows from A to Z.
 - An arm that doesn't answer within 10 s counts as stalled, and its step is asked for again each second. It's given up on only when a try that began after the stall limit has failed.
@@ -34,8 +33,10 @@
 - If an arm that's been given up on blocks the other, that one drops the rest of its tip's transfers and goes on to what it can reach. But if it has liquid in its tip, or can't reach the chute, it stops.
 - A transfer counts as begun once its arm has the tip and has made those before it. So one that's `interrupted`, or has only its `pipetting` entry, may have moved nothing.
 - An arm that has begun a transfer waits where it is until its `pipetting` entry is on disk, with every entry before it. If a signal comes first, or the entry can't be saved, the transfer is `interrupted` with nothing drawn.
+- A transfer that wasn't made is still logged once, as `interrupted` or `not_started`.
 - If any of a tip's transfers isn't made, neither is anything that waits for that tip.
 - Ctrl-C, SIGTERM and SIGHUP stop each arm after its current step. The log is completed, and the program then ends by that signal. A second Ctrl-C doesn't hurry that, unless the program is stuck printing to a pager or on a dead mount, when it kills it. After any kill, a power cut or a stop that takes over 30 s, the log has no `run ended`, and lacks the `transfer` entries of those that hadn't ended or been saved. A power cut may also leave its last lines torn.
-- If the log can't be saved, the arms stop in the same way, and the remaining entries go only to standard error. That includes finding, at the next entry, that something else has moved, removed or written to the file. Reading or copying it does no harm.
+- If the log can't be saved, the arms stop in the same way, and the remaining entries go only to standard error.
+- A changed log ends the run in that way too, at the first entry after something else has moved, removed or written to the file. Reading or copying it does no harm.
 - If a write to the log has taken over 10 s, as when another program has it locked, the arms pause until it's saved, however long that takes.
 - The log's times are real ones, whatever `--speed` is.
