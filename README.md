@@ -14,16 +14,16 @@ The exit code is 0 if every transfer was made, 1 if some weren't, 2 if the comma
 ## Protocols
 The deck comes first, with one thing in each column, and then the transfers. `#` starts a comment.
 
-    samples 4 serum 8x12    # column, name, shape. Each well has a different sample.
-    plate 9 assay 8x12      # This starts empty.
+    samples 4 serum 8x12      # column, name, shape. Each well has a different sample.
+    plate 9 assay 8x12 360uL  # This starts empty. What each well holds may be left out.
     trough 11 dye
-    tips 6 200uL 1-40,49-96 # column, capacity, and the slots that have a tip
+    tips 6 200uL 1-40,49-96   # column, capacity, and the slots that have a tip
     waste 7
 
     transfer 2.5uL from serum:A1 to assay:A1
     transfer 250uL from dye to assay:A1 mix 3 x 150uL
 
-Volumes are in nL, uL or mL. A mix is done in the destination, after the last piece.
+Volumes are in nL, uL or mL. A mix is done in the destination, after the last piece. A protocol is refused at the first transfer that would take a well past its plate's capacity.
 
 ## The audit log
 `--log` names a new file, which gets a line of JSON for each entry, with its `time` in UTC. The entries also go to standard error. Read or copy the file during a run if you like, but don't move or edit it, since that stops the run.

@@ -1,12 +1,12 @@
 # A Bradford assay: four sera in duplicate, beside a standard curve of albumin.
 
 samples 1 serum 8x12
-plate 2 assay 8x12
+plate 2 assay 8x12 360uL
 trough 4 dye
 tips 6 200uL 1-96
 waste 7
 trough 9 water
-plate 11 curve 8x12
+plate 11 curve 8x12 360uL
 samples 12 albumin 1x1
 
 # Each serum goes into two wells, with one tip.

@@ -518,3 +518,88 @@ test "a mix that never finished is logged as unconfirmed" with scenarios {
     expect entry.contains(` unconfirmed="mix" `) and entry.ends_with(" unconfirmed_nl=100000")
   })
 }
+
+const limited_deck = dye_deck.replace("8x12", "8x12 360uL")
+
+test "a well may be filled exactly, and again once it's been drawn from" with scenarios {
+  expected = """
+    tip 1, left arm
+      1. 360uL from dye to assay:A1 in 2 pieces
+    tip 2, right arm, after tip 1
+      2. 60uL from assay:A1 to assay:A2
+    tip 3, right arm, after tip 1, 2
+      3. 60uL from dye to assay:A1
+      4. 300uL from dye to assay:A2 in 2 pieces, mix 2 x 200uL
+    4 transfers, using 3 of 96 tips
+
+    """
+  with_tool(() => {
+    write_file(
+      "p",
+      limited_deck + """
+        transfer 360uL from dye to assay:A1
+        transfer 60uL from assay:A1 to assay:A2
+        transfer 60uL from dye to assay:A1
+        transfer 300uL from dye to assay:A2 mix 2 x 200uL
+        """,
+    )
+    expect run_command("plan p") == CommandResult { stdout: expected }
+  })
+}
+
+test "an overflow is refused at its line, even if a later transfer would undo it" with scenarios {
+  with_tool(() => {
+    write_file(
+      "p",
+      limited_deck + """
+        transfer 200uL from dye to assay:A1
+        transfer 200uL from dye to assay:A2
+        transfer 160.001uL from dye to assay:A1
+        transfer 100uL from assay:A1 to assay:A3
+        """,
+    )
+    expect run_command("plan p")
+      == refusal("p:7: assay:A1 would hold 360.001uL, and its capacity is 360uL")
+  })
+}
+
+test "each plate has its own capacity or none, and samples have none" with scenarios {
+  with_tool(() => {
+    write_file(
+      "p",
+      limited_deck + """
+        plate 5 deep 8x12 2mL
+        plate 6 bulk 1x1
+        transfer 50mL from dye to bulk:A1
+        transfer 2mL from bulk:A1 to deep:A1
+        transfer 361uL from deep:A1 to assay:B7
+        """,
+    )
+    expect run_command("plan p")
+      == refusal("p:9: assay:B7 would hold 361uL, and its capacity is 360uL")
+    write_file(
+      "p",
+      limited_deck + """
+        samples 5 serum 8x12 360uL
+        transfer 5uL from serum:A1 to assay:A1
+        """,
+    )
+    expect run_command("plan p")
+      == refusal("p:5: expected samples COLUMN NAME SHAPE, as in: samples 4 serum 8x12")
+  })
+}
+
+test "a run that would overflow makes no log, so the mended protocol can use its name"
+    with scenarios {
+  with_tool(() => {
+    write_file("typo", limited_deck + "transfer 50mL from dye to assay:A1")
+    expect run_command("run typo --log log --speed 100")
+      == refusal("typo:5: assay:A1 would hold 50000uL, and its capacity is 360uL")
+    expect read_file("log") is none
+
+    write_file("meant", limited_deck + "transfer 50uL from dye to assay:A1")
+    ran = run_command("run meant --log log --speed 100")
+    expect (ran.exit_code, ran.stdout) == (0, "transfers: 1 done, 0 interrupted, 0 not started\n")
+    expect ran.stderr.contains("info: pipetting ")
+  })
+}

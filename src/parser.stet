@@ -49,7 +49,7 @@ table usage(keyword: Str) -> Str {
   "tips"     => "tips COLUMN CAPACITY SLOTS, as in: tips 6 200uL 1-96"
   "waste"    => "waste COLUMN, as in: waste 7"
   "samples"  => "samples COLUMN NAME SHAPE, as in: samples 4 serum 8x12"
-  "plate"    => "plate COLUMN NAME SHAPE, as in: plate 9 assay 8x12"
+  "plate"    => "plate COLUMN NAME SHAPE [CAPACITY], as in: plate 9 assay 8x12 360uL"
   "trough"   => "trough COLUMN NAME, as in: trough 11 dye"
   "transfer" => "transfer VOLUME from WELL to WELL, and then perhaps: mix CYCLES x VOLUME"
   else       => "tips, waste, samples, plate, trough or transfer"
@@ -61,7 +61,9 @@ fn Parser.read_statement(edit self, words: [Str]) {
     ["tips", column, capacity, slots] => @add_rack(column, capacity, slots)
     ["waste", column] => @add_waste(column)
     ["samples", column, name, shape] => @add_container(:samples, column, name, @grid(shape))
-    ["plate", column, name, shape] => @add_container(:plate, column, name, @grid(shape))
+    ["plate", column, name, shape] => @add_container(:plate(none), column, name, @grid(shape))
+    ["plate", column, name, shape, capacity] =>
+      @add_container(:plate(@volume(capacity)), column, name, @grid(shape))
     ["trough", column, name] => @add_container(:trough, column, name, none)
     ["transfer", volume, "from", source, "to", destination] =>
       @add_transfer(volume, source, destination, none)

@@ -20,7 +20,7 @@ test "a protocol is read" {
         number: 1,
         line: 7,
         source: Well { name: "serum:H12", column: 4, labware: :samples },
-        destination: Well { name: "assay:B3", column: 9, labware: :plate },
+        destination: Well { name: "assay:B3", column: 9, labware: :plate(none) },
         volume: 2500,
         mix: Mix { cycles: 3, volume: 2000 },
       },
@@ -46,6 +46,17 @@ test refusal {
   "plate 1 p 96"     => "96 isn't a shape, such as 8x12"
   "plate 1 p 27x2"   => "a plate's rows are A to Z, so it can't have 27"
   "trough 1 a:b"     => "a:b isn't a name, which has only a to z, A to Z, digits, - and _"
+}
+
+test "only a plate may have a capacity, which has to be a volume" {
+  protocol = parse(deck + "plate 1 deep 8x12 2mL\ntransfer 1uL from dye to deep:H12")
+  expect protocol.transfers[0].destination.labware == :plate(2_000_000)
+
+  expect refusal("samples 1 s 8x12 360uL").starts_with("expected samples COLUMN NAME SHAPE,")
+  expect refusal("trough 1 t 360uL").starts_with("expected trough COLUMN NAME,")
+  expect refusal("plate 1 p 8x12 360 uL").starts_with("expected plate COLUMN NAME SHAPE [CAPACITY]")
+  capacity = each("360", "0uL", "-1uL", "0.5nL")
+  expect refusal("plate 1 p 8x12 {capacity}").starts_with("{capacity} isn't a volume")
 }
 
 fn refusal_on_deck(line: Str) -> Text { refusal(deck + line) }

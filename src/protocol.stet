@@ -6,7 +6,8 @@ pub type Column = Count
 pub type Slot = Count
 
 // A sample plate starts with a different sample in each well, and any other plate starts empty.
-pub type Labware = samples | plate | trough
+// `capacity` is how much each well holds, if the protocol says.
+pub type Labware = samples | plate(capacity: Volume?) | trough
 
 // A well has only one spelling, such as serum:A1, so two are the same well if they're equal.
 pub data Well { name: Text, column: Column, labware: Labware }

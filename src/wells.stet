@@ -1,4 +1,5 @@
-// Follows what each well holds through a protocol, and refuses a transfer that no tip can make.
+// Follows what each well holds through a protocol, and refuses a transfer that can't safely be
+// made.
 //
 // A tip is lowered into a well to draw from it or to mix it. It dispenses from above, which touches
 // nothing.
@@ -69,7 +70,7 @@ fn contents_of(changed: Map<Well, Contents>, well: Well) -> Contents {
   if changed.get(well) is some(contents) { return contents }
   match well.labware {
     :samples => Contents { samples: :one(well.name), nanolitres: none }
-    :plate => Contents { samples: :no_sample, nanolitres: 0 }
+    :plate(_) => Contents { samples: :no_sample, nanolitres: 0 }
     :trough => Contents { samples: :no_sample, nanolitres: none }
   }
 }
@@ -132,9 +133,20 @@ fn move_volume(transfer: Transfer, edit source: Int?, edit destination: Int?) {
   }
 
   if edit destination is some(held) {
-    held = held.checked_add(transfer.volume)
-      else fail mistake(transfer, "{transfer.destination.name} would hold too much to count")
+    held = held.checked_add(transfer.volume) else fail overflow(transfer, "too much to count")
+    if transfer.destination.labware is :plate(some(capacity)) and held > capacity {
+      fail overflow(transfer, volumes.format(held))
+    }
   }
+}
+
+fn overflow(transfer: Transfer, amount: Str) -> Mistake {
+  var message = "{transfer.destination.name} would hold {amount}"
+  if transfer.destination.labware is :plate(some(capacity)) {
+    message.add(", and its capacity is {volumes.format(capacity)}")
+  }
+
+  mistake(transfer, message)
 }
 
 fn check_mix(transfer: Transfer, in_well: Int?, capacity: Volume) {

@@ -1,4 +1,5 @@
-import ./helpers { protocol_of }
+import ./helpers { deck, protocol_of }
+import ./parser
 
 fn verdict(transfers: [Str]) -> Text {
   protocol = protocol_of(transfers)
@@ -51,4 +52,51 @@ test "a mix has to fit the tip and the well" {
 test "a well's total can't overflow" {
   expect verdict(["{Int.max_value()}nL from dye to assay:A1", "1nL from dye to assay:A1"])
     == "assay:A1 would hold too much to count"
+}
+
+test "a total that's too much to count is past any capacity" {
+  protocol = parser.parse(
+    deck + """
+      plate 4 small 1x1 360uL
+      transfer 1nL from dye to small:A1
+      transfer {Int.max_value()}nL from dye to small:A1
+      """
+  )
+  expect check(protocol) fails Mistake {
+    line: 11,
+    message: "small:A1 would hold too much to count, and its capacity is 360uL",
+  }
+}
+
+table Vessel | well: Str  | limit: Int? {
+  trough     | "dye"      | none
+  unlimited  | "assay:A1" | none
+  first      | "small:A1" | 6
+  second     | "small:A2" | 6
+  deep       | "deep:A1"  | 9
+}
+
+type Drops = Int where 1 <= it <= 7
+
+test "a protocol is refused at the first transfer that overfills a well, and only then" (
+  pours: List<(Vessel, Vessel, Drops)>,
+) {
+  var text = deck + "plate 4 small 1x2 6uL\nplate 7 deep 1x1 9uL\n"
+  var levels = List.filled(Vessel.all.size, 0), first: Mistake? = none
+  for (wanted, to, drops) in pours {
+    from = if levels[Int(wanted)] >= drops { wanted } else { Vessel.trough }
+    if from == to { continue }
+    text.add("transfer {drops}uL from {from.well} to {to.well}\n")
+    levels[Int(from)] -= drops
+    levels[Int(to)] += drops
+    if first is none and to.limit is some(limit) and levels[Int(to)] > limit {
+      message = "{to.well} would hold {levels[Int(to)]}uL, and its capacity is {limit}uL"
+      first = Mistake { line: text.count("\n"), message }
+    }
+  }
+
+  protocol = parser.parse(text)
+  var refusal: Mistake? = none
+  check(protocol) catch e { refusal = e }
+  expect refusal == first
 }
