@@ -97,6 +97,10 @@ fn Model.start(edit self, side: Side, number: Int, step: Step) {
     :aspirate(well, _) | :dispense(well, _) | :mix(well, _) => {
       expect hand.column == well.column
       hand.unfinished = step
+      if step is :dispense(_, volume) and well.labware is :plate(some(capacity)) {
+        expect level(@histories, well.name) + volume <= capacity
+      }
+
       if is_other_busy { @overlaps += 1 }
     }
     :take_tip(_) => expect hand.column == @protocol.deck.rack.column
@@ -215,6 +219,13 @@ fn Event.is_part_of(self, whole: Event) -> Bool {
 pub fn total_given(histories: Histories, well: Str) -> Int {
   history: List<Event> = histories.get(well) else []
   history.sum(event => if event is :given(_, _, _, amount) { amount } else { 0 })
+}
+
+// How much is in a well that started empty. A draw counts only once it's finished.
+fn level(histories: Histories, well: Str) -> Int {
+  history: List<Event> = histories.get(well) else []
+  total_given(histories, well)
+    - history.sum(event => if event is :taken(amount) { amount } else { 0 })
 }
 
 // What the wells would have been through if someone had made each transfer by hand, in order.

@@ -33,20 +33,22 @@ pub table Place | well: Str {
 
 type Microlitres = Int where 1 <= it <= 250
 type Order = Int where 0 <= it < 720
+type Capacity = Int where 150 <= it <= 400  // In microlitres.
 type Spacing = Int where 1 <= it <= 2
 
 pub data Wish { from: Place, to: Place, volume: Microlitres, mixes: Bool }
 type Wishes = List<Wish> where it.size <= 12
-pub data Recipe { order: Order, spacing: Spacing, wishes: Wishes }
+pub data Recipe { order: Order, spacing: Spacing, capacity: Capacity?, wishes: Wishes }
 
 // Lays the deck out in any order, and keeps each transfer that the protocol's checks accept.
 pub fn Recipe.protocol(self) -> Protocol {
+  limit = if @capacity is some(capacity) { " {capacity}uL" } else { "" }
   var items: List<Text> = [
     "tips @ 100uL 3,5-20",
     "waste @",
     "samples @ serum 1x2",
-    "plate @ assay 1x2",
-    "plate @ standards 1x1",
+    "plate @ assay 1x2{limit}",
+    "plate @ standards 1x1{limit}",
     "trough @ dye",
   ]
   var text = "", order: Int = @order

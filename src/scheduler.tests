@@ -4,7 +4,7 @@ import tasks
 import ./auditor { expect_no_false_certainty, expect_true_log, field }
 import ./backlog { Backlog, Unsaved }
 import ./bench { Bench, FakeArms, Jam, Model, by_hand, expect_start_of_run_by_hand, total_given }
-import ./helpers { Recipe, protocol_of }
+import ./helpers { Recipe, deck, protocol_of }
 import ./instrument { Arms }
 import ./parser
 import ./protocol { Protocol }
@@ -234,6 +234,28 @@ test "whichever step an arm stalls in for good, the wells and the log are right 
   side = each(Side.all)
   (halts, _) = run_with_jam(interlocked, Jam { side, point: :at_step(each(1..=70)) })
   expect (if side is :left { halts.0 } else { halts.1 }) == :stalled_too_long
+}
+
+test "a full well isn't refilled until it's been drawn from, whichever arm is held up" {
+  protocol = parser.parse(
+    deck + """
+      plate 7 small 1x1 150uL
+      transfer 150uL from dye to small:A1
+      transfer 150uL from small:A1 to assay:A1
+      transfer 150uL from stock:A1 to small:A1
+      """
+  )
+  plan = Plan.new(protocol)
+  expect plan.jobs[1].arm != plan.jobs[2].arm
+
+  tries: Int? = each(20, none)
+  jam = Jam { side: each(Side.all), point: :at_step(each(1..=60)), tries }
+  with Bench = Model.new(protocol, [jam]) {
+    with Arms = FakeArms {} {
+      summary = run(plan, patience)  // The bench fails the test at a dispense that doesn't fit.
+      expect tries is none or summary.totals.done == 3
+    }
+  }
 }
 
 test "an arm that's blocked for good with liquid in its tip keeps it" {
