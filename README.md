@@ -52,13 +52,15 @@ An `outcome` is `done`, `interrupted` or `not_started`. An interrupted transfer 
 
 **Volumes.**
 - Each piece fits the tip. The pieces that the arm confirms never add up to more than was asked for. If the transfer is done, they add up to exactly that, and it has been mixed as often as was asked.
+- In a protocol that's accepted, no well goes past its capacity when the transfers are made in the order written.
 
 **Order.**
 - A tip's transfers are made in order. They aren't handed out until all the earlier work on their wells is done, except where both only draw from a well. Work counts as done only if every one of its transfers was made, so that holds in a run that's cut short too.
 
 **The log.**
 - Whether a run finishes, stalls or is canceled, every transfer is logged. One that no arm began is logged once, and one is logged as not started only if it has no other entry.
-- Each transfer belongs to exactly one tip, and each tip's work is handed out at most once. An arm logs each transfer that it begins once, and as done only if it was. The entry is made from that arm, its slot and the volume that it confirmed.
+- Each transfer belongs to exactly one tip, and each tip's work is handed out at most once. An arm logs each transfer that it begins once, and as done only if it was. The entry is made from that arm, its slot, the volume that it confirmed, and the step, if any, that it was asked for and never confirmed.
+- An arm logs `pipetting` once for each transfer that it begins, before that transfer's own entry. It makes no step of the transfer until it's told that the log so far is saved, and a write counts as saved only once it has been synced. Counting which entries those writes held is only tested.
 - A tip is logged as taken or discarded if, and only if, the arm has confirmed that.
 
 **Waiting.**
@@ -76,11 +78,11 @@ An `outcome` is `done`, `interrupted` or `not_started`. An interrupted transfer 
 The program panics if an arm would enter a column that isn't clear, or would finish work that wasn't begun.
 
 ## What's only tested
-- Reading the protocol, accepting a good one, and refusing to draw or mix more than a well holds, or to mix more than a tip holds.
-- That the wells end up as if the transfers were made by hand, in order, and that in a run that's cut short each well has had just the start of that.
+- Reading the protocol, accepting a good one, and refusing to draw or mix more than a well holds, or to mix more than a tip holds. That an overflow is refused at its first line, and a full well isn't.
+- That the wells end up as if the transfers were made by hand, in order, and that in a run that's cut short each well has had just the start of that. That no well overflows when two arms share the work.
 - That each new step gets a new number, so that an arm doesn't take it for one that it has made.
 - That every run ends, that a stall which clears costs only time, when work moves to the other arm, and when an arm is given up on.
 - That each entry's fields say what the arm really did, the entries for stalls and stops, the totals, and the exit code.
-- That the log reaches its file, with the right times, even after a signal. That the arms pause if the file is held up, and stop if it's changed or can't be saved.
+- That the log reaches its file, with the right times, even after a signal. That a power cut at any step would leave each well that was used in the log. That the arms pause if the file is held up, and stop if it's changed or can't be saved.
 
 The tests run generated decks and protocols against a separate model of the deck, with stalls, cancels, and lost or late commands. They check the gap between the arms at every simulated step, and replay each arm's log against the steps that the model saw.

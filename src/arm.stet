@@ -87,6 +87,7 @@ pub fn work(side: Side, plan: Plan, patience: Patience) -> Shift {
   claim Arm.make_jobs.calls.size == 1
   claim never uses Arms except [Arm.make_jobs]
   claim never uses audit.transfer_ended except [Arm.make_transfer]
+  claim never uses audit.transfer_begun except [Arm.make_transfer]
   claim never uses Jobs.finish except [Arm.make_job]
   claim never uses audit.tip_taken except [Arm.take_tip]
   claim never uses audit.tip_discarded except [Arm.discard_tip]
@@ -229,6 +230,18 @@ fn Arm.make_job(edit self, ticket: Ticket) {
 }
 
 fn Arm.make_transfer(edit self, transfer: Transfer, ticket: Ticket) {
+  // Its start is logged once, and the arm is asked for nothing until that entry is saved.
+  claim audit.transfer_begun.calls.size == 1
+  claim before audit.transfer_begun(logged, side, slot) {
+    logged == transfer and side == old @side and slot == ticket.slot
+  }
+
+  claim before audit.transfer_ended(_, _, _) { audit.transfer_begun returned _ }
+  claim before Arms.perform(_, _, _) {
+    audit.transfer_begun returned _
+      and after audit.transfer_begun returned _ { wait_until_saved returned _ }
+  }
+
   // However the transfer ends, it's logged once, and as done only if it was.
   claim audit.transfer_ended.calls.size == 1
   claim before audit.transfer_ended(logged, _, attempt) {
@@ -242,6 +255,9 @@ fn Arm.make_transfer(edit self, transfer: Transfer, ticket: Ticket) {
       and slot == ticket.slot
       and progress == @progress
   }
+
+  // It has the step that the arm was asked for and never confirmed, if there's one.
+  claim is_unanswered(@progress.unconfirmed)
 
   claim Arm.pipette.calls.size == 1 and succeeds == (Arm.pipette(_, transfer) returned _)
   claim never uses Arms except [Arm.pipette]
@@ -258,6 +274,21 @@ fn Arm.make_transfer(edit self, transfer: Transfer, ticket: Ticket) {
   @shift.attempted.add(transfer.number)
   if halt is some(reason) { fail reason }
   @shift.done += 1
+}
+
+// Whether the arm's latest try was at this step, and failed. For none, it mustn't have failed.
+spec fn is_unanswered(step: Step?) -> Bool {
+  if step is none {
+    Arms.perform never called or last Arms.perform returned :done
+  } else {
+    last Arms.perform(_, _, asked) returned answer and answer != :done and asked == step
+  }
+}
+
+spec fn has_noted_doubt(earlier: Progress, later: Progress, has_succeeded: Bool) -> Bool {
+  if earlier.unconfirmed is none {
+    is_unanswered(later.unconfirmed) and (later.unconfirmed is none or not has_succeeded)
+  }
 }
 
 fn Arm.pipette(edit self, transfer: Transfer) {
@@ -290,12 +321,14 @@ fn Arm.pipette(edit self, transfer: Transfer) {
   claim before Arm.mix(arm, _, _) { arm.progress.dispensed == transfer.volume }
   claim if succeeds { @progress.mix_cycles == (transfer.mix?.cycles else 0) }
   claim if succeeds { @progress.mix_cycles == Arm.mix.calls.size }
+  claim is_unanswered(@progress.unconfirmed)
   claim never uses Arms except [Arm.travel, Arm.aspirate, Arm.dispense, Arm.mix]
 
   @progress = Progress {}
   wait_until_saved()
   while @progress.dispensed < transfer.volume {
     invariant @progress.dispensed == 0 or has_arrived(@side, transfer.destination.column)
+    invariant @progress.dispensed == confirmed_volume()
 
     piece = volumes.next_piece(transfer.volume - @progress.dispensed, @plan.deck.rack.capacity)
     @travel(transfer.source.column)
@@ -306,11 +339,19 @@ fn Arm.pipette(edit self, transfer: Transfer) {
   }
 
   mix = transfer.mix else return
-  while @progress.mix_cycles < mix.cycles { @mix(transfer.destination, mix.volume) }
+  while @progress.mix_cycles < mix.cycles {
+    invariant @progress.dispensed == confirmed_volume()
+
+    @mix(transfer.destination, mix.volume)
+  }
 }
 
 // Waits until every entry so far is on the disk, where it would outlast a power cut.
 fn wait_until_saved() {
+  claim if succeeds {
+    last Unsaved.log_size returned size and Unsaved.has_saved(size) returned true
+  }
+
   size = Unsaved.log_size()
   wait(backlog.changed, () => Unsaved.has_saved(size))
 }
@@ -369,6 +410,7 @@ fn Arm.travel(edit self, goal: Int) {
   // It only moves, and leaves no move half made unless the arm has to stop.
   claim before Arms.perform(_, _, step) { step is :move(_) }
   claim confirmed_volume() == 0
+  claim has_noted_doubt(old @progress, @progress, succeeds)
   claim if succeeds { has_arrived(@side, goal) }
   claim if succeeds or fails :blocked {
     after Track.enter returned _ { Track.finish_move called }
@@ -414,6 +456,7 @@ fn Arm.perform(edit self, step: Step) {
   claim succeeds == (Arms.perform returned :done)
   claim confirmed_volume() == if succeeds and step is :dispense(_, piece) { piece } else { 0 }
   claim @steps_done == old @steps_done + if succeeds { 1 } else { 0 }
+  claim has_noted_doubt(old @progress, @progress, succeeds)
 
   wait_for_log()
   if not @try_step(step) {

@@ -35,6 +35,13 @@ fn run_and_close(plan: Plan, patience: Patience) -> Summary {
 
 // This outlasts a cancel, since the transfers that weren't made still have to be logged.
 fn save_whole_log(path: Path) {
+  // Lines count as saved only once they, and all before them, have been appended.
+  claim before Unsaved.end_write {
+    last Unsaved.begin_write returned some(lines) and last append(_, lines, _) returned _
+  }
+
+  claim before Unsaved.begin_write(_) { append never failed }
+
   tasks.uncanceled(forever, () => {
     var bookmark: io.Bookmark? = none
     while backlog.changed.wait_until(forever, () => Unsaved.has_news()) {
@@ -48,6 +55,11 @@ fn save_whole_log(path: Path) {
 // Fails unless the file is as this run left it, which is empty if there's no bookmark yet. A log
 // that had been removed or saved over would otherwise lose entries with no warning.
 fn append(path: Path, lines: Str, take since: io.Bookmark?) -> io.Bookmark {
+  claim if succeeds { io.Appender.add(_, lines.bytes) returned _ }
+  claim if succeeds {
+    after io.Appender.add returned _ { io.Appender.sync returned _ }
+  }
+
   is_first = since is none
   var log = io.open_appender(path, since)
   is_intact = if is_first { log.size == 0 } else { log.change is :same }

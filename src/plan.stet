@@ -14,6 +14,7 @@ pub type Plan { pub readonly deck: Deck, pub readonly jobs: List<Job> }
   claim @jobs.size <= @deck.rack.full_slots.size  // There's a tip for every job.
   claim are_numbered(transfers_of(@jobs))
   claim wells.keep_samples_apart(transfers_of(@jobs))
+  claim wells.never_overflow(transfers_of(@jobs))
   claim order.is_kept(@jobs.map(job => job.batch), @jobs.map(job => job.waits_for))
 
 pub spec fn transfers_of(jobs: [Job]) -> [Transfer] {

@@ -37,14 +37,39 @@ pub spec fn keep_samples_apart(transfers: [Transfer]) -> Bool {
   }
 }
 
+// How much a well that started empty holds after these transfers.
+spec fn level(well: Well, transfers: [Transfer]) -> Int {
+  last = transfers.last() else return 0
+  gained = if last.destination == well { last.volume } else { 0 }
+  lost = if last.source == well { last.volume } else { 0 }
+  level(well, transfers[..transfers.size - 1]) + gained - lost
+}
+
+// Whether no well is past its capacity at any point, if the transfers are made in order.
+pub spec fn never_overflow(transfers: [Transfer]) -> Bool {
+  every well: Well, made: Int {
+    if 0 <= made <= transfers.size and well.labware is :plate(some(capacity)) {
+      level(well, transfers[..made]) <= capacity
+    }
+  }
+}
+
 pub fn check(protocol: Protocol) {
   claim if succeeds { keep_samples_apart(protocol.transfers) }
+  claim if succeeds { never_overflow(protocol.transfers) }
 
   var changed = Map<Well, Contents>()
   for done, transfer in protocol.transfers {
     invariant every sample: Text, well: Well {
       if has_reached(sample, well, protocol.transfers[..done]) {
         may_hold(contents_of(changed, well).samples, sample)
+      }
+    }
+
+    invariant every well: Well {
+      if well.labware is :plate(_) {
+        contents_of(changed, well).nanolitres is some(held)
+          and level(well, protocol.transfers[..done]) <= held
       }
     }
 
