@@ -10,7 +10,7 @@ shape = f"{len(ROWS)}x{PER_ROW}"
 
 lines = [
     f"samples 1 serum {shape}",
-    f"plate 2 assay {shape}",
+    f"plate 2 assay {shape} 255.001uL",  # Each well ends up exactly full.
     "trough 3 dye",
     "tips 5 100uL 1-65535",
     "waste 6",
@@ -33,6 +33,7 @@ transfers = [entry for entry in entries if entry["msg"] == "transfer"]
 slots = [entry["slot"] for entry in entries if entry["msg"] == "tip taken"]
 
 assert sorted(entry["transfer"] for entry in transfers) == list(range(1, 3 * len(wells) + 1))
+assert sum(entry["msg"] == "pipetting" for entry in entries) == len(transfers)
 assert all(entry["dispensed_nl"] == entry["requested_nl"] for entry in transfers)
 assert all(entry["largest_piece_nl"] <= 100_000 for entry in transfers)
 assert {entry["arm"] for entry in transfers} == {"left", "right"}
