@@ -15,7 +15,7 @@ The exit code is 0 if every transfer was made, 1 if some weren't, 2 if the comma
 The deck comes first, with one thing in each column, and then the transfers. `#` starts a comment.
 
     samples 4 serum 8x12      # column, name, shape. Each well has a different sample.
-    plate 9 assay 8x12 360uL  # This starts empty. What each well holds may be left out.
+    plate 9 assay 8x12 360uL  # This starts empty. Its wells' capacity is optional.
     trough 11 dye
     tips 6 200uL 1-40,49-96   # column, capacity, and the slots that have a tip
     waste 7

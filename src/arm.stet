@@ -285,6 +285,7 @@ spec fn is_unanswered(step: Step?) -> Bool {
   }
 }
 
+// If no step was in doubt, one is now only if its try failed, and then so did the call.
 spec fn has_noted_doubt(earlier: Progress, later: Progress, has_succeeded: Bool) -> Bool {
   if earlier.unconfirmed is none {
     is_unanswered(later.unconfirmed) and (later.unconfirmed is none or not has_succeeded)
