@@ -1,7 +1,7 @@
 # Notes
 
 ## Open questions
-There are none.
+- Should a log be resumed if a power cut left a hole in its last write? Some disks can lose the start of a write and keep its end, which puts an unreadable line before a readable one. That's refused, as you asked, although you also want any log to be enough after a power cut. The program can't tell such a hole from damage to entries that were saved, and guessing could dose a well twice.
 
 ## Rules that must always hold
 1. The arms are never in the same column or in neighboring ones, even while one is moving or stalled.
@@ -14,13 +14,16 @@ There are none.
 8. However a run ends, even by a power cut, the saved log names every well that an arm drew from or dispensed into.
 9. An interrupted transfer's entry never presents an amount as certain when it isn't.
 10. No well ever holds more than the capacity that I gave it, whichever arm gets there first.
+11. However often a run breaks off and is resumed from its latest log, no well gets any part of a transfer twice.
+12. Once nothing is left, every `plate` well that no skipped transfer uses holds just what an unbroken run would have left.
+13. The rules for tips, slots and capacity hold across all those runs together.
 
 ## Other rules
 - The arms are simulated. They dispense from above, which touches nothing, so one tip may give a reagent to wells of different samples.
 - A pool of two samples isn't one sample. A protocol may dispense two samples into one well, but it's refused if it then mixes that well or draws from it.
 - An arm holds both columns while it moves between them, and the arms can't pass each other. They park three columns past the ends of the deck.
-- The deck has one tip rack and one waste chute. A protocol that needs more tips than the rack has is refused before anything moves.
-- Neighboring transfers from one source share a tip, until one of them mixes. One arm makes them all.
+- The deck has one tip rack and one waste chute. A protocol that needs more tips than the rack has is refused before anything moves. When it's resumed, only the transfers and the tips that are left count.
+- Neighboring transfers from one source share a tip, until one of them mixes. One arm makes them all. In a resumed run, they're neighbors if all those between them are done or skipped.
 - Transfers may run out of order if they share no well, or only draw from the same one. No time between them is promised.
 - A well keeps its sample even after it's emptied. A sample that's diluted or given reagent is still the same sample.
 - A transfer is split into as few pieces as will do, which differ by at most 1 nL.
@@ -40,3 +43,9 @@ There are none.
 - A changed log ends the run in that way too, at the first entry after something else has moved, removed or written to the file. Reading or copying it does no harm.
 - If a write to the log has taken over 10 s, as when another program has it locked, the arms pause until it's saved, however long that takes.
 - The log's times are real ones, whatever `--speed` is.
+- In a resumed run, the arms stay parked until all that's carried over from the old log is on disk. A log that has only part of that is refused, and the one before it is then still the latest.
+- Only a transfer that an earlier run began counts as left to finish. It has `earlier_nl` even if that's 0, and one that was never begun has none.
+- A transfer that lacks no volume still gets a tip for its mix, and its source isn't visited.
+- When an old log is checked, a transfer must wait for each earlier one that shares a well with it, unless both only draw from it. Sharing a tip doesn't count.
+- A `pipetting` entry has no number, so it's taken to be for the first transfer between its wells that the log hasn't yet accounted for.
+- A line of an old log is unreadable if it isn't JSON with a `msg`, and an unknown `msg` is passed over. A log is also refused if an entry lacks a field, if it has a second `run started` or a second `transfer` entry for one transfer, or if it shows more dispensed than was requested.
