@@ -313,13 +313,13 @@ fn Arm.pipette(edit self, transfer: Transfer) {
     well == transfer.destination and piece == arm.progress.in_tip
   }
 
-  // The pieces add up to exactly the volume that was asked for, and never to more.
-  claim @progress.dispensed + @progress.in_tip <= transfer.volume
-  claim if succeeds { @progress.dispensed == transfer.volume }
+  // The pieces add up to exactly the volume that the transfer lacks, and never to more.
+  claim @progress.dispensed + @progress.in_tip <= transfer.lacking()
+  claim if succeeds { @progress.dispensed == transfer.lacking() }
   claim @progress.dispensed == confirmed_volume()
 
   // It's mixed as often as was asked, after the last piece.
-  claim before Arm.mix(arm, _, _) { arm.progress.dispensed == transfer.volume }
+  claim before Arm.mix(arm, _, _) { arm.progress.dispensed == transfer.lacking() }
   claim if succeeds { @progress.mix_cycles == (transfer.mix?.cycles else 0) }
   claim if succeeds { @progress.mix_cycles == Arm.mix.calls.size }
   claim is_unanswered(@progress.unconfirmed)
@@ -327,11 +327,11 @@ fn Arm.pipette(edit self, transfer: Transfer) {
 
   @progress = Progress {}
   wait_until_saved()
-  while @progress.dispensed < transfer.volume {
+  while @progress.dispensed < transfer.lacking() {
     invariant @progress.dispensed == 0 or has_arrived(@side, transfer.destination.column)
     invariant @progress.dispensed == confirmed_volume()
 
-    piece = volumes.next_piece(transfer.volume - @progress.dispensed, @plan.deck.rack.capacity)
+    piece = volumes.next_piece(transfer.lacking() - @progress.dispensed, @plan.deck.rack.capacity)
     @travel(transfer.source.column)
     @wait_for_access(transfer.destination.column)
     @aspirate(transfer.source, piece)
@@ -340,6 +340,7 @@ fn Arm.pipette(edit self, transfer: Transfer) {
   }
 
   mix = transfer.mix else return
+  if transfer.lacking() == 0 { @travel(transfer.destination.column) }
   while @progress.mix_cycles < mix.cycles {
     invariant @progress.dispensed == confirmed_volume()
 

@@ -1,7 +1,7 @@
 // Protocols for the other tests.
 import ./parser
 import ./plan { Plan }
-import ./protocol { Protocol }
+import ./protocol { Protocol, Standing }
 
 // Each side of the rack and the chute has samples, a plate and a trough.
 pub const deck = """
@@ -19,6 +19,13 @@ pub const deck = """
 // Puts the transfers on that deck. Each is written without its first word.
 pub fn protocol_of(transfers: [Str]) -> Protocol {
   parser.parse(deck + transfers.map(transfer => "transfer {transfer}\n").join(""))
+}
+
+// The same, for transfers that earlier runs have been at.
+pub fn protocol_after(transfers: [(Str, Standing)]) -> Protocol {
+  var protocol = protocol_of(transfers.map(((transfer, _)) => transfer))
+  for at, (_, standing) in transfers { protocol.transfers[at].standing = standing }
+  protocol
 }
 
 // Generated protocols have few wells, so that transfers often depend on each other.

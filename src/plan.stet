@@ -10,30 +10,36 @@ import ./wells
 pub data Job { batch: Batch, arm: Side, waits_for: List<Int>, span: Span }
 
 // Only a protocol that has passed every check becomes a Plan.
-pub type Plan { pub readonly deck: Deck, pub readonly jobs: List<Job> }
+pub type Plan {
+  pub readonly deck: Deck,
+  pub readonly transfers: List<Transfer>,  // The whole protocol's.
+  pub readonly jobs: List<Job>,
+}
+  claim transfers_of(@jobs) == @transfers.filter(transfer => transfer.is_left())
   claim @jobs.size <= @deck.rack.full_slots.size  // There's a tip for every job.
-  claim are_numbered(transfers_of(@jobs))
-  claim wells.keep_samples_apart(transfers_of(@jobs))
-  claim wells.never_overflow(transfers_of(@jobs))
+  claim are_numbered(@transfers)
+  claim wells.keep_samples_apart(@transfers)
+  claim wells.never_overflow(@transfers)
   claim order.is_kept(@jobs.map(job => job.batch), @jobs.map(job => job.waits_for))
 
 pub spec fn transfers_of(jobs: [Job]) -> [Transfer] {
   jobs.map(job => job.batch).flat_map(batch => batch.transfers)
 }
 
-pub fn Plan.new(protocol: Protocol) -> Plan {
+pub fn Plan.new(take protocol: Protocol) -> Plan {
   proved require are_numbered(protocol.transfers)
 
-  // Each batch is exactly one job, so each transfer is in exactly one.
+  // Each batch is exactly one job, so each transfer that's left is in exactly one.
   claim if succeeds {
-    result.jobs.map(job => job.batch) == batches.group(protocol.transfers)
+    result.jobs.map(job => job.batch)
+      == batches.group((old protocol).transfers.filter(transfer => transfer.is_left()))
   }
 
-  claim if succeeds { transfers_of(result.jobs) == protocol.transfers }
-  claim if succeeds { identical(result.deck, protocol.deck) }
+  claim if succeeds { result.transfers == (old protocol).transfers }
+  claim if succeeds { identical(result.deck, (old protocol).deck) }
 
   wells.check(protocol)
-  grouped = batches.group(protocol.transfers)
+  grouped = batches.group(protocol.transfers.filter(transfer => transfer.is_left()))
   rack = protocol.deck.rack
   if grouped.size > rack.full_slots.size {
     needed = grouped.size.with_noun("tip", "tips")
@@ -50,9 +56,10 @@ pub fn Plan.new(protocol: Protocol) -> Plan {
     span: span_of(grouped[at]),
   })
 
-  Plan { deck: protocol.deck, jobs }
+  Plan { deck: protocol.deck, transfers: protocol.transfers, jobs }
 }
 
+// How many transfers are left to make.
 pub fn Plan.transfer_count(self) -> Int { @jobs.sum(job => job.batch.transfers.size) }
 
 // Each job's transfers are numbered on from those of the jobs before it.
@@ -73,7 +80,7 @@ pub proof fn Plan.one_sample_for_each_tip(self, job: Int, i: Int, j: Int, a: Tex
   require 0 <= job < @jobs.size
 
   spec own = @jobs[job].batch.transfers
-  spec all = transfers_of(@jobs)
+  spec all = @transfers
 
   require 0 <= i <= j < own.size
 
@@ -118,6 +125,6 @@ fn assign_arms(grouped: [Batch], capacity: Volume) -> List<Side> {
 // An estimate of a batch's work, in which changing the tip counts as one stroke of the plunger.
 fn strokes(batch: Batch, capacity: Volume) -> F64 {
   1.0 + batch.transfers.sum(transfer => {
-    F64(volumes.piece_count(transfer.volume, capacity)) + F64(transfer.mix?.cycles else 0)
+    F64(volumes.piece_count(transfer.lacking(), capacity)) + F64(transfer.mix?.cycles else 0)
   })
 }

@@ -1,4 +1,4 @@
-import ./helpers { protocol_of }
+import ./helpers { protocol_after, protocol_of }
 
 fn jobs_of(transfers: [Str]) -> List<Job> { Plan.new(protocol_of(transfers)).jobs }
 
@@ -46,4 +46,34 @@ test "a protocol is refused if the rack would run out" {
 
 test "a protocol is refused if a tip would touch two samples" {
   expect jobs_of(["5uL from serum:A1 to serum:A2 mix 1 x 1uL"]) fails Mistake { line: 9, .. }
+}
+
+test "the transfers that are left keep their numbers, and share tips as if there were no others" {
+  jobs = Plan.new(protocol_after([
+    ("5uL from buffer to assay:A1", :done),
+    ("5uL from dye to assay:A1", :unfinished(2000)),
+    ("5uL from serum:A1 to assay:A2", :skipped),
+    ("5uL from dye to assay:A3", :not_begun),
+    ("5uL from buffer to assay:A3", :not_begun),
+  ])).jobs
+  expect jobs.map(job => job.batch.transfers.map(transfer => transfer.number)) == [[2, 4], [5]]
+  expect jobs.map(job => job.waits_for) == [[], [0]]
+}
+
+test "work is shared by the volume that's still lacking" {
+  jobs = Plan.new(protocol_after([
+    ("500uL from serum:A1 to assay:A1", :unfinished(400_000)),
+    ("5uL from serum:A2 to assay:A2", :not_begun),
+    ("5uL from serum:A3 to assay:A3", :not_begun),
+    ("5uL from serum:A4 to assay:A4", :not_begun),
+  ])).jobs
+  expect jobs.map(job => job.arm) == [:left, :left, :right, :right]
+}
+
+test "what's left is checked with the samples that earlier runs moved" {
+  protocol = protocol_after([
+    ("5uL from serum:A1 to assay:A1", :done),
+    ("5uL from serum:A2 to assay:A1 mix 1 x 1uL", :not_begun),
+  ])
+  expect Plan.new(protocol) fails Mistake { line: 10, .. }
 }

@@ -1,5 +1,5 @@
 // What a scientist asks for: a deck's layout, and a list of transfers.
-import ./volumes { Volume }
+import ./volumes { Amount, Volume }
 
 pub type Count = Int where 1 <= it <= 65_535
 pub type Column = Count
@@ -14,6 +14,9 @@ pub data Well { name: Text, column: Column, labware: Labware }
 
 pub data Mix { cycles: Count, volume: Volume }
 
+// What earlier runs made of a transfer. An unfinished one has the total that they dispensed.
+pub type Standing = not_begun | unfinished(Amount) | done | skipped
+
 pub data Transfer {
   number: Int,  // Its place in the protocol, from 1.
   line: Int,
@@ -21,6 +24,14 @@ pub data Transfer {
   destination: Well,
   volume: Volume,
   mix: Mix?,  // This is done in the destination, after the last piece.
+  standing: Standing = :not_begun,
+} where if standing is :unfinished(dispensed) { dispensed <= volume } else { true }
+
+pub fn Transfer.is_left(self) -> Bool { @standing is :not_begun | :unfinished(_) }
+
+// How much of a transfer that's left has still to be dispensed.
+pub fn Transfer.lacking(self) -> Amount {
+  if @standing is :unfinished(dispensed) { @volume - dispensed } else { @volume }
 }
 
 // The log tells transfers apart by their numbers.

@@ -26,7 +26,8 @@ pub fn describe_plan(planned: Plan) -> Text {
 }
 
 fn describe_transfer(transfer: Transfer, capacity: Volume) -> Text {
-  Transfer { number, volume, source, destination, .. } = transfer
+  Transfer { number, source, destination, .. } = transfer
+  volume = transfer.lacking()
   var text = "{number}. {volumes.format(volume)} from {source.name} to {destination.name}"
   pieces = volumes.piece_count(volume, capacity)
   if pieces > 1 { text.add(" in {pieces} pieces") }

@@ -4,7 +4,7 @@ import tasks
 import ./auditor { expect_no_false_certainty, expect_true_log, field }
 import ./backlog { Backlog, Unsaved }
 import ./bench { Bench, FakeArms, Jam, Model, by_hand, expect_start_of_run_by_hand, total_given }
-import ./helpers { Recipe, deck, protocol_of }
+import ./helpers { Recipe, deck, protocol_after, protocol_of }
 import ./instrument { Arms }
 import ./parser
 import ./protocol { Protocol }
@@ -329,4 +329,16 @@ test "the log has each tip change, stall and transfer" {
     `info: tip discarded arm="left" slot=2`,
     `info: run ended done=1 interrupted=0 not_started=0`,
   ]
+}
+
+test "an unfinished transfer gets what it lacks, perhaps nothing, and then its whole mix" {
+  (earlier, steps) =
+    each((100_000, "aspirate 50uL from buffer, dispense 50uL into assay:A1, "), (150_000, ""))
+  protocol = protocol_after([("150uL from buffer to assay:A1 mix 2 x 9uL", :unfinished(earlier))])
+  with Bench = Model.new(protocol) {
+    expect run_on_bench(protocol) == (none, none)
+    actions = Bench.actions_of(:left) + Bench.actions_of(:right)
+    expect actions.map(step => step.describe()).join(", ")
+      == "take the tip in slot 2, {steps}mix 9uL in assay:A1, mix 9uL in assay:A1, discard the tip"
+  }
 }

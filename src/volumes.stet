@@ -1,6 +1,7 @@
 // Volumes of liquid, and how one that's too large for a tip is split.
 
 pub type Volume = Int where it >= 1  // In nanolitres.
+pub type Amount = Int where it >= 0  // The same, where there may be none.
 
 // With these places, a Decimal's units are nanolitres.
 type Microlitres = Decimal(3)
@@ -23,7 +24,7 @@ pub fn format(nanolitres: Int) -> Text {
 }
 
 // The fewest tipfuls that hold the volume.
-pub fn piece_count(volume: Volume, capacity: Volume) -> Int { volume.ceil_div(capacity) }
+pub fn piece_count(volume: Amount, capacity: Volume) -> Int { volume.ceil_div(capacity) }
 
 // How much of what's left of a transfer to move next. The pieces are nearly equal, since a tiny
 // last one would be pipetted poorly.
