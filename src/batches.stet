@@ -23,6 +23,8 @@ pub fn group(transfers: [Transfer]) -> List<Batch> {
   batches
 }
 
+pub fn of_one(transfer: Transfer) -> Batch { Batch { transfers: [transfer] } }
+
 fn first_batch(transfers: [Transfer]) -> Batch {
   require not transfers.is_empty()
   claim result.transfers.size <= transfers.size

@@ -1,0 +1,51 @@
+// Follows what earlier runs made of each transfer, and works out which can't safely be made now.
+import ./batches
+import ./order
+import ./protocol { Standing, Transfer }
+
+pub type History {
+  pub readonly transfers: [Transfer],
+  pub readonly standings: List<Standing>,  // One for each transfer.
+  waits: List<List<Int>>,
+}
+
+// A transfer was begun before this one, which it has to wait for, was done.
+pub data OutOfOrder { awaited: Int }
+
+pub fn History.new(transfers: [Transfer]) -> History {
+  History {
+    transfers,
+    standings: List.filled(transfers.size, Standing.not_begun),
+    waits: order.find_waits(transfers.map(batches.of_one)),
+  }
+}
+
+// Notes how far an arm got with a transfer that it began.
+pub fn History.advance(edit self, at: Int, standing: Standing) {
+  require @standings[at] != :done
+
+  for earlier in @waits[at] {
+    if @standings[earlier] != :done { fail OutOfOrder { awaited: earlier } }
+  }
+
+  @standings[at] = standing
+}
+
+// The transfers as they stand now. One that has to wait for a skipped one is skipped too.
+pub fn History.outcome(self) -> List<Transfer> {
+  var transfers = List<Transfer>(), filled = Set<Text>(), drawn = Set<Text>()
+  for at, transfer in @transfers {
+    source = transfer.source.name
+    destination = transfer.destination.name
+    is_held_up = filled.has(source) or filled.has(destination) or drawn.has(destination)
+    standing: Standing = if is_held_up { :skipped } else { @standings[at] }
+    if standing is :skipped {
+      drawn.add(source)
+      filled.add(destination)
+    }
+
+    transfers.push(Transfer { ..transfer, standing })
+  }
+
+  transfers
+}
