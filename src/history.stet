@@ -1,7 +1,9 @@
 // Follows what earlier runs made of each transfer, and works out which can't safely be made now.
+import json { Json }
 import ./batches
 import ./order
 import ./protocol { Standing, Transfer }
+import ./volumes { Amount }
 
 pub type History {
   pub readonly transfers: [Transfer],
@@ -48,4 +50,20 @@ pub fn History.outcome(self) -> List<Transfer> {
   }
 
   transfers
+}
+
+// What the log says of a transfer that an arm couldn't finish.
+pub data Interruption is Json { dispensed_nl: Amount, in_tip_nl: Amount, unconfirmed: Stroke? }
+
+pub type Stroke = aspirate | dispense | mix
+
+// Returns none if the transfer was given more than its volume.
+pub fn standing_after(transfer: Transfer, interruption: Interruption) -> Standing? {
+  Interruption { dispensed_nl, in_tip_nl, unconfirmed } = interruption
+  if dispensed_nl > transfer.volume { return none }
+
+  // A trough or a sample has more to give, but a plate's well may have had none to spare.
+  is_short = transfer.source.labware is :plate(_) and (in_tip_nl > 0 or unconfirmed == :aspirate)
+  if is_short or unconfirmed is some(:dispense | :mix) { return :skipped }
+  :unfinished(dispensed_nl)
 }

@@ -1,0 +1,137 @@
+// Reads the log of an earlier run, whose entries src/audit.stet wrote, to find what's left to do.
+import json { Json }
+import ./history { History, Interruption, OutOfOrder }
+import ./protocol { Mistake, Protocol, Standing, Transfer }
+import ./volumes
+
+// These have just the fields that a resume needs.
+data Heading is Json { msg: Text }
+data RunStarted is Json { transfers: Int }
+data Wells is Json { from: Text, to: Text }
+data Ending is Json { transfer: Int, outcome: Outcome, from: Text, to: Text, requested_nl: Int }
+type Outcome = done | interrupted | not_started
+
+type Reader {
+  history: History,
+  unclaimed: Map<Wells, Deque<Int>>,  // The transfers that a `pipetting` entry could be for.
+  logged: Set<Int> = Set(),           // Those that have had their `transfer` entry.
+  start: RunStarted? = none,
+  line: Int = 0,
+  first_unreadable: Int? = none,
+}
+
+// Returns the protocol as that run left it. A Mistake's line is the log's.
+pub fn resume(protocol: Protocol, log: [u8]) -> Protocol {
+  var reader = Reader.new(protocol.transfers)
+  for line in log.split('\n') { reader.read_line(line) }
+  if reader.start is none {
+    fail Mistake { line: none, message: `it has no "run started" entry` }
+  }
+
+  Protocol { deck: protocol.deck, transfers: reader.history.outcome() }
+}
+
+fn Reader.new(transfers: [Transfer]) -> Reader {
+  var unclaimed = Map<Wells, Deque<Int>>()
+  for at, transfer in transfers {
+    wells = Wells { from: transfer.source.name, to: transfer.destination.name }
+    unclaimed.get_or_insert(wells, Deque()).push_back(at)
+  }
+
+  Reader { history: History.new(transfers), unclaimed }
+}
+
+fn Reader.read_line(edit self, line: [u8]) {
+  @line += 1
+  heading = json.decode<Heading>(line) catch _ {
+    @first_unreadable = @first_unreadable else @line
+    return
+  }
+
+  // Only the end of a log can have been torn. Anywhere else, a saved entry may have been lost.
+  if @first_unreadable is some(unreadable) {
+    fail Mistake { line: unreadable, message: "this line is unreadable, and a later one isn't" }
+  }
+
+  @read_entry(heading.msg, line) catch json.Error(e) { fail @mistake("this entry is damaged: {e}") }
+}
+
+fn Reader.read_entry(edit self, msg: Str, line: [u8]) {
+  if @start is none and msg != "run started" {
+    fail @mistake(`no "run started" entry comes before this one`)
+  }
+
+  match msg {
+    "run started" => @start_run(json.decode<RunStarted>(line))
+    "pipetting" => @begin_transfer(json.decode<Wells>(line))
+    "transfer" => @end_transfer(json.decode<Ending>(line), line)
+    else => {}
+  }
+}
+
+fn Reader.start_run(edit self, take start: RunStarted) {
+  if @start is not none { fail @mistake("a second run starts here") }
+  if start.transfers != @history.transfers.size {
+    logged = start.transfers.with_noun("transfer", "transfers")
+    fail @mistake("that run had {logged}, and the protocol has {@history.transfers.size}")
+  }
+
+  @start = start
+}
+
+// Transfers between the same two wells are made in order, so this is the first that's still open.
+// It's skipped unless its own entry follows, since the arm may have made any part of it.
+fn Reader.begin_transfer(edit self, wells: Wells) {
+  while @claim_transfer(wells) is some(at) {
+    if not @logged.has(at) { return @advance(at, :skipped) }
+  }
+
+  fail @mistake("the protocol has no transfer left from {wells.from} to {wells.to}")
+}
+
+fn Reader.claim_transfer(edit self, wells: Wells) -> Int? {
+  edit queue = @unclaimed.get(wells) else return none
+  queue.pop_front()
+}
+
+fn Reader.end_transfer(edit self, ending: Ending, line: [u8]) {
+  at = @find(ending.transfer, ending.from, ending.to, ending.requested_nl)
+  if not @logged.add(at) {
+    fail @mistake("transfer {ending.transfer} has an earlier entry")
+  }
+
+  match ending.outcome {
+    :done => @advance(at, :done)
+    :interrupted => {
+      standing = history.standing_after(@history.transfers[at], json.decode<Interruption>(line))
+        else fail @mistake("transfer {ending.transfer} was given more than was requested")
+      @advance(at, standing)
+    }
+    :not_started => {}
+  }
+}
+
+// Returns the index of the transfer that an entry describes, if the protocol agrees with it.
+fn Reader.find(self, number: Int, from: Str, to: Str, requested: Int) -> Int {
+  if not (1 <= number <= @history.transfers.size) {
+    fail @mistake("the protocol has no transfer {number}")
+  }
+
+  Transfer { source, destination, volume, .. } = @history.transfers[number - 1]
+  if from != source.name or to != destination.name or requested != volume {
+    fail @mistake(
+      "transfer {number} was {volumes.format(requested)} from {from} to {to}, and in the protocol "
+        + "it's {volumes.format(volume)} from {source.name} to {destination.name}"
+    )
+  }
+
+  number - 1
+}
+
+fn Reader.advance(edit self, at: Int, standing: Standing) {
+  @history.advance(at, standing) catch OutOfOrder { awaited } {
+    fail @mistake("transfer {at + 1} was begun before transfer {awaited + 1} was done")
+  }
+}
+
+fn Reader.mistake(self, take message: Text) -> Mistake { Mistake { line: @line, message } }

@@ -1,0 +1,102 @@
+import ./helpers { protocol_of }
+import ./logs { done, interrupted, log_of, not_started, pipetting, run_ended, run_started }
+
+fn dilution() -> Protocol {
+  protocol_of([
+    "150uL from dye to assay:A1 mix 2 x 9uL",
+    "150uL from dye to assay:A1",
+    "150uL from assay:A1 to assay:A2",
+    "150uL from serum:A1 to assay:A3",
+  ])
+}
+
+fn transfer(number: Int) -> Transfer { dilution().transfers[number - 1] }
+
+fn standings(entries: [Text]) -> List<Standing> {
+  resume(dilution(), log_of([run_started(4)] + entries)).transfers.map(each => each.standing)
+}
+
+fn made(number: Int) -> List<Text> { [pipetting(transfer(number)), done(transfer(number))] }
+
+test "a transfer is done, left to finish or not begun, as its entry says" {
+  stopped = [pipetting(transfer(2)), interrupted(transfer(2), 75_000), not_started(transfer(3))]
+  expect standings(made(1) + stopped) == [:done, :unfinished(75_000), :not_begun, :not_begun]
+}
+
+test "a pipetting entry by itself skips the first open transfer between its wells" {
+  begun = pipetting(transfer(1))
+  expect standings([begun]) == [:skipped, :skipped, :skipped, :not_begun]
+  expect standings(made(1) + [begun]) == [:done, :skipped, :skipped, :not_begun]
+  expect standings(made(1) + [pipetting(transfer(4)), begun, done(transfer(2))])
+    == [:done, :done, :not_begun, :skipped]
+}
+
+test "an interrupted transfer is skipped if a plate's well is in doubt or short" {
+  (in_tip, unconfirmed, from_plate, from_samples) = each(
+    (0, "", false, false),
+    (1, "", true, false),
+    (0, "aspirate", true, false),
+    (1, "dispense", true, true),
+    (0, "mix", true, true),
+  )
+  stopped = [3, 4].map(number => interrupted(transfer(number), 7, in_tip, unconfirmed))
+  expect standings(made(1) + made(2) + stopped)[2..]
+    == [from_plate, from_samples].map(is_skipped => {
+      if is_skipped { Standing.skipped } else { Standing.unfinished(7) }
+    })
+}
+
+test "a log may be torn anywhere in its last line" {
+  whole = log_of([run_started(4), pipetting(transfer(4))])
+  last = done(transfer(4))
+  ending: [u8] = each([], [0, 0, 0], [0xff, '\n', 0, '\n'])
+  torn = concat([whole, last.bytes[..each(0..last.size)], ending])
+  expect resume(dilution(), torn).transfers[3].standing == :skipped
+  expect resume(dilution(), concat([whole, last])).transfers[3].standing == :done
+}
+
+fn refusal(entries: [Text]) -> Text {
+  _ = resume(dilution(), log_of(entries)) catch Mistake { line, message } {
+    return if line is some(number) { "{number}: {message}" } else { message }
+  }
+
+  "accepted"
+}
+
+test "a log that isn't one run's is refused" {
+  expect refusal([]) == `it has no "run started" entry`
+  expect refusal(["tips 5 100uL 1-96", "7"]) == `it has no "run started" entry`
+  expect refusal(made(1)) == `1: no "run started" entry comes before this one`
+  expect refusal([run_started(4), run_ended, run_started(4)]) == "3: a second run starts here"
+}
+
+test "a damaged log is refused at its first fault" {
+  expect refusal([run_started(4), each("", "\{\"msg", "\{}"), "x", run_ended])
+    == "2: this line is unreadable, and a later one isn't"
+  expect refusal([run_started(4), interrupted(transfer(4), 7).replace("in_tip", "in_top")])
+    .starts_with(`2: this entry is damaged: "in_tip_nl"`)
+  expect refusal([run_started(4), interrupted(transfer(4), 150_001)])
+    == "2: transfer 4 was given more than was requested"
+  expect refusal([run_started(4), done(transfer(4)), not_started(transfer(4))])
+    == "3: transfer 4 has an earlier entry"
+}
+
+test "another protocol's log is refused" {
+  expect refusal([run_started(5)]) == "1: that run had 5 transfers, and the protocol has 4"
+  expect refusal([run_started(4), done(Transfer { ..transfer(4), number: each(0, 5) })])
+    .starts_with("2: the protocol has no transfer ")
+  expect refusal([run_started(4), pipetting(transfer(4)).replace("A3", "B3")])
+    == "2: the protocol has no transfer left from serum:A1 to assay:B3"
+  expect refusal([run_started(4)] + made(4) + [pipetting(transfer(4))])
+    == "4: the protocol has no transfer left from serum:A1 to assay:A3"
+
+  (was, now) = each(("serum:A1", "dye"), ("assay:A3", "assay:A2"), ("150000", "150001"))
+  expect refusal([run_started(4), not_started(transfer(4)).replace(was, now)])
+    .ends_with(", and in the protocol it's 150uL from serum:A1 to assay:A3")
+}
+
+test "a log that shows transfers out of order is refused" {
+  begun = each(pipetting(transfer(3)), done(transfer(3)), interrupted(transfer(3), 0))
+  expect refusal([run_started(4)] + made(1) + [begun, done(transfer(2))])
+    == "4: transfer 3 was begun before transfer 2 was done"
+}
