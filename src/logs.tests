@@ -23,6 +23,10 @@ pub fn run_started(transfers: Int) -> Text {
   entry("run started").int("transfers", transfers).finish()
 }
 
+pub fn tip_taken(slot: Int) -> Text { entry("tip taken").int("slot", slot).finish() }
+
+pub fn arm_stalled(step: Str) -> Text { entry("arm stalled").text("step", step).finish() }
+
 pub fn pipetting(transfer: Transfer) -> Text { entry_about("pipetting", transfer).finish() }
 
 pub fn done(transfer: Transfer) -> Text { ending(transfer, "done").finish() }

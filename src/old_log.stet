@@ -1,12 +1,15 @@
 // Reads the log of an earlier run, whose entries src/audit.stet wrote, to find what's left to do.
 import json { Json }
 import ./history { History, Interruption, OutOfOrder }
-import ./protocol { Mistake, Protocol, Standing, Transfer }
+import ./protocol { Mistake, Protocol, Resumption, Slot, Standing, Transfer }
+import ./used_tips
 import ./volumes
 
 // These have just the fields that a resume needs.
 data Heading is Json { msg: Text }
 data RunStarted is Json { transfers: Int }
+data Tip is Json { slot: Slot }
+data Stall is Json { step: Text }
 data Wells is Json { from: Text, to: Text }
 data Ending is Json { transfer: Int, outcome: Outcome, from: Text, to: Text, requested_nl: Int }
 type Outcome = done | interrupted | not_started
@@ -15,20 +18,31 @@ type Reader {
   history: History,
   unclaimed: Map<Wells, Deque<Int>>,  // The transfers that a `pipetting` entry could be for.
   logged: Set<Int> = Set(),           // Those that have had their `transfer` entry.
+  taken_slots: Set<Slot> = Set(),
   start: RunStarted? = none,
+  has_ended: Bool = false,
   line: Int = 0,
   first_unreadable: Int? = none,
 }
 
 // Returns the protocol as that run left it. A Mistake's line is the log's.
-pub fn resume(protocol: Protocol, log: [u8]) -> Protocol {
+pub fn resume(protocol: Protocol, log: [u8], log_name: Str, is_rack_fresh: Bool) -> Protocol {
   var reader = Reader.new(protocol.transfers)
   for line in log.split('\n') { reader.read_line(line) }
   if reader.start is none {
     fail Mistake { line: none, message: `it has no "run started" entry` }
   }
 
-  Protocol { deck: protocol.deck, transfers: reader.history.outcome() }
+  empty_slots: Set<Slot> = if is_rack_fresh {
+    Set()
+  } else {
+    used_tips.empty_slots(protocol.deck.rack, reader.taken_slots, reader.has_ended)
+  }
+
+  var deck = protocol.deck
+  deck.rack.full_slots = deck.rack.full_slots.difference(empty_slots)
+  resumption = Resumption { log_name, empty_slots }
+  Protocol { deck, transfers: reader.history.outcome(), resumption }
 }
 
 fn Reader.new(transfers: [Transfer]) -> Reader {
@@ -63,6 +77,9 @@ fn Reader.read_entry(edit self, msg: Str, line: [u8]) {
 
   match msg {
     "run started" => @start_run(json.decode<RunStarted>(line))
+    "run ended" => @has_ended = true
+    "tip taken" => @taken_slots.add(json.decode<Tip>(line).slot)
+    "arm stalled" => @note_stall(json.decode<Stall>(line))
     "pipetting" => @begin_transfer(json.decode<Wells>(line))
     "transfer" => @end_transfer(json.decode<Ending>(line), line)
     else => {}
@@ -77,6 +94,13 @@ fn Reader.start_run(edit self, take start: RunStarted) {
   }
 
   @start = start
+}
+
+// An arm that stalled while it was taking a tip may have got it.
+fn Reader.note_stall(edit self, stall: Stall) {
+  digits = stall.step.strip_prefix("take the tip in slot ") else return
+  number = digits.parse_digits(10) else fail @mistake("{digits} isn't a slot")
+  @taken_slots.add(Slot.of(number) else fail @mistake("{digits} isn't a slot"))
 }
 
 // Transfers between the same two wells are made in order, so this is the first that's still open.

@@ -1,5 +1,8 @@
 import ./helpers { protocol_of }
-import ./logs { done, interrupted, log_of, not_started, pipetting, run_ended, run_started }
+import ./instrument { Step }
+import ./logs {
+  arm_stalled, done, interrupted, log_of, not_started, pipetting, run_ended, run_started, tip_taken,
+}
 
 fn dilution() -> Protocol {
   protocol_of([
@@ -12,8 +15,10 @@ fn dilution() -> Protocol {
 
 fn transfer(number: Int) -> Transfer { dilution().transfers[number - 1] }
 
+fn resumed(log: [u8]) -> Protocol { resume(dilution(), log, "old", is_rack_fresh: false) }
+
 fn standings(entries: [Text]) -> List<Standing> {
-  resume(dilution(), log_of([run_started(4)] + entries)).transfers.map(each => each.standing)
+  resumed(log_of([run_started(4)] + entries)).transfers.map(each => each.standing)
 }
 
 fn made(number: Int) -> List<Text> { [pipetting(transfer(number)), done(transfer(number))] }
@@ -51,12 +56,37 @@ test "a log may be torn anywhere in its last line" {
   last = done(transfer(4))
   ending: [u8] = each([], [0, 0, 0], [0xff, '\n', 0, '\n'])
   torn = concat([whole, last.bytes[..each(0..last.size)], ending])
-  expect resume(dilution(), torn).transfers[3].standing == :skipped
-  expect resume(dilution(), concat([whole, last])).transfers[3].standing == :done
+  expect resumed(torn).transfers[3].standing == :skipped
+  expect resumed(concat([whole, last])).transfers[3].standing == :done
+}
+
+// The rack began with tips in slots 2 to 9, and 20 to 60.
+fn lowest_tips(entries: [Text]) -> List<Slot> {
+  rack = resumed(log_of([run_started(4)] + entries)).deck.rack
+  copy rack.full_slots.keys().sorted()[..3]
+}
+
+test "a slot is empty if its tip was taken, or an arm stalled taking it" {
+  stalls =
+    [Step.take_tip(4), Step.move(5), Step.discard_tip].map(step => arm_stalled(step.describe()))
+  expect lowest_tips([tip_taken(2)] + stalls + [run_ended]) == [3, 5, 6]
+}
+
+test "if the run didn't end, so are the two lowest slots that would still have had a tip" {
+  expect lowest_tips([]) == [4, 5, 6]
+  expect lowest_tips([2, 4, 5, 6, 7, 8].map(slot => tip_taken(slot))) == [20, 21, 22]
+
+  nearly_all = List.filled_by(59, at => tip_taken(at + 1))
+  expect resumed(log_of([run_started(4)] + nearly_all)).deck.rack.full_slots.is_empty()
+}
+
+test "a fresh rack has all its tips" {
+  protocol = resume(dilution(), log_of([run_started(4), tip_taken(2)]), "old", is_rack_fresh: true)
+  expect protocol.deck == dilution().deck and protocol.resumption?.empty_slots.size == 0
 }
 
 fn refusal(entries: [Text]) -> Text {
-  _ = resume(dilution(), log_of(entries)) catch Mistake { line, message } {
+  _ = resumed(log_of(entries)) catch Mistake { line, message } {
     return if line is some(number) { "{number}: {message}" } else { message }
   }
 
@@ -75,6 +105,7 @@ test "a damaged log is refused at its first fault" {
     == "2: this line is unreadable, and a later one isn't"
   expect refusal([run_started(4), interrupted(transfer(4), 7).replace("in_tip", "in_top")])
     .starts_with(`2: this entry is damaged: "in_tip_nl"`)
+  expect refusal([run_started(4), arm_stalled("take the tip in slot 0")]) == "2: 0 isn't a slot"
   expect refusal([run_started(4), interrupted(transfer(4), 150_001)])
     == "2: transfer 4 was given more than was requested"
   expect refusal([run_started(4), done(transfer(4)), not_started(transfer(4))])

@@ -1,7 +1,7 @@
 // Splits a protocol between the arms, and works out what has to wait for what.
 import ./batches { Batch }
 import ./order
-import ./protocol { Deck, Mistake, Protocol, Transfer, are_numbered }
+import ./protocol { Deck, Mistake, Protocol, Resumption, Transfer, are_numbered }
 import ./rail { Side, Span }
 import ./volumes { Volume }
 import ./wells
@@ -14,6 +14,7 @@ pub type Plan {
   pub readonly deck: Deck,
   pub readonly transfers: List<Transfer>,  // The whole protocol's.
   pub readonly jobs: List<Job>,
+  pub readonly resumption: Resumption?,
 }
   claim transfers_of(@jobs) == @transfers.filter(transfer => transfer.is_left())
   claim @jobs.size <= @deck.rack.full_slots.size  // There's a tip for every job.
@@ -43,7 +44,12 @@ pub fn Plan.new(take protocol: Protocol) -> Plan {
   rack = protocol.deck.rack
   if grouped.size > rack.full_slots.size {
     needed = grouped.size.with_noun("tip", "tips")
-    message = "the transfers need {needed}, and the rack has {rack.full_slots.size}"
+    message = if protocol.resumption is none {
+      "the transfers need {needed}, and the rack has {rack.full_slots.size}"
+    } else {
+      "too few tips remain: what's left needs {needed}, and the rack has {rack.full_slots.size}"
+    }
+
     fail Mistake { line: none, message }
   }
 
@@ -56,7 +62,7 @@ pub fn Plan.new(take protocol: Protocol) -> Plan {
     span: span_of(grouped[at]),
   })
 
-  Plan { deck: protocol.deck, transfers: protocol.transfers, jobs }
+  Plan { deck: protocol.deck, transfers: protocol.transfers, jobs, resumption: protocol.resumption }
 }
 
 // How many transfers are left to make.

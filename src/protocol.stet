@@ -41,7 +41,11 @@ pub spec fn are_numbered(transfers: [Transfer]) -> Bool {
 
 pub data TipRack { column: Column, capacity: Volume, full_slots: Set<Slot> }
 pub data Deck { rack: TipRack, waste: Column, last_column: Column }
-pub data Protocol { deck: Deck, transfers: List<Transfer> }
+
+// The log that a run carries on from. The deck's rack already lacks the empty slots.
+pub data Resumption { log_name: Text, empty_slots: Set<Slot> }
+
+pub data Protocol { deck: Deck, transfers: List<Transfer>, resumption: Resumption? = none }
 
 // Why a protocol is refused. It has no line if it's about the protocol as a whole.
 pub data Mistake { line: Int?, message: Text }

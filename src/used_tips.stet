@@ -1,0 +1,16 @@
+// Which of the rack's slots can't be counted on after an earlier run.
+import ./protocol { Slot, TipRack }
+
+// `taken` has the slots that the run's log shows to be empty, or in doubt.
+pub fn empty_slots(rack: TipRack, taken: Set<Slot>, has_run_ended: Bool) -> Set<Slot> {
+  var empty = copy taken
+  if has_run_ended { return empty }
+
+  // Each arm may have taken one more tip than was saved, and they're handed out lowest first.
+  for _ in 0..2 {
+    lowest = rack.full_slots.difference(empty).keys().min() else break
+    empty.add(lowest)
+  }
+
+  empty
+}
