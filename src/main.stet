@@ -6,9 +6,10 @@ import system
 import ./arm { Patience }
 import ./instrument { Arms }
 import ./logged_run
+import ./old_log
 import ./parser
 import ./plan { Plan }
-import ./protocol { Mistake }
+import ./protocol { Mistake, Protocol }
 import ./report
 import ./scheduler { Summary }
 import ./simulator { SimulatedArms, Speed, Stall }
@@ -16,7 +17,7 @@ import ./stopping
 
 // Schedules two pipetting arms over a shared plate deck.
 type Command =
-  | plan(protocol: cli.File)             // check a protocol, and show how the arms would share it
+  | plan(protocol: cli.File, Resume)     // check a protocol, and show how the arms would share it
   | run(protocol: cli.File, RunOptions)  // make a protocol's transfers, on simulated arms
 
 data RunOptions {
@@ -26,18 +27,36 @@ data RunOptions {
   stalls: List<Stall>,          // stall an arm from one second of the run to another, or for good
 }
 
+data Resume {
+  old_log: cli.File?,  // do only what's left after the run that wrote this log, which is the latest
+  fresh_rack: Bool,    // the rack has just been refilled, as the protocol's tips line has it
+} where old_log is not none or not fresh_rack, "--fresh-rack needs --resume"
+
 Command is cli.Cli
+Resume is cli.Cli { old_log as "--resume OLDLOG" }
 RunOptions is cli.Cli { log as "--log FILE", stalls as "--stall ARM:FROM[-UNTIL]" }
 
 // Why a command ends early, with the message for the user.
 type Failure = refused(Text) | output_lost(Text)
 
-fn load_plan(file: cli.File) -> Plan {
+fn load_plan(file: cli.File, resume: Resume) -> Plan {
   text = io.read_text(file.path()) catch e { fail Failure.refused(e.unquoted()) }
-  Plan.new(parser.parse(text)) catch Mistake { line, message } {
-    place = if line is some(number) { "{file.text()}:{number}" } else { "{file.text()}" }
-    fail Failure.refused("{place}: {message}")
+  Plan.new(apply_old_log(parser.parse(text), resume)) catch Mistake(mistake) {
+    fail refusal_of(file.text(), mistake)
   }
+}
+
+fn apply_old_log(take protocol: Protocol, resume: Resume) -> Protocol {
+  file = resume.old_log else return protocol
+  log = io.read(file.path()) catch e { fail Failure.refused(e.unquoted()) }
+  old_log.resume(protocol, log, file.text(), resume.fresh_rack) catch mistake {
+    fail refusal_of(file.text(), mistake)
+  }
+}
+
+fn refusal_of(file: Str, mistake: Mistake) -> Failure {
+  place = if mistake.line is some(number) { "{file}:{number}" } else { "{file}" }
+  :refused("{place}: {mistake.message}")
 }
 
 fn print(text: Str) {
@@ -70,11 +89,12 @@ fn run(plan: Plan, options: RunOptions) -> u8 {
 
 fn execute(command: Command) -> u8 {
   match command {
-    :plan(file) => {
-      print(report.describe_plan(load_plan(file)))
+    :plan(file, resume) => {
+      print(report.describe_plan(load_plan(file, resume)))
       0
     }
-    :run(file, options) => run(load_plan(file), options)
+    :run(file, options) =>
+      run(load_plan(file, Resume { old_log: none, fresh_rack: false }), options)
   }
 }
 

@@ -603,3 +603,119 @@ test "a run that would overflow makes no log, so the mended protocol can use its
     expect ran.stderr.contains("info: pipetting ")
   })
 }
+
+// Protocols, each with the log of a real run of it that was cut short.
+const cut_short = embed "../test/cut_short/"
+
+// Runs the scene with one of those as p.txt and old.jsonl.
+fn with_old_run(name: Str, scene: fn()) {
+  with_tool(() => {
+    for (file, contents) in cut_short {
+      if file == "{name}.txt" { write_file("p.txt", contents) }
+      if file == "{name}.jsonl" { write_file("old.jsonl", contents) }
+    }
+
+    scene()
+  })
+}
+
+fn replace_in(file: Str, was: Str, now: Str) {
+  write_file(file, (read_file(file) else panic("the file is there")).replace(was, now))
+}
+
+test "a resumed plan has what each interrupted transfer lacks, and its mix" with scenarios {
+  expected = """
+    resuming: 1 done earlier, 0 skipped
+    tip 1, left arm
+      2. 600uL from dye to assay:A2 in 3 pieces
+      3. 100uL from dye to assay:A3
+    tip 2, right arm
+      4. 0uL from water to curve:A1, mix 20 x 100uL
+    tip 3, left arm, after tip 2
+      5. 50uL from curve:A1 to assay:B1
+    4 transfers, using 3 of 94 tips
+
+    """
+  with_old_run("canceled", () => {
+    expect run_command("plan p.txt --resume old.jsonl") == CommandResult { stdout: expected }
+  })
+}
+
+test "a resumed plan skips what's in doubt, and what has to wait for that" with scenarios {
+  expected = """
+    resuming: 1 done earlier, 5 skipped
+      2. curve:A1 to curve:A2
+      4. water to curve:A1
+      5. curve:A1 to curve:A4
+      6. dye to assay:A1
+      8. serum:A1 to assay:A1
+    tip 1, right arm
+      3. 50uL from curve:A1 to curve:A3
+    tip 2, left arm
+      7. 100uL from dye to assay:A2
+      9. 100uL from dye to assay:A3
+    tip 3, right arm, after tip 2
+      10. 5uL from serum:A2 to assay:A2, mix 2 x 50uL
+    4 transfers, using 3 of 93 tips
+
+    """
+  with_old_run("in_doubt", () => {
+    expect run_command("plan p.txt --resume old.jsonl") == CommandResult { stdout: expected }
+  })
+}
+
+test "a torn log's last transfer is skipped, and two more tips may be gone" with scenarios {
+  expected = """
+    resuming: 1 done earlier, 2 skipped
+      2. dye to assay:A1
+      4. serum:A1 to assay:A1
+    tip 1, left arm
+      3. 100uL from dye to assay:A2
+    tip 2, right arm, after tip 1
+      5. 5uL from serum:A2 to assay:A2
+    tip 3, left arm, after tip 2
+      6. 20uL from assay:A2 to assay:B2
+    3 transfers, using 3 of 3 tips
+
+    """
+  with_old_run("torn", () => {
+    expect run_command("plan p.txt --resume old.jsonl") == CommandResult { stdout: expected }
+  })
+}
+
+test "a resume is refused if its log is missing or is another protocol's" with scenarios {
+  command = "plan p.txt"
+  with_old_run("canceled", () => {
+    expect run_command("{command} --resume lost") == refusal("lost: no such file or folder")
+    expect run_command("{command} --resume p.txt")
+      == refusal(`p.txt: it has no "run started" entry`)
+    replace_in("p.txt", "100uL from dye to assay:A1", "120uL from dye to assay:A1")
+    expect run_command("{command} --resume old.jsonl") == refusal(
+      "old.jsonl:6: transfer 1 was 100uL from dye to assay:A1, "
+        + "and in the protocol it's 120uL from dye to assay:A1"
+    )
+    expect read_file("log") is none
+  })
+}
+
+test "a resume is refused if too few tips remain for what's left" with scenarios {
+  command = "plan p.txt"
+  with_old_run("jammed", () => {
+    expect run_command("{command} --resume old.jsonl")
+      == refusal("p.txt: too few tips remain: what's left needs 2 tips, and the rack has 1")
+    expect read_file("log") is none
+
+    // The whole protocol would need three.
+    replace_in("p.txt", "200uL 1-4", "200uL 1-2")
+    expect run_command("{command} --resume old.jsonl --fresh-rack").stderr.count("assay: ") == 0
+  })
+}
+
+test "--fresh-rack is refused without --resume" with scenarios {
+  command = "plan small"
+  with_tool(() => {
+    ran = run_command("{command} --fresh-rack")
+    expect ran.exit_code == 2 and ran.stderr.contains("--fresh-rack needs --resume")
+    expect ran.stdout == "" and read_file("log") is none
+  })
+}

@@ -1,7 +1,7 @@
 // Splits a protocol between the arms, and works out what has to wait for what.
 import ./batches { Batch }
 import ./order
-import ./protocol { Deck, Mistake, Protocol, Resumption, Transfer, are_numbered }
+import ./protocol { Deck, Mistake, Protocol, Resumption, Standing, Transfer, are_numbered }
 import ./rail { Side, Span }
 import ./volumes { Volume }
 import ./wells
@@ -67,6 +67,10 @@ pub fn Plan.new(take protocol: Protocol) -> Plan {
 
 // How many transfers are left to make.
 pub fn Plan.transfer_count(self) -> Int { @jobs.sum(job => job.batch.transfers.size) }
+
+pub fn Plan.count(self, standing: Standing) -> Int {
+  @transfers.count(transfer => transfer.standing == standing)
+}
 
 // Each job's transfers are numbered on from those of the jobs before it.
 pub proof fn Plan.numbers_in_job(self, at: Int) {

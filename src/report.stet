@@ -6,8 +6,21 @@ import ./protocol { Transfer }
 import ./scheduler { Summary }
 import ./volumes { Volume }
 
+// This is empty unless the plan carries on from an earlier run.
+pub fn describe_resumption(planned: Plan) -> Text {
+  if planned.resumption is none { return "" }
+  var text = "resuming: {planned.count(:done)} done earlier, {planned.count(:skipped)} skipped\n"
+  for transfer in planned.transfers {
+    if transfer.standing is :skipped {
+      text.add("  {transfer.number}. {transfer.source.name} to {transfer.destination.name}\n")
+    }
+  }
+
+  text
+}
+
 pub fn describe_plan(planned: Plan) -> Text {
-  var text = ""
+  var text = describe_resumption(planned)
   for at, job in planned.jobs {
     text.add("tip {at + 1}, {job.arm.name} arm")
     if not job.waits_for.is_empty() {
