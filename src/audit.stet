@@ -1,6 +1,7 @@
 // The entries of the audit log. README.md describes them for its readers.
 import logging
 import ./instrument { Step }
+import ./plan { Plan }
 import ./protocol { Slot, Transfer }
 import ./rail { Side }
 import ./volumes { Volume }
@@ -19,17 +20,49 @@ pub data Attempt { arm: Side, slot: Slot, started: Moment, progress: Progress, i
 
 pub data Totals { done: Int, interrupted: Int, not_started: Int }
 
-pub fn run_started(transfers: Int) {
-  logging.log(:info, "run started", numbers: [("transfers", transfers)])
+// A resumed run says how many entries it carries over, so that a reader can tell if it has them
+// all.
+pub fn run_started(plan: Plan) {
+  var fields = List<(LogLine, LogLine)>()
+  var numbers: List<(LogLine, Int)> = [("transfers", plan.transfers.size)]
+  if plan.resumption is some(resumption) {
+    fields.push(("resumes", "{resumption.log_name}"))
+    carried_transfers = plan.transfers.size - plan.count(:not_begun)
+    numbers.push(("carried_over", carried_transfers + resumption.empty_slots.size))
+  }
+
+  logging.log(:info, "run started", fields, numbers)
 }
 
-pub fn run_ended(totals: Totals) {
+pub fn run_ended(plan: Plan, totals: Totals) {
   Totals { done, interrupted, not_started } = totals
-  logging.log(:info, "run ended", numbers: [
+  var numbers: List<(LogLine, Int)> = [
     ("done", done),
     ("interrupted", interrupted),
     ("not_started", not_started),
-  ])
+  ]
+  if plan.resumption is not none {
+    numbers.push(("done_earlier", plan.count(:done)))
+    numbers.push(("skipped", plan.count(:skipped)))
+  }
+
+  logging.log(:info, "run ended", numbers: numbers)
+}
+
+pub fn slot_empty(slot: Slot) { logging.log(:info, "slot empty", numbers: [("slot", slot)]) }
+
+// What earlier runs made of a transfer. One that's unfinished gets its `transfer` entry later.
+pub fn transfer_carried_over(transfer: Transfer) {
+  match transfer.standing {
+    :not_begun => {}
+    :unfinished(earlier) => logging.log(:info, "left to finish", wells_of(transfer), [
+      ("number", transfer.number),
+      ("requested_nl", transfer.volume),
+      ("earlier_nl", earlier),
+    ])
+    :done => log_transfer(:info, "done_earlier", transfer, [], [])
+    :skipped => log_transfer(:warn, "skipped", transfer, [], [])
+  }
 }
 
 pub fn tip_taken(arm: Side, slot: Slot) {
@@ -67,19 +100,12 @@ pub spec fn is_logged(number: Int) -> Bool {
   any transfer_ended(transfer, _, _) returned _ { transfer.number == number }
 }
 
-// This is the only entry with a transfer's number. It has no attempt if no arm began it.
+// This is for a transfer that was left to this run. It has no attempt if no arm began it.
 pub fn transfer_ended(transfer: Transfer, planned_arm: Side, attempt: Attempt?) {
   (level, outcome) = describe_outcome(attempt)
-  var fields: List<(LogLine, LogLine)> = [
-    ("outcome", "{outcome}"),
-    ("from", "{transfer.source.name}"),
-    ("to", "{transfer.destination.name}"),
-    ("planned_arm", "{planned_arm.name}"),
-  ]
-  var numbers: List<(LogLine, Int)> = [
-    ("transfer", transfer.number),
-    ("requested_nl", transfer.volume),
-  ]
+  var fields: List<(LogLine, LogLine)> = [("planned_arm", "{planned_arm.name}")]
+  var numbers = List<(LogLine, Int)>()
+  if transfer.standing is :unfinished(earlier) { numbers.push(("earlier_nl", earlier)) }
   if attempt is some(Attempt { arm, slot, started, progress, is_done }) {
     fields.push(("arm", "{arm.name}"))
     fields.push(("started", "{started}"))
@@ -95,7 +121,24 @@ pub fn transfer_ended(transfer: Transfer, planned_arm: Side, attempt: Attempt?) 
     }
   }
 
-  logging.log(level, "transfer", fields, numbers)
+  log_transfer(level, outcome, transfer, fields, numbers)
+}
+
+// This is the only entry with a `transfer` field, so that counting those finds each just once.
+fn log_transfer(
+  level: logging.Level,
+  outcome: Str,
+  transfer: Transfer,
+  more_fields: [(LogLine, LogLine)],
+  more_numbers: [(LogLine, Int)],
+) {
+  fields: List<(LogLine, LogLine)> = [("outcome", "{outcome}")]
+  numbers: List<(LogLine, Int)> = [("transfer", transfer.number), ("requested_nl", transfer.volume)]
+  logging.log(level, "transfer", fields + wells_of(transfer) + more_fields, numbers + more_numbers)
+}
+
+fn wells_of(transfer: Transfer) -> List<(LogLine, LogLine)> {
+  [("from", "{transfer.source.name}"), ("to", "{transfer.destination.name}")]
 }
 
 fn describe_outcome(attempt: Attempt?) -> (logging.Level, Str) {

@@ -17,8 +17,8 @@ import ./stopping
 
 // Schedules two pipetting arms over a shared plate deck.
 type Command =
-  | plan(protocol: cli.File, Resume)     // check a protocol, and show how the arms would share it
-  | run(protocol: cli.File, RunOptions)  // make a protocol's transfers, on simulated arms
+  | plan(protocol: cli.File, Resume)  // check a protocol, and show how the arms would share it
+  | run(protocol: cli.File, RunOptions, Resume)  // make a protocol's transfers, on simulated arms
 
 data RunOptions {
   log: cli.File,                // the audit log to write, which has to be a new file
@@ -78,13 +78,14 @@ fn run_on_simulator(plan: Plan, options: RunOptions) -> Summary {
 
 fn run(plan: Plan, options: RunOptions) -> u8 {
   io.save_new(options.log.path(), "") catch e { fail Failure.refused(e.unquoted()) }
+  print(report.describe_resumption(plan))
   (summary, received) = stopping.until_signal(() => run_on_simulator(plan, options)) catch e {
     fail Failure.output_lost("the run ended with its log incomplete: {e.unquoted()}")
   }
 
   print(report.describe_run(summary))
   if received is some(signal) { Signals.exit_with_signal(signal) }
-  if summary.totals.done == plan.transfer_count() { 0 } else { 1 }
+  if plan.count(:done) + summary.totals.done == plan.transfers.size { 0 } else { 1 }
 }
 
 fn execute(command: Command) -> u8 {
@@ -93,8 +94,7 @@ fn execute(command: Command) -> u8 {
       print(report.describe_plan(load_plan(file, resume)))
       0
     }
-    :run(file, options) =>
-      run(load_plan(file, Resume { old_log: none, fresh_rack: false }), options)
+    :run(file, options, resume) => run(load_plan(file, resume), options)
   }
 }
 

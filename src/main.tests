@@ -684,7 +684,7 @@ test "a torn log's last transfer is skipped, and two more tips may be gone" with
 }
 
 test "a resume is refused if its log is missing or is another protocol's" with scenarios {
-  command = "plan p.txt"
+  command = each("plan p.txt", "run p.txt --log log")
   with_old_run("canceled", () => {
     expect run_command("{command} --resume lost") == refusal("lost: no such file or folder")
     expect run_command("{command} --resume p.txt")
@@ -699,7 +699,7 @@ test "a resume is refused if its log is missing or is another protocol's" with s
 }
 
 test "a resume is refused if too few tips remain for what's left" with scenarios {
-  command = "plan p.txt"
+  command = each("plan p.txt", "run p.txt --log log")
   with_old_run("jammed", () => {
     expect run_command("{command} --resume old.jsonl")
       == refusal("p.txt: too few tips remain: what's left needs 2 tips, and the rack has 1")
@@ -712,10 +712,75 @@ test "a resume is refused if too few tips remain for what's left" with scenarios
 }
 
 test "--fresh-rack is refused without --resume" with scenarios {
-  command = "plan small"
+  command = each("plan small", "run small --log log")
   with_tool(() => {
     ran = run_command("{command} --fresh-rack")
     expect ran.exit_code == 2 and ran.stderr.contains("--fresh-rack needs --resume")
     expect ran.stdout == "" and read_file("log") is none
+  })
+}
+
+// The entries in the file named log, each from its `msg` on.
+fn entries_in_log() -> List<Text> {
+  log = read_file("log") else panic("there's a log")
+  log.lines().map(line => "{line.cut_text(`"msg":`).1 else panic("each entry has a msg")}")
+}
+
+test "a resumed run makes what's left, and logs the whole protocol" with scenarios {
+  with_old_run("canceled", () => {
+    before = read_file("old.jsonl")
+    expect outcome("run p.txt --resume old.jsonl --speed 100")
+      == (
+        0,
+        "resuming: 1 done earlier, 0 skipped\ntransfers: 4 done, 0 interrupted, 0 not started\n",
+      )
+    expect logged_outcomes(5) == ["done_earlier", "done", "done", "done", "done"]
+    expect read_file("old.jsonl") == before
+
+    entries = entries_in_log()
+    expect entries[..6] == [
+      `"run started","resumes":"old.jsonl","transfers":5,"carried_over":5}`,
+      `"transfer","outcome":"done_earlier","from":"dye","to":"assay:A1","transfer":1,`
+        + `"requested_nl":100000}`,
+      `"left to finish","from":"dye","to":"assay:A2","number":2,"requested_nl":1000000,`
+        + `"earlier_nl":400000}`,
+      `"left to finish","from":"water","to":"curve:A1","number":4,"requested_nl":150000,`
+        + `"earlier_nl":150000}`,
+      `"slot empty","slot":1}`,
+      `"slot empty","slot":2}`,
+    ]
+    for amounts in [
+      `:2,"requested_nl":1000000,"earlier_nl":400000,"dispensed_nl":600000,"pieces":3,`,
+      `:3,"requested_nl":100000,"dispensed_nl":100000,`,
+      `:4,"requested_nl":150000,"earlier_nl":150000,"dispensed_nl":0,"pieces":0,`,
+      `"largest_piece_nl":0,"mix_cycles":20,"slot":3}`,
+    ] {
+      expect entries.any(entry => entry.contains(amounts))
+    }
+
+    expect entries.last()
+      == `"run ended","done":4,"interrupted":0,"not_started":0,"done_earlier":1,"skipped":0}`
+  })
+}
+
+test "a resumed run fails if a transfer is skipped, though it makes all the rest" with scenarios {
+  expected = """
+    resuming: 1 done earlier, 1 skipped
+      1. dye to assay:A1
+    transfers: 2 done, 0 interrupted, 0 not started
+
+    """
+  with_old_run("jammed", () => {
+    expect outcome("run p.txt --resume old.jsonl --fresh-rack --speed 100") == (1, expected)
+    expect logged_outcomes(4) == ["skipped", "done", "done_earlier", "done"]
+  })
+}
+
+test "a resumed run never writes to the old log" with scenarios {
+  with_old_run("canceled", () => {
+    before = read_file("old.jsonl")
+    expect run_command("run p.txt --resume old.jsonl --log old.jsonl")
+      == refusal("old.jsonl: it already exists")
+    expect read_file("old.jsonl") == before
   })
 }

@@ -27,7 +27,8 @@ pub fn run(plan: Plan, patience: Patience) -> Summary {
     every number: Int { attempted.has(number) == audit.is_logged(number) }
   }
 
-  audit.run_started(plan.transfer_count())
+  audit.run_started(plan)
+  carry_over(plan)
   (left, right) = with Track = Rail.new(plan.deck.last_column), Jobs = Board.new(plan) {
     tasks.all(() => arm.work(:left, plan, patience), () => arm.work(:right, plan, patience))
   }
@@ -43,8 +44,15 @@ pub fn run(plan: Plan, patience: Patience) -> Summary {
     not_started: plan.transfer_count() - attempted.size,
   }
 
-  audit.run_ended(totals)
+  audit.run_ended(plan, totals)
   Summary { totals, halts: (left.halt, right.halt) }
+}
+
+// Logs all that the next resume would need to know of the earlier runs.
+fn carry_over(plan: Plan) {
+  for transfer in plan.transfers { audit.transfer_carried_over(transfer) }
+  resumption = plan.resumption else return
+  for slot in resumption.empty_slots.keys().sorted() { audit.slot_empty(slot) }
 }
 
 fn log_not_started(plan: Plan, attempted: Set<Int>) {
