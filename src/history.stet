@@ -33,6 +33,13 @@ pub fn History.advance(edit self, at: Int, standing: Standing) {
   @standings[at] = standing
 }
 
+// Notes that an earlier resume skipped the transfer, whether or not it had been begun.
+pub fn History.skip(edit self, at: Int) {
+  require @standings[at] != :done
+
+  @standings[at] = :skipped
+}
+
 // The transfers as they stand now. One that has to wait for a skipped one is skipped too.
 pub fn History.outcome(self) -> List<Transfer> {
   var transfers = List<Transfer>(), filled = Set<Text>(), drawn = Set<Text>()
@@ -53,17 +60,22 @@ pub fn History.outcome(self) -> List<Transfer> {
 }
 
 // What the log says of a transfer that an arm couldn't finish.
-pub data Interruption is Json { dispensed_nl: Amount, in_tip_nl: Amount, unconfirmed: Stroke? }
+pub data Interruption is Json {
+  earlier_nl: Amount = 0,
+  dispensed_nl: Amount,
+  in_tip_nl: Amount,
+  unconfirmed: Stroke?,
+}
 
 pub type Stroke = aspirate | dispense | mix
 
 // Returns none if the transfer was given more than its volume.
 pub fn standing_after(transfer: Transfer, interruption: Interruption) -> Standing? {
-  Interruption { dispensed_nl, in_tip_nl, unconfirmed } = interruption
-  if dispensed_nl > transfer.volume { return none }
+  Interruption { earlier_nl, dispensed_nl, in_tip_nl, unconfirmed } = interruption
+  if dispensed_nl > transfer.volume - earlier_nl { return none }
 
   // A trough or a sample has more to give, but a plate's well may have had none to spare.
   is_short = transfer.source.labware is :plate(_) and (in_tip_nl > 0 or unconfirmed == :aspirate)
   if is_short or unconfirmed is some(:dispense | :mix) { return :skipped }
-  :unfinished(dispensed_nl)
+  :unfinished(earlier_nl + dispensed_nl)
 }

@@ -33,6 +33,14 @@ pub fn done(transfer: Transfer) -> Text { ending(transfer, "done").finish() }
 
 pub fn not_started(transfer: Transfer) -> Text { ending(transfer, "not_started").finish() }
 
+pub fn left_to_finish(transfer: Transfer, earlier: Int) -> Text {
+  entry_about("left to finish", transfer)
+    .int("number", transfer.number)
+    .int("requested_nl", transfer.volume)
+    .int("earlier_nl", earlier)
+    .finish()
+}
+
 pub fn interrupted(transfer: Transfer, dispensed: Int, in_tip: Int = 0, doubt: Str = "") -> Text {
   amounts = ending(transfer, "interrupted").int("dispensed_nl", dispensed).int("in_tip_nl", in_tip)
   if doubt.is_empty() { amounts.finish() } else { amounts.text("unconfirmed", doubt).finish() }

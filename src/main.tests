@@ -5,7 +5,7 @@ import sim
 import unix
 import server/scenarios {
   CommandResult, DiskFault, HostProcess, kill, main_host, power_loss, read_file, remove_file,
-  run_command, set_disk_fault, start_command, wait, write_file,
+  run_command, set_disk_fault, start_command, wait, wait_for, write_file,
 }
 import ./helpers { deck }
 
@@ -773,6 +773,10 @@ test "a resumed run fails if a transfer is skipped, though it makes all the rest
   with_old_run("jammed", () => {
     expect outcome("run p.txt --resume old.jsonl --fresh-rack --speed 100") == (1, expected)
     expect logged_outcomes(4) == ["skipped", "done", "done_earlier", "done"]
+    expect run_command("plan p.txt --resume log") == CommandResult {
+      stdout: "resuming: 3 done earlier, 1 skipped\n  1. dye to assay:A1\n"
+        + "0 transfers, using 0 of 2 tips\n",
+    }
   })
 }
 
@@ -782,5 +786,46 @@ test "a resumed run never writes to the old log" with scenarios {
     expect run_command("run p.txt --resume old.jsonl --log old.jsonl")
       == refusal("old.jsonl: it already exists")
     expect read_file("old.jsonl") == before
+  })
+}
+
+test "a run that had nothing left to make succeeds, and can be resumed in turn" with scenarios {
+  expected = "resuming: 4 done earlier, 0 skipped\n"
+  with_tool(() => {
+    expect start_command("run small --log first").wait_for_exit(1h) == 0
+    expect outcome("run small --resume first")
+      == (0, expected + "transfers: 0 done, 0 interrupted, 0 not started\n")
+    expect run_command("plan small --resume log").stdout
+      == expected + "0 transfers, using 0 of 46 tips\n"
+  })
+}
+
+test "a resumed run's log is refused until it has all that's carried over, and is then enough"
+    with scenarios {
+  with_old_run("canceled", () => {
+    before = run_command("plan p.txt --resume old.jsonl").stdout
+    expect outcome("run p.txt --resume old.jsonl").0 == 0
+    lines = (read_file("log") else panic("there's a log")).lines().map(line => "{line}\n")
+    for kept in 1..6 {
+      write_file("cut", lines[..kept].join(""))
+      expect run_command("plan p.txt --resume cut") == refusal(
+        "cut: it lacks some of what it carried over. If its run broke off before anything moved, "
+          + "resume from the log before it"
+      )
+    }
+
+    write_file("cut", lines[..6].join(""))
+    expect run_command("plan p.txt --resume cut").stdout == before.replace("94 tips", "92 tips")
+  })
+}
+
+test "a resumed run takes no tip until what it carries over is saved" with scenarios {
+  with_old_run("canceled", () => {
+    set_disk_fault(:slow(1s))
+    process = start_command("run p.txt --resume old.jsonl --log log --speed 100")
+    wait_for(10m, () => process.stderr().contains("tip taken"))
+    power_loss()
+    set_disk_fault(:ok)
+    expect run_command("plan p.txt --resume log").exit_code == 0
   })
 }

@@ -3,16 +3,17 @@ import json { Json }
 import ./history { History, Interruption, OutOfOrder }
 import ./protocol { Mistake, Protocol, Resumption, Slot, Standing, Transfer }
 import ./used_tips
-import ./volumes
+import ./volumes { Amount }
 
 // These have just the fields that a resume needs.
 data Heading is Json { msg: Text }
-data RunStarted is Json { transfers: Int }
+data RunStarted is Json { transfers: Int, carried_over: Int = 0 }
 data Tip is Json { slot: Slot }
 data Stall is Json { step: Text }
 data Wells is Json { from: Text, to: Text }
 data Ending is Json { transfer: Int, outcome: Outcome, from: Text, to: Text, requested_nl: Int }
-type Outcome = done | interrupted | not_started
+type Outcome = done | interrupted | not_started | done_earlier | skipped
+data Leftover is Json { number: Int, from: Text, to: Text, requested_nl: Int, earlier_nl: Amount }
 
 type Reader {
   history: History,
@@ -20,6 +21,7 @@ type Reader {
   logged: Set<Int> = Set(),           // Those that have had their `transfer` entry.
   taken_slots: Set<Slot> = Set(),
   start: RunStarted? = none,
+  carried_over: Int = 0,
   has_ended: Bool = false,
   line: Int = 0,
   first_unreadable: Int? = none,
@@ -29,9 +31,7 @@ type Reader {
 pub fn resume(protocol: Protocol, log: [u8], log_name: Str, is_rack_fresh: Bool) -> Protocol {
   var reader = Reader.new(protocol.transfers)
   for line in log.split('\n') { reader.read_line(line) }
-  if reader.start is none {
-    fail Mistake { line: none, message: `it has no "run started" entry` }
-  }
+  reader.check_start()
 
   empty_slots: Set<Slot> = if is_rack_fresh {
     Set()
@@ -53,6 +53,16 @@ fn Reader.new(transfers: [Transfer]) -> Reader {
   }
 
   Reader { history: History.new(transfers), unclaimed }
+}
+
+// With only some of what a resumed run carried over, transfers would be made a second time.
+fn Reader.check_start(self) {
+  start = @start else fail Mistake { line: none, message: `it has no "run started" entry` }
+  if @carried_over < start.carried_over {
+    message = "it lacks some of what it carried over. If its run broke off before anything moved, "
+      + "resume from the log before it"
+    fail Mistake { line: none, message }
+  }
 }
 
 fn Reader.read_line(edit self, line: [u8]) {
@@ -78,6 +88,11 @@ fn Reader.read_entry(edit self, msg: Str, line: [u8]) {
   match msg {
     "run started" => @start_run(json.decode<RunStarted>(line))
     "run ended" => @has_ended = true
+    "left to finish" => @leave_to_finish(json.decode<Leftover>(line))
+    "slot empty" => {
+      @taken_slots.add(json.decode<Tip>(line).slot)
+      @carried_over += 1
+    }
     "tip taken" => @taken_slots.add(json.decode<Tip>(line).slot)
     "arm stalled" => @note_stall(json.decode<Stall>(line))
     "pipetting" => @begin_transfer(json.decode<Wells>(line))
@@ -94,6 +109,15 @@ fn Reader.start_run(edit self, take start: RunStarted) {
   }
 
   @start = start
+}
+
+fn Reader.leave_to_finish(edit self, leftover: Leftover) {
+  Leftover { number, from, to, requested_nl, earlier_nl } = leftover
+  at = @find(number, from, to, requested_nl)
+  if @history.standings[at] != :not_begun { fail @repeat_of(number) }
+  if earlier_nl > requested_nl { fail @excess_in(number) }
+  @advance(at, :unfinished(earlier_nl))
+  @carried_over += 1
 }
 
 // An arm that stalled while it was taking a tip may have got it.
@@ -120,19 +144,20 @@ fn Reader.claim_transfer(edit self, wells: Wells) -> Int? {
 
 fn Reader.end_transfer(edit self, ending: Ending, line: [u8]) {
   at = @find(ending.transfer, ending.from, ending.to, ending.requested_nl)
-  if not @logged.add(at) {
-    fail @mistake("transfer {ending.transfer} has an earlier entry")
-  }
+  if not @logged.add(at) { fail @repeat_of(ending.transfer) }
 
   match ending.outcome {
-    :done => @advance(at, :done)
+    :done | :done_earlier => @advance(at, :done)
+    :skipped => @history.skip(at)
     :interrupted => {
       standing = history.standing_after(@history.transfers[at], json.decode<Interruption>(line))
-        else fail @mistake("transfer {ending.transfer} was given more than was requested")
+        else fail @excess_in(ending.transfer)
       @advance(at, standing)
     }
     :not_started => {}
   }
+
+  if ending.outcome is :done_earlier | :skipped { @carried_over += 1 }
 }
 
 // Returns the index of the transfer that an entry describes, if the protocol agrees with it.
@@ -156,6 +181,14 @@ fn Reader.advance(edit self, at: Int, standing: Standing) {
   @history.advance(at, standing) catch OutOfOrder { awaited } {
     fail @mistake("transfer {at + 1} was begun before transfer {awaited + 1} was done")
   }
+}
+
+fn Reader.repeat_of(self, number: Int) -> Mistake {
+  @mistake("transfer {number} has an earlier entry")
+}
+
+fn Reader.excess_in(self, number: Int) -> Mistake {
+  @mistake("transfer {number} was given more than was requested")
 }
 
 fn Reader.mistake(self, take message: Text) -> Mistake { Mistake { line: @line, message } }

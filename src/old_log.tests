@@ -1,7 +1,8 @@
 import ./helpers { protocol_of }
 import ./instrument { Step }
 import ./logs {
-  arm_stalled, done, interrupted, log_of, not_started, pipetting, run_ended, run_started, tip_taken,
+  arm_stalled, done, interrupted, left_to_finish, log_of, not_started, pipetting, run_ended,
+  run_started, tip_taken,
 }
 
 fn dilution() -> Protocol {
@@ -49,6 +50,16 @@ test "an interrupted transfer is skipped if a plate's well is in doubt or short"
     == [from_plate, from_samples].map(is_skipped => {
       if is_skipped { Standing.skipped } else { Standing.unfinished(7) }
     })
+}
+
+test "what earlier runs dispensed is carried over, and added to" {
+  carried = left_to_finish(transfer(4), 5)
+  expect standings([carried])[3] == :unfinished(5)
+  expect standings([carried, not_started(transfer(4))])[3] == :unfinished(5)
+  expect standings([carried, pipetting(transfer(4))])[3] == :skipped
+
+  again = interrupted(transfer(4), 7).replace("}", `,"earlier_nl":5}`)
+  expect standings([carried, pipetting(transfer(4)), again])[3] == :unfinished(12)
 }
 
 test "a log may be torn anywhere in its last line" {
@@ -109,6 +120,10 @@ test "a damaged log is refused at its first fault" {
   expect refusal([run_started(4), interrupted(transfer(4), 150_001)])
     == "2: transfer 4 was given more than was requested"
   expect refusal([run_started(4), done(transfer(4)), not_started(transfer(4))])
+    == "3: transfer 4 has an earlier entry"
+  expect refusal([run_started(4), left_to_finish(transfer(4), 150_001)])
+    == "2: transfer 4 was given more than was requested"
+  expect refusal([run_started(4), pipetting(transfer(4)), left_to_finish(transfer(4), 1)])
     == "3: transfer 4 has an earlier entry"
 }
 
