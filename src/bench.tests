@@ -21,6 +21,7 @@ type Hand {
   entering: Int,
   tip: Tip? = none,
   unfinished: Step? = none,  // A draw, dispense or mix that it's partway through.
+  pending: Step? = none,     // Any step that it's partway through.
   steps: Int = 0,
   actions: List<Step> = [],
 }
@@ -50,6 +51,9 @@ pub shared port Bench = Model {
   actions_of,
   unfinished_pipetting,
   overlap_count,
+  set_jams,
+  clear_up,
+  refill_rack,
 }
 
 pub fn Model.new(protocol: Protocol, jams: [Jam] = []) -> Model {
@@ -61,6 +65,21 @@ pub fn Model.new(protocol: Protocol, jams: [Jam] = []) -> Model {
     full_slots: Set.of(protocol.deck.rack.full_slots.map(slot => Int(slot))),
   }
 }
+
+fn Model.set_jams(edit self, jams: [Jam]) { @jams = jams }
+
+// The scientist takes off the tips and parks the arms. A stalled step may have been made after all.
+fn Model.clear_up(edit self, were_steps_made: Bool) {
+  @jams.clear()
+  for side in Side.all {
+    hand = @hands[Int(side)]
+    if were_steps_made and hand.pending is some(step) { _ = @finish(side, hand.steps + 1, step) }
+  }
+
+  @hands = Model.new(@protocol).hands
+}
+
+fn Model.refill_rack(edit self) { @full_slots = Model.new(@protocol).full_slots }
 
 fn Model.are_arms_apart(self) -> Bool {
   max(@hands[0].column, @hands[0].entering) + 1 < min(@hands[1].column, @hands[1].entering)
@@ -89,6 +108,7 @@ fn Model.start(edit self, side: Side, number: Int, step: Step) {
   expect number == @hands[Int(side)].steps + 1
   is_other_busy = @hands[1 - Int(side)].unfinished is not none
   edit hand = @hands[Int(side)]
+  hand.pending = step
   match step {
     :move(column) => {
       expect (column - hand.column).abs() == 1 and -2 <= column <= @protocol.deck.last_column + 3
@@ -146,6 +166,7 @@ fn Model.finish(edit self, side: Side, number: Int, step: Step) -> Bool {
 
   if step is not :move(_) { hand.actions.push(step) }
   hand.unfinished = none
+  hand.pending = none
   hand.steps = number
   @hands[Int(side)] = hand
   true
@@ -188,7 +209,7 @@ fn draw(edit histories: Histories, source: Str, nanolitres: Int) -> Event {
 }
 
 // Pieces of the same liquid are added together, so a history doesn't depend on the split.
-fn record(edit histories: Histories, well: Str, event: Event) {
+pub fn record(edit histories: Histories, well: Str, event: Event) {
   edit history = histories.get_or_insert(well, [])
   if history.last() is some(last) and last.joined(event) is some(both) {
     history[history.size - 1] = both
@@ -206,7 +227,7 @@ fn Event.joined(self, next: Event) -> Event? {
   }
 }
 
-fn Event.is_part_of(self, whole: Event) -> Bool {
+pub fn Event.is_part_of(self, whole: Event) -> Bool {
   match (self, whole) {
     (:given(source, had, mixes, amount), :given(a, b, c, total)) =>
       (a, b, c) == (source, had, mixes) and amount <= total
@@ -222,7 +243,7 @@ pub fn total_given(histories: Histories, well: Str) -> Int {
 }
 
 // How much is in a well that started empty. A draw counts only once it's finished.
-fn level(histories: Histories, well: Str) -> Int {
+pub fn level(histories: Histories, well: Str) -> Int {
   history: List<Event> = histories.get(well) else []
   total_given(histories, well)
     - history.sum(event => if event is :taken(amount) { amount } else { 0 })

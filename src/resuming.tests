@@ -1,0 +1,162 @@
+// Breaks a protocol's run off again and again on one bench, and resumes each from its latest log.
+import io
+import system { FakeDisk, FakeLog }
+import tasks
+import ./arm { Patience }
+import ./bench { Bench, Event, FakeArms, Histories, Jam, Model, by_hand, level, record }
+import ./helpers { Recipe }
+import ./instrument { Arms }
+import ./logged_run
+import ./old_log
+import ./plan { Plan }
+import ./protocol { Protocol }
+import ./rail { Side }
+
+with Log = FakeLog.new(), Fs, Disk, FileInfo, FileControl = FakeDisk.new()
+
+type Second = Int where 0 <= it <= 40
+type StepNumber = Int where 1 <= it <= 60
+type Percent = Int where 0 <= it <= 100
+
+data Mishap {
+  canceled_at: Second? = none,
+  jam: (Side, StepNumber)? = none,
+  was_jammed_step_made: Bool = false,
+  saved: Percent = 100,  // Of the entries that no arm had waited for.
+}
+
+type Mishaps = List<Mishap> where it.size <= 5
+
+// Returns what's left of the run's log. The bench fails the test if a tip, a slot or a well's
+// capacity is misused.
+fn run_until(mishap: Mishap, plan: Plan) -> Text {
+  if mishap.jam is some((side, step)) { Bench.set_jams([Jam { side, point: :at_step(step) }]) }
+  io.save("log", "")
+  with Arms = FakeArms {} {
+    _ = always(
+      () => Bench.are_arms_apart(),
+      () => tasks.cancel_when(
+        () => logged_run.run(plan, Patience { retry_every: 5s, limit: 1m }, "log"),
+        () => {
+          _ = tasks.sleep(mishap.canceled_at.map(at => 1s * at) else 24h)
+        },
+      ),
+    )
+  }
+
+  Bench.clear_up(mishap.was_jammed_step_made)
+  lose_end(io.read_text("log"), mishap.saved)
+}
+
+// A kill or a power cut can lose whatever follows the last entry that an arm waited for.
+fn lose_end(log: Str, saved: Percent) -> Text {
+  awaited: [Str] = ["run started", "done_earlier", "skipped", "left to", "slot empty", "pipetting"]
+  var size = 0, safe = 0
+  for line in log.lines() {
+    size += line.size + 1
+    if not line.contains("run ended") and awaited.any(word => line.contains(word)) { safe = size }
+  }
+
+  "{log.first_bytes(safe + (size - safe) * saved / 100)}"
+}
+
+fn resume(protocol: Protocol, log: Str) -> Plan {
+  Plan.new(old_log.resume(protocol, log, "log", is_rack_fresh: false)) catch mistake {
+    expect mistake.message.starts_with("too few tips remain")
+    Bench.refill_rack()
+    Plan.new(old_log.resume(protocol, log, "log", is_rack_fresh: true))
+  }
+}
+
+// What a well was given, in order. An interrupted mix is made again, so mixes aren't counted.
+fn doses(histories: Histories, well: Str) -> List<Event> {
+  history: List<Event> = histories.get(well) else []
+  var joined: Histories = Map.of_pairs([("{well}", [])])
+  for event in history {
+    if event is :given(source, had, _, amount) {
+      record(edit joined, well, :given(source, had, 0, amount))
+    }
+  }
+
+  joined[well]
+}
+
+fn mixes(histories: Histories, well: Str) -> Int {
+  history: List<Event> = histories.get(well) else []
+  history.count(event => event is :mixed(_))
+}
+
+fn expect_no_extra_dose(protocol: Protocol) {
+  histories = Bench.well_histories()
+  for well in histories.keys() {
+    given = doses(histories, well)
+    wanted = doses(by_hand(protocol), well)
+    expect given.size <= wanted.size
+    for at, dose in given {
+      expect dose == wanted[at] or (at == given.size - 1 and dose.is_part_of(wanted[at]))
+    }
+  }
+}
+
+fn expect_wells_as_by_hand(plan: Plan, protocol: Protocol) {
+  skipped = plan.transfers.filter(transfer => transfer.standing is :skipped)
+  (real, wanted) = (Bench.well_histories(), by_hand(protocol))
+  for transfer in protocol.transfers {
+    well = transfer.destination
+    if skipped.any(other => other.source == well or other.destination == well) { continue }
+    expect doses(real, well.name) == doses(wanted, well.name)
+    expect mixes(real, well.name) >= mixes(wanted, well.name)
+    if well.labware is :plate(_) { expect level(real, well.name) == level(wanted, well.name) }
+  }
+}
+
+// Ends with a run that nothing disturbs, and returns what's left after that.
+fn run_through(protocol: Protocol, mishaps: [Mishap]) -> Plan {
+  with Bench = Model.new(protocol) {
+    var plan = Plan.new(protocol)
+    for mishap in mishaps + [Mishap {}] {
+      next = resume(protocol, run_until(mishap, plan))
+      expect_no_extra_dose(protocol)
+      for at, transfer in plan.transfers {
+        expect transfer.is_left() or next.transfers[at].standing == transfer.standing
+      }
+
+      plan = next
+    }
+
+    expect plan.jobs.is_empty()
+    expect_wells_as_by_hand(plan, protocol)
+    plan
+  }
+}
+
+test "however a run breaks off, no well is dosed twice, and those not skipped end up right" (
+  recipe: Recipe,
+  mishaps: Mishaps,
+) {
+  _ = run_through(recipe.protocol(), mishaps)
+}
+
+// Each arm has transfers in several pieces, with mixes, and one draws from a plate.
+fn dilutions() -> Protocol {
+  helpers.protocol_of([
+    "250uL from buffer to assay:A1 mix 3 x 50uL",
+    "250uL from dye to standards:A1",
+    "150uL from stock:A1 to standards:A1 mix 3 x 50uL",
+    "150uL from assay:A1 to assay:A2",
+    "5uL from buffer to assay:A1",
+  ])
+}
+
+test "whichever step an arm jams in, and whether or not it made it, the rest is safely made" {
+  jam = (each(Side.all), StepNumber(each(1..=50)))
+  mishap = Mishap { jam, was_jammed_step_made: each(false, true), saved: each(0, 100) }
+  _ = run_through(dilutions(), [mishap, mishap])
+}
+
+test "a protocol that draws from no plate loses nothing, however often it's canceled" {
+  var protocol = dilutions()
+  protocol.transfers.truncate(3)
+  mishap = Mishap { canceled_at: Second(each(0..=25)) }
+  expect run_through(protocol, List.filled(4, mishap)).count(:done) == 3
+}
