@@ -137,13 +137,13 @@ test "however a run breaks off, no well is dosed twice, and those not skipped en
   _ = run_through(recipe.protocol(), mishaps)
 }
 
-// Each arm has transfers in several pieces, with mixes, and one draws from a plate.
+// Each arm has transfers in several pieces, with mixes, and one carries from plate to plate.
 fn dilutions() -> Protocol {
   helpers.protocol_of([
     "250uL from buffer to assay:A1 mix 3 x 50uL",
     "250uL from dye to standards:A1",
     "150uL from stock:A1 to standards:A1 mix 3 x 50uL",
-    "150uL from assay:A1 to assay:A2",
+    "150uL from assay:A1 to standards:A2",
     "5uL from buffer to assay:A1",
   ])
 }
