@@ -80,6 +80,9 @@ pub fn work(side: Side, plan: Plan, patience: Patience) -> Shift {
     }
   }
 
+  // In a resumed run, it doesn't stir until what was carried over is saved.
+  claim before Arms.perform(_, _, _) { plan.resumption is none or wait_until_saved returned _ }
+
   // It reports exactly the transfers that it has logged.
   claim every number: Int { result.attempted.has(number) == audit.is_logged(number) }
 
@@ -215,6 +218,9 @@ fn Arm.make_job(edit self, ticket: Ticket) {
       and Arm.make_transfer never failed
   }
 
+  // None of them was done earlier, or skipped.
+  claim before Arm.make_transfer(_, transfer, _) { transfer.is_left() }
+
   // What waits for this job is let go ahead if, and only if, they've all been made.
   claim before Jobs.finish(job) {
     job == ticket.job
@@ -226,7 +232,9 @@ fn Arm.make_job(edit self, ticket: Ticket) {
   claim never uses Arms except [Arm.make_transfer]
   claim has_noted_entries(old @shift, @shift)
 
-  for transfer in @plan.jobs[ticket.job].batch.transfers { @make_transfer(transfer, ticket) }
+  batch = @plan.jobs[ticket.job].batch
+  proof @plan.numbers_in_job(ticket.job)
+  for transfer in batch.transfers { @make_transfer(transfer, ticket) }
   Jobs.finish(ticket.job)
   jobs_changed.wake_all()
 }

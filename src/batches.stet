@@ -23,7 +23,11 @@ pub fn group(transfers: [Transfer]) -> List<Batch> {
   batches
 }
 
-pub fn of_one(transfer: Transfer) -> Batch { Batch { transfers: [transfer] } }
+pub fn of_one(transfer: Transfer) -> Batch {
+  claim result.transfers == [transfer]
+
+  Batch { transfers: [transfer] }
+}
 
 fn first_batch(transfers: [Transfer]) -> Batch {
   require not transfers.is_empty()

@@ -1,7 +1,7 @@
 // Follows what earlier runs made of each transfer, and works out which can't safely be made now.
 import json { Json }
 import ./batches
-import ./order
+import ./order { share_well }
 import ./protocol { Standing, Transfer }
 import ./volumes { Amount }
 
@@ -10,21 +10,59 @@ pub type History {
   pub readonly standings: List<Standing>,  // One for each transfer.
   waits: List<List<Int>>,
 }
+  claim @standings.size == @transfers.size and @waits.size == @transfers.size
+  claim every at, waits_for in @waits { is_enough(@transfers, at, waits_for) }
+  claim is_in_order(@transfers, @standings)
+  claim every method { @transfers == old @transfers }
+
+// No part of a transfer was made until each earlier one that it has to follow was done.
+pub spec fn is_in_order(transfers: [Transfer], standings: [Standing]) -> Bool {
+  standings.size == transfers.size and every later, standing in standings {
+    every earlier in 0..later {
+      if standing is :done | :unfinished(_) and share_well(transfers[earlier], transfers[later]) {
+        standings[earlier] == :done
+      }
+    }
+  }
+}
+
+// If a transfer has to follow an earlier one, it waits for that, or for another that does too.
+spec fn is_enough(transfers: [Transfer], at: Int, waits_for: [Int]) -> Bool {
+  0 <= at < transfers.size
+    and every awaited in waits_for { 0 <= awaited < at }
+    and every earlier in 0..at {
+      not share_well(transfers[earlier], transfers[at]) or any awaited in waits_for {
+        awaited == earlier
+          or (earlier < awaited and share_well(transfers[earlier], transfers[awaited]))
+      }
+    }
+}
 
 // A transfer was begun before this one, which it has to wait for, was done.
 pub data OutOfOrder { awaited: Int }
 
 pub fn History.new(transfers: [Transfer]) -> History {
-  History {
-    transfers,
-    standings: List.filled(transfers.size, Standing.not_begun),
-    waits: order.find_waits(transfers.map(batches.of_one)),
+  claim result.transfers == transfers
+
+  singles = transfers.map(batches.of_one)
+  waits = order.find_waits(singles)
+  prove every a in 0..singles.size {
+    every b in 0..singles.size {
+      order.does_order_matter(singles[a], singles[b]) == share_well(transfers[a], transfers[b])
+    }
+  } by {
+    order.order_of_single_transfers(singles[a], singles[b])
   }
+
+  History { transfers, standings: List.filled(transfers.size, Standing.not_begun), waits }
 }
 
 // Notes how far an arm got with a transfer that it began.
 pub fn History.advance(edit self, at: Int, standing: Standing) {
   require @standings[at] != :done
+  claim every other, now in @standings {
+    now == if succeeds and other == at { standing } else { (old @standings)[other] }
+  }
 
   for earlier in @waits[at] {
     if @standings[earlier] != :done { fail OutOfOrder { awaited: earlier } }
@@ -42,8 +80,37 @@ pub fn History.skip(edit self, at: Int) {
 
 // The transfers as they stand now. One that has to wait for a skipped one is skipped too.
 pub fn History.outcome(self) -> List<Transfer> {
+  claim result.size == @transfers.size
+  claim every at, transfer in result {
+    transfer == Transfer { ..@transfers[at], standing: transfer.standing }
+      and transfer.standing == if follows_skipped(result, at) { :skipped } else { @standings[at] }
+  }
+
+  // Nothing that was made is forgotten, so it can't be made again.
+  claim every at, standing in @standings {
+    if standing is :done | :unfinished(_) { result[at].standing == standing }
+  }
+
   var transfers = List<Transfer>(), filled = Set<Text>(), drawn = Set<Text>()
   for at, transfer in @transfers {
+    invariant transfers.size == at
+    invariant every done, made in transfers {
+      made == Transfer { ..@transfers[done], standing: made.standing }
+        and made.standing
+          == if follows_skipped(transfers, done) { :skipped } else { @standings[done] }
+        and (@standings[done] is not (:done | :unfinished(_)) or made.standing == @standings[done])
+    }
+
+    invariant every well: Text {
+      filled.has(well)
+        == any made in transfers { made.standing == :skipped and made.destination.name == well }
+    }
+
+    invariant every well: Text {
+      drawn.has(well)
+        == any made in transfers { made.standing == :skipped and made.source.name == well }
+    }
+
     source = transfer.source.name
     destination = transfer.destination.name
     is_held_up = filled.has(source) or filled.has(destination) or drawn.has(destination)
@@ -59,6 +126,12 @@ pub fn History.outcome(self) -> List<Transfer> {
   transfers
 }
 
+pub spec fn follows_skipped(transfers: [Transfer], at: Int) -> Bool {
+  0 <= at < transfers.size and any earlier in 0..at {
+    transfers[earlier].standing == :skipped and share_well(transfers[earlier], transfers[at])
+  }
+}
+
 // What the log says of a transfer that an arm couldn't finish.
 pub data Interruption is Json {
   earlier_nl: Amount = 0,
@@ -70,8 +143,20 @@ pub data Interruption is Json {
 pub type Stroke = aspirate | dispense | mix
 
 // Returns none if the transfer was given more than its volume.
-pub fn standing_after(transfer: Transfer, interruption: Interruption) -> Standing? {
-  Interruption { earlier_nl, dispensed_nl, in_tip_nl, unconfirmed } = interruption
+pub fn standing_after(transfer: Transfer, entry: Interruption) -> Standing? {
+  claim (result is none) == (entry.earlier_nl + entry.dispensed_nl > transfer.volume)
+  claim result is none or result is some(:skipped | :unfinished(_))
+
+  // It's finished only if what it gave is certain, and no plate's well lost more than that.
+  claim if result is some(:unfinished(given)) {
+    given == entry.earlier_nl + entry.dispensed_nl
+      and entry.unconfirmed != :dispense
+      and entry.unconfirmed != :mix
+      and (transfer.source.labware is not :plate(_)
+        or (entry.in_tip_nl == 0 and entry.unconfirmed is none))
+  }
+
+  Interruption { earlier_nl, dispensed_nl, in_tip_nl, unconfirmed } = entry
   if dispensed_nl > transfer.volume - earlier_nl { return none }
 
   // A trough or a sample has more to give, but a plate's well may have had none to spare.

@@ -29,6 +29,26 @@ type Reader {
 
 // Returns the protocol as that run left it. A Mistake's line is the log's.
 pub fn resume(protocol: Protocol, log: [u8], log_name: Str, is_rack_fresh: Bool) -> Protocol {
+  // Only the transfers' standings change, and none that's left has to wait for a skipped one.
+  claim if succeeds {
+    result.transfers.size == protocol.transfers.size and every at, transfer in result.transfers {
+      transfer == Transfer { ..protocol.transfers[at], standing: transfer.standing }
+        and not (transfer.is_left() and history.follows_skipped(result.transfers, at))
+    }
+  }
+
+  claim if succeeds {
+    history.is_in_order(result.transfers, result.transfers.map(transfer => transfer.standing))
+  }
+
+  // The rack has lost just the slots that the next log will carry over as empty.
+  claim if succeeds {
+    result.resumption is some(resumption) and every slot: Slot {
+      result.deck.rack.full_slots.has(slot)
+        == (protocol.deck.rack.full_slots.has(slot) and not resumption.empty_slots.has(slot))
+    }
+  }
+
   var reader = Reader.new(protocol.transfers)
   for line in log.split('\n') { reader.read_line(line) }
   reader.check_start()

@@ -19,6 +19,23 @@ spec fn is_user(batch: Batch, well: Text) -> Bool {
   batch.transfers[0].source.name == well or fills(batch.transfers, well)
 }
 
+// Whether two transfers share a well, other than one that both only draw from.
+pub spec fn share_well(a: Transfer, b: Transfer) -> Bool {
+  a.destination.name == b.destination.name
+    or a.destination.name == b.source.name
+    or a.source.name == b.destination.name
+}
+
+pub proof fn order_of_single_transfers(a: Batch, b: Batch) {
+  require a.transfers.size == 1 and b.transfers.size == 1
+
+  spec first = a.transfers[0]
+  claim does_order_matter(a, b) == share_well(first, b.transfers[0])
+
+  prove share_well(first, b.transfers[0])
+    == (clash(a, b, first.source.name) or clash(a, b, first.destination.name))
+}
+
 pub spec fn is_kept(grouped: [Batch], waits: [List<Int>]) -> Bool {
   waits.size == grouped.size and every at in 0..waits.size { is_enough(grouped, at, waits[at]) }
 }

@@ -72,17 +72,37 @@ pub fn Plan.count(self, standing: Standing) -> Int {
   @transfers.count(transfer => transfer.standing == standing)
 }
 
-// Each job's transfers are numbered on from those of the jobs before it.
+// Each job's transfers are the protocol's own, and come after those of the jobs before it.
 pub proof fn Plan.numbers_in_job(self, at: Int) {
   require 0 <= at < @jobs.size
 
   spec earlier = transfers_of(@jobs[..at])
   spec own = @jobs[at].batch.transfers
-  claim transfers_of(@jobs[..at + 1]).size == earlier.size + own.size
-  claim every offset, transfer in own { transfer.number == earlier.size + offset + 1 }
-  claim every transfer in own { transfers_of(@jobs).get(transfer.number - 1) == transfer }
+  claim transfers_of(@jobs[..at + 1]) == earlier + own
+  claim are_rising(earlier + own) and are_rising(own)
+  claim every transfer in own {
+    transfer.is_left() and @transfers.get(transfer.number - 1) == transfer
+  }
 
-  prove transfers_of(@jobs[..at + 1]) == earlier + own
+  left_in_order(@transfers)
+  prove transfers_of(@jobs) == earlier + own + transfers_of(@jobs[at + 1..])
+  prove every offset, transfer in own { transfers_of(@jobs)[earlier.size + offset] == transfer }
+}
+
+pub spec fn are_rising(transfers: [Transfer]) -> Bool {
+  every later in 0..transfers.size {
+    every earlier in 0..later { transfers[earlier].number < transfers[later].number }
+  }
+}
+
+proof fn left_in_order(transfers: [Transfer]) {
+  require are_numbered(transfers)
+
+  spec left = transfers.filter(transfer => transfer.is_left())
+  claim are_rising(left)
+  claim every transfer in left { transfers.get(transfer.number - 1) == transfer }
+
+  if transfers.size > 0 { left_in_order(transfers[..transfers.size - 1]) }
 }
 
 // All through its job, a tip meets only one sample.

@@ -27,10 +27,17 @@ pub data Transfer {
   standing: Standing = :not_begun,
 } where if standing is :unfinished(dispensed) { dispensed <= volume } else { true }
 
-pub fn Transfer.is_left(self) -> Bool { @standing is :not_begun | :unfinished(_) }
+pub fn Transfer.is_left(self) -> Bool {
+  claim result == (@standing != :done and @standing != :skipped)
+
+  @standing is :not_begun | :unfinished(_)
+}
 
 // How much of a transfer that's left has still to be dispensed.
 pub fn Transfer.lacking(self) -> Amount {
+  claim if @standing is :not_begun { result == @volume }
+  claim if @standing is :unfinished(dispensed) { dispensed + result == @volume }
+
   if @standing is :unfinished(dispensed) { @volume - dispensed } else { @volume }
 }
 

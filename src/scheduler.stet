@@ -5,6 +5,7 @@ import ./audit { Totals }
 import ./board { Board }
 import ./instrument { Arms }
 import ./plan { Plan, transfers_of }
+import ./protocol { Transfer }
 import ./rail { Rail }
 
 // `halts` has why the left and the right arm stopped early, if they did.
@@ -21,6 +22,14 @@ pub fn run(plan: Plan, patience: Patience) -> Summary {
 
   // However the run ends, every transfer is logged.
   claim every transfer in transfers_of(plan.jobs) { audit.is_logged(transfer.number) }
+  claim audit.transfer_carried_over.calls.size == plan.transfers.size
+  claim before audit.transfer_carried_over(transfer) {
+    plan.transfers.get(audit.transfer_carried_over.calls.size) == transfer
+  }
+
+  // What the earlier runs did is logged before either arm starts.
+  claim before arm.work(_, _, _) { carry_over returned _ }
+  claim before carry_over(given) { identical(given, plan) }
 
   // A transfer is logged as not started only if it has no other entry.
   claim before log_not_started(_, attempted) {
@@ -50,6 +59,15 @@ pub fn run(plan: Plan, patience: Patience) -> Summary {
 
 // Logs all that the next resume would need to know of the earlier runs.
 fn carry_over(plan: Plan) {
+  claim audit.transfer_carried_over.calls.size == plan.transfers.size
+  claim before audit.transfer_carried_over(transfer) {
+    plan.transfers.get(audit.transfer_carried_over.calls.size) == transfer
+  }
+
+  claim if plan.resumption is some(resumption) {
+    every slot in resumption.empty_slots { audit.slot_empty(slot) called }
+  }
+
   for transfer in plan.transfers { audit.transfer_carried_over(transfer) }
   resumption = plan.resumption else return
   for slot in resumption.empty_slots.keys().sorted() { audit.slot_empty(slot) }
@@ -60,25 +78,27 @@ fn log_not_started(plan: Plan, attempted: Set<Int>) {
     attempt is none and not attempted.has(transfer.number) and not audit.is_logged(transfer.number)
   }
 
+  claim before audit.transfer_ended(transfer, _, _) { transfer.is_left() }
   claim every transfer in transfers_of(plan.jobs) {
     attempted.has(transfer.number) or audit.is_logged(transfer.number)
   }
 
   for at, job in plan.jobs {
-    invariant has_logged_up_to(transfers_of(plan.jobs[..at]).size, attempted)
+    invariant has_logged_rest(transfers_of(plan.jobs[..at]), attempted)
 
-    spec earlier = transfers_of(plan.jobs[..at]).size
+    spec earlier = transfers_of(plan.jobs[..at])
     proof plan.numbers_in_job(at)
     for offset, transfer in job.batch.transfers {
-      invariant has_logged_up_to(earlier + offset, attempted)
+      invariant has_logged_rest(earlier + job.batch.transfers[..offset], attempted)
 
       if not attempted.has(transfer.number) { audit.transfer_ended(transfer, job.arm, none) }
     }
   }
 }
 
-spec fn has_logged_up_to(last: Int, attempted: Set<Int>) -> Bool {
+spec fn has_logged_rest(transfers: [Transfer], attempted: Set<Int>) -> Bool {
   every number: Int {
-    audit.is_logged(number) == (1 <= number <= last and not attempted.has(number))
+    audit.is_logged(number)
+      == (transfers.any(transfer => transfer.number == number) and not attempted.has(number))
   }
 }
