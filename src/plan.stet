@@ -85,8 +85,6 @@ pub proof fn Plan.numbers_in_job(self, at: Int) {
   }
 
   left_in_order(@transfers)
-  prove transfers_of(@jobs) == earlier + own + transfers_of(@jobs[at + 1..])
-  prove every offset, transfer in own { transfers_of(@jobs)[earlier.size + offset] == transfer }
 }
 
 pub spec fn are_rising(transfers: [Transfer]) -> Bool {
