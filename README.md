@@ -6,10 +6,12 @@ Schedules two pipetting arms over a shared plate deck. It checks a protocol, spl
     tmp/assay plan protocols/bradford.txt
     tmp/assay run protocols/bradford.txt --log tmp/first.jsonl --speed 20
     tmp/assay run protocols/bradford.txt --log tmp/second.jsonl --speed 20 --stall right:0-60
+    tmp/assay run protocols/bradford.txt --log tmp/jammed.jsonl --speed 20 --stall left:40 --stall-limit 1m
+    tmp/assay run protocols/bradford.txt --log tmp/rest.jsonl --speed 20 --resume tmp/jammed.jsonl
 
 `plan` shows each tip's transfers and its arm, and moves nothing. `run` makes the transfers. `--stall right:0-60` jams the right arm for the first 60 seconds of the run, and `--stall right:30` jams it for good from second 30. An arm is given up on after `--stall-limit`, which is 30m by default. `--speed` shortens all of those times too.
 
-The exit code is 0 if every transfer was made, 1 if some weren't, 2 if the command or the protocol was refused before anything moved, and 3 if the log or the output couldn't be written.
+The exit code is 0 if every transfer of the protocol has been made, 1 if some haven't, 2 if the command, the protocol or an old log was refused before anything moved, and 3 if the log or the output couldn't be written.
 
 ## Protocols
 The deck comes first, with one thing in each column, and then the transfers. `#` starts a comment.
@@ -25,20 +27,36 @@ The deck comes first, with one thing in each column, and then the transfers. `#`
 
 Volumes are in nL, uL or mL. A mix is done in the destination, after the last piece. A protocol is refused at the first transfer that would take a well past its plate's capacity.
 
+## Resuming a run
+Take off any tips, park the arms, and give `plan` or `run` the same protocol with `--resume OLDLOG`. They first list what's skipped, and then plan or make what's left. The old log is never changed.
+
+**Always give the latest log, and only once its run is over.** The program can't tell that a log has been resumed already, or that its run is still going, and either mistake would dose wells twice. If a resumed run broke off before anything moved, its log may be refused, and then the one before it is still the latest.
+
+- A transfer that's done isn't made again, and one that wasn't begun is made whole. An interrupted one gets the volume that it still lacks, perhaps none, and then its whole mix. What was in its tip is lost.
+- A transfer is skipped if it has a `pipetting` entry and no `transfer` entry, or an unconfirmed dispense or mix. So is one from a `plate` well that ended with liquid in its tip, or an unconfirmed aspirate.
+- A later transfer is skipped too if it shares a well with a skipped one, unless both only draw from it. Once skipped, it's always skipped, and `run` exits with 1.
+- A slot counts as empty if an earlier run took its tip, or stalled taking it. For each log with no `run ended`, so do the two lowest slots that would still have had one. Add `--fresh-rack` if you've just refilled the rack as the `tips` line has it.
+
+A resume is refused if too few tips remain, or if the old log can't be read, has no `run started`, has an unreadable line before a readable one, differs from the protocol, or shows transfers out of order. The log holds the number of transfers, and the wells and volume of those with an entry, so other changes to the protocol, such as to a mix, aren't noticed.
+
 ## The audit log
 `--log` names a new file, which gets a line of JSON for each entry, with its `time` in UTC. The entries also go to standard error. Read or copy the file during a run if you like, but don't move or edit it, since that stops the run.
 
 | `msg` | Its fields |
 |-|-|
-| `run started`, `run ended` | how many transfers there are, and how they ended |
+| `run started`, `run ended` | how many transfers there are, and how they ended. A resumed run starts with the old log's name in `resumes`, and the number of entries that it has `carried_over` |
 | `tip taken`, `tip discarded` | `arm`, `slot` |
 | `arm stalled`, `arm resumed`, `arm stopped` | `arm`, and the `step` that it stalled in or the `reason` that it stopped |
+| `slot empty` | `slot`, which an earlier run has or may have emptied |
+| `left to finish` | the `number`, `from`, `to`, `requested_nl` and `earlier_nl` of a transfer that an earlier run interrupted |
 | `pipetting` | `arm`, `slot`, `from`, `to` |
-| `transfer` | `transfer` (its number), `outcome`, `from`, `to`, `requested_nl`, `planned_arm`. If it was begun: `arm`, `slot`, `started`, `dispensed_nl`, `pieces`, `largest_piece_nl`, `mix_cycles` |
+| `transfer` | `transfer` (its number), `outcome`, `from`, `to`, `requested_nl`. Unless it was done earlier or skipped: `planned_arm`. If it was left to finish: `earlier_nl`. If this run began it: `arm`, `slot`, `started`, `dispensed_nl`, `pieces`, `largest_piece_nl`, `mix_cycles` |
 
 A transfer that's begun gets one `pipetting` entry, which is safely on disk before the arm draws any of it. So after a kill or a power cut, look for an arm's last `pipetting` entry. If no `transfer` entry of that arm follows it, its two wells are in doubt.
 
 An `outcome` is `done`, `interrupted` or `not_started`. An interrupted transfer also has `in_tip_nl`. Its amounts are those that the arm confirmed. If the arm was given up on, or the run was stopped, while it was stalled in a step that moves liquid, the entry also has `unconfirmed`, which is `aspirate`, `dispense` or `mix`, and that step's volume as `unconfirmed_nl`. The arm may have made none, some or all of that step.
+
+In a resumed run, an `outcome` may also be `done_earlier` or `skipped`. Those entries, `left to finish` and `slot empty` are the ones that are carried over. They come first, and are on disk before an arm moves, so the new log alone is enough for the next resume. `earlier_nl` is the total that earlier runs dispensed, `requested_nl` is still the protocol's, and the other amounts are this run's.
 
 ## What's proved
 **The arms keep apart.**
@@ -51,17 +69,24 @@ An `outcome` is `done`, `interrupted` or `not_started`. An interrupted transfer 
 - An arm takes the tip that it was handed, and uses it only for that tip's transfers, in their own wells. It takes no other until it has confirmed the discard.
 
 **Volumes.**
-- Each piece fits the tip. The pieces that the arm confirms never add up to more than was asked for. If the transfer is done, they add up to exactly that, and it has been mixed as often as was asked.
+- Each piece fits the tip. The pieces that the arm confirms never add up to more than was asked for, with those that the old log gives for earlier runs. If the transfer is done, they add up to exactly that, and it has been mixed as often as was asked.
 - In a protocol that's accepted, no well goes past its capacity when the transfers are made in the order written.
 
 **Order.**
 - A tip's transfers are made in order. They aren't handed out until all the earlier work on their wells is done, except where both only draw from a well. Work counts as done only if every one of its transfers was made, so that holds in a run that's cut short too.
 
 **The log.**
-- Whether a run finishes, stalls or is canceled, every transfer is logged. One that no arm began is logged once, and one is logged as not started only if it has no other entry.
-- Each transfer belongs to exactly one tip, and each tip's work is handed out at most once. An arm logs each transfer that it begins once, and as done only if it was. The entry is made from that arm, its slot, the volume that it confirmed, and the step, if any, that it was asked for and never confirmed.
+- Whether a run finishes, stalls or is canceled, every transfer that was left to it is logged. One that no arm began is logged once, and one is logged as not started only if it has no other entry.
+- Each transfer that's left belongs to exactly one tip, and each tip's work is handed out at most once. An arm logs each transfer that it begins once, and as done only if it was. The entry is made from that arm, its slot, the volume that it confirmed, and the step, if any, that it was asked for and never confirmed.
 - An arm logs `pipetting` once for each transfer that it begins, before that transfer's own entry. It makes no step of the transfer until it's told that the log so far is saved, and a write counts as saved only once it has been synced. Counting which entries those writes held is only tested.
 - A tip is logged as taken or discarded if, and only if, the arm has confirmed that.
+
+**Resuming,** from the old log as it was read.
+- No arm begins a transfer that counts as done or skipped, and one that counts as done or partly made isn't then skipped.
+- An interrupted transfer is left to finish only if it has no unconfirmed dispense or mix, and no `plate` well may have lost more than was dispensed. Its total is then the earlier runs' and that run's together.
+- A skip spreads to just those later transfers that share a well with a skipped one, unless both only draw from it. In a log that's accepted, no transfer counts as done or partly made unless all that it has to wait for are done.
+- The slots that count as empty are those that were read as used, and if the run didn't end, the two lowest of the rest. The rack loses just the slots that the new log carries over.
+- Each transfer's standing and each empty slot is passed to the new log before the arms start, and they make no step until they're told that the log so far is saved.
 
 **Waiting.**
 - Of two arms that are ready to travel, the rail never tells both to wait. While work is waiting and none is under way, there's some that one of two working arms may begin.
@@ -72,6 +97,7 @@ An `outcome` is `done`, `interrupted` or `not_started`. An interrupted transfer 
 - They take it that dispensing touches nothing, and that a trough starts with no sample in it.
 - They end at the calls of src/audit.stet too, and don't cover the words of an entry.
 - They start from the protocol as it was read. Of the reading, only the numbering of the transfers is proved.
+- No proof follows a log from the run that writes it to the one that reads it.
 - They don't show that a good protocol is accepted, that a run ends, or that it never panics.
 
 ## What's checked at run time
@@ -84,5 +110,7 @@ The program panics if an arm would enter a column that isn't clear, or would fin
 - That every run ends, that a stall which clears costs only time, when work moves to the other arm, and when an arm is given up on.
 - That each entry's fields say what the arm really did, the entries for stalls and stops, the totals, and the exit code.
 - That the log reaches its file, with the right times, even after a signal. That a power cut at any step would leave each well that was used in the log. That the arms pause if the file is held up, and stop if it's changed or can't be saved.
+- Reading an old log: which transfer or slot each entry is about, passing that to the rules above, `--fresh-rack`, which logs are refused, and that a true one isn't. That a transfer isn't skipped without cause.
+- That over a chain of broken and resumed runs, no well gets any part of a transfer twice, the wells that no skipped transfer uses end up as if by hand, and the rules for tips, slots and capacity hold.
 
-The tests run generated decks and protocols against a separate model of the deck, with stalls, cancels, and lost or late commands. They check the gap between the arms at every simulated step, and replay each arm's log against the steps that the model saw.
+The tests run generated decks and protocols against a separate model of the deck, with stalls, cancels, and lost or late commands. They check the gap between the arms at every simulated step, and replay each arm's log against the steps that the model saw. They also break runs off, drop the ends of their logs and resume them on the same model.
