@@ -36,7 +36,7 @@
 - If an arm that's been given up on blocks the other, that one drops the rest of its tip's transfers and goes on to what it can reach. But if it has liquid in its tip, or can't reach the chute, it stops.
 - A transfer counts as begun once its arm has the tip and has made those before it. So one that's `interrupted`, or has only its `pipetting` entry, may have moved nothing.
 - An arm that has begun a transfer waits where it is until its `pipetting` entry is on disk, with every entry before it. If a signal comes first, or the entry can't be saved, the transfer is `interrupted` with nothing drawn.
-- A transfer that wasn't made is still logged once, as `interrupted` or `not_started`.
+- A transfer that wasn't made is still logged once, as `interrupted`, `not_started` or, in a resumed run, `skipped`.
 - If any of a tip's transfers isn't made, neither is anything that waits for that tip.
 - Ctrl-C, SIGTERM and SIGHUP stop each arm after its current step. The log is completed, and the program then ends by that signal. A second Ctrl-C doesn't hurry that, unless the program is stuck printing to a pager or on a dead mount, when it kills it. After any kill, a power cut or a stop that takes over 30 s, the log has no `run ended`, and lacks the `transfer` entries of those that hadn't ended or been saved. A power cut may also leave its last lines torn.
 - If the log can't be saved, the arms stop in the same way, and the remaining entries go only to standard error.
@@ -44,6 +44,7 @@
 - If a write to the log has taken over 10 s, as when another program has it locked, the arms pause until it's saved, however long that takes.
 - The log's times are real ones, whatever `--speed` is.
 - In a resumed run, the arms stay parked until all that's carried over from the old log is on disk. A log that has only part of that is refused, and the one before it is then still the latest.
+- A resumed `run` prints its counts before the arms start. If it can't, nothing moves, and its log is left empty.
 - Only a transfer that an earlier run began counts as left to finish. It has `earlier_nl` even if that's 0, and one that was never begun has none.
 - A transfer that lacks no volume still gets a tip for its mix, and its source isn't visited.
 - When an old log is checked, a transfer must wait for each earlier one that shares a well with it, unless both only draw from it. Sharing a tip doesn't count.
