@@ -50,3 +50,4 @@
 - When an old log is checked, a transfer must wait for each earlier one that shares a well with it, unless both only draw from it. Sharing a tip doesn't count.
 - A `pipetting` entry has no number, so it's taken to be for the first transfer between its wells that the log hasn't yet accounted for.
 - A line of an old log is unreadable if it isn't JSON with a `msg`, and an unknown `msg` is passed over. A log is also refused if an entry lacks a field, if it has a second `run started` or a second `transfer` entry for one transfer, or if it shows more dispensed than was requested.
+- The log cuts a well's name off at 1,000 bytes, so a log with a longer one no longer matches its protocol, and is refused.
