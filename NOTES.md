@@ -1,7 +1,7 @@
 # Notes
 
 ## Open questions
-- Should a log be resumed if a power cut left a hole in its last write? Some disks can lose the start of a write and keep its end, which puts an unreadable line before a readable one. That's refused, as you asked, although you also want any log to be enough after a power cut. The program can't tell such a hole from damage to entries that were saved, and guessing could dose a well twice.
+- Is it all right that duplicates with `touch` get a tip each if their wells already have another liquid, such as dye? You asked for them to share one, but a tip that has been in the dye would carry it back into the serum, against rule 2, so that rule wins. They do share if the serum goes in first.
 
 ## Rules that must always hold
 1. The arms are never in the same column or in neighboring ones, even while one is moving or stalled.
@@ -17,13 +17,17 @@
 11. However often a run breaks off and is resumed from its latest log, no well gets any part of a transfer twice.
 12. Once nothing is left, every `plate` well that no skipped transfer uses holds just what an unbroken run would have left.
 13. The rules for tips, slots and capacity hold across all those runs together.
+14. A transfer with `touch` gives its well exactly the volume that I asked for, in the same pieces as without it.
+15. A protocol without `touch` is planned, run, logged and resumed as if there were no such word.
 
 ## Other rules
-- The arms are simulated. They dispense from above, which touches nothing, so one tip may give a reagent to wells of different samples.
-- A pool of two samples isn't one sample. A protocol may dispense two samples into one well, but it's refused if it then mixes that well or draws from it.
+- The arms are simulated. Unless a piece is touched off, they dispense from above, which touches nothing, so one tip may give a reagent to wells of different samples.
+- A pool of two samples isn't one sample. A protocol may dispense two samples into one well, but it's refused if it touches off in that well or mixes it, from the transfer that brings the second sample on, or if it then draws from it.
 - An arm holds both columns while it moves between them, and the arms can't pass each other. They park three columns past the ends of the deck.
 - The deck has one tip rack and one waste chute. A protocol that needs more tips than the rack has is refused before anything moves. When it's resumed, only the transfers and the tips that are left count.
-- Neighboring transfers from one source share a tip, until one of them mixes. One arm makes them all. In a resumed run, they're neighbors if all those between them are done or skipped.
+- Neighboring transfers from one source share a tip, until one of them mixes, or touches off in another liquid than its source's. One arm makes them all. In a resumed run, they're neighbors if all those between them are done or skipped.
+- A well is dry only if it's on a `plate` and has never been given anything, in this run or an earlier one. One that's been emptied is still wet with what it held.
+- Each trough and each sample well starts with its own liquid, and a liquid stays the same wherever it's moved. Each time that two different ones meet, they make a new one, so a dilution is neither its sample nor its water.
 - Transfers may run out of order if they share no well, or only draw from the same one. No time between them is promised.
 - A well keeps its sample even after it's emptied. A sample that's diluted or given reagent is still the same sample.
 - A transfer is split into as few pieces as will do, which differ by at most 1 nL.
@@ -46,8 +50,9 @@
 - In a resumed run, the arms stay parked until all that's carried over from the old log is on disk. A log that has only part of that is refused, and the one before it is then still the latest.
 - A resumed `run` prints its counts before the arms start. If it can't, nothing moves, and its log is left empty.
 - Only a transfer that an earlier run began counts as left to finish. It has `earlier_nl` even if that's 0, and one that was never begun has none.
-- A transfer that lacks no volume still gets a tip for its mix, and its source isn't visited.
+- A transfer that lacks no volume still gets a tip for its mix, and its source isn't visited. If it has `touch`, its `touched_nl` is 0.
 - When an old log is checked, a transfer must wait for each earlier one that shares a well with it, unless both only draw from it. Sharing a tip doesn't count.
 - A `pipetting` entry has no number, so it's taken to be for the first transfer between its wells that the log hasn't yet accounted for.
 - A line of an old log is unreadable if it isn't JSON with a `msg`, and an unknown `msg` is passed over. A log is also refused if an entry lacks a field, if it has a second `run started` or a second `transfer` entry for one transfer, or if it shows more dispensed than was requested.
+- A log with an unreadable line before a readable one is refused, even if a power cut left that hole.
 - The log cuts a well's name off at 1,000 bytes, so a log with a longer one no longer matches its protocol, and is refused.
