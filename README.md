@@ -39,6 +39,8 @@ Take off any tips, park the arms, and give `plan` or `run` the same protocol wit
 
 A resume is refused if too few tips remain, or if the old log can't be read, has no `run started`, has an unreadable line before a readable one, differs from the protocol, or shows transfers out of order. The log holds the number of transfers, and the wells and volume of those with an entry, so other changes to the protocol, such as to a mix, aren't noticed.
 
+On some disks, a power cut can leave a hole in the log, by losing the start of its last write and keeping the end. That's an unreadable line before a readable one, so the log is refused, and you must then work out the rest by hand.
+
 ## The audit log
 `--log` names a new file, which gets a line of JSON for each entry, with its `time` in UTC. The entries also go to standard error. Read or copy the file during a run if you like, but don't move or edit it, since that stops the run.
 
