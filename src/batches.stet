@@ -40,5 +40,5 @@ fn first_batch(transfers: [Transfer]) -> Batch {
 }
 
 fn can_share_tip(earlier: Transfer, later: Transfer) -> Bool {
-  earlier.source == later.source and earlier.mix is none
+  earlier.source == later.source and earlier.mix is none and not earlier.touches_off()
 }

@@ -829,3 +829,52 @@ test "a resumed run takes no tip until what it carries over is saved" with scena
     expect run_command("plan p.txt --resume log").exit_code == 0
   })
 }
+
+const touch_deck = """
+  samples 1 serum 8x12
+  plate 2 assay 8x12 360uL
+  trough 4 dye
+  tips 6 200uL 1-96
+  waste 7
+  trough 9 water
+  plate 11 curve 8x12 2mL
+
+  """
+
+const touched_dilution = touch_deck + """
+  transfer 250uL from water to curve:A1 touch mix 2 x 50uL
+  transfer 2.5uL from serum:A1 to curve:A1 touch # into the water
+  transfer 20uL from curve:A1 to curve:A2
+  """
+
+test "plan shows a touch after the pieces and before the mix" with scenarios {
+  expected = """
+    tip 1, left arm
+      1. 250uL from water to curve:A1 in 2 pieces, touch, mix 2 x 50uL
+    tip 2, left arm, after tip 1
+      2. 2.5uL from serum:A1 to curve:A1, touch
+    tip 3, right arm, after tip 2
+      3. 20uL from curve:A1 to curve:A2
+    3 transfers, using 3 of 96 tips
+
+    """
+  with_tool(() => {
+    write_file("p.txt", touched_dilution)
+    expect run_command("plan p.txt") == CommandResult { stdout: expected }
+  })
+}
+
+test "a touch after the mix is refused at its line" with scenarios {
+  with_tool(() => {
+    write_file(
+      "p.txt",
+      touch_deck + """
+        transfer 50uL from water to curve:A1 touch
+        transfer 100uL from water to curve:B1 mix 2 x 50uL touch
+        """,
+    )
+    expect run_command("plan p.txt") == refusal(
+      "p.txt:9: expected transfer VOLUME from WELL to WELL [touch] [mix CYCLES x VOLUME]"
+    )
+  })
+}

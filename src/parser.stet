@@ -51,7 +51,7 @@ table usage(keyword: Str) -> Str {
   "samples"  => "samples COLUMN NAME SHAPE, as in: samples 4 serum 8x12"
   "plate"    => "plate COLUMN NAME SHAPE [CAPACITY], as in: plate 9 assay 8x12 360uL"
   "trough"   => "trough COLUMN NAME, as in: trough 11 dye"
-  "transfer" => "transfer VOLUME from WELL to WELL, and then perhaps: mix CYCLES x VOLUME"
+  "transfer" => "transfer VOLUME from WELL to WELL [touch] [mix CYCLES x VOLUME]"
   else       => "tips, waste, samples, plate, trough or transfer"
 }
 
@@ -65,12 +65,8 @@ fn Parser.read_statement(edit self, words: [Str]) {
     ["plate", column, name, shape, capacity] =>
       @add_container(:plate(@volume(capacity)), column, name, @grid(shape))
     ["trough", column, name] => @add_container(:trough, column, name, none)
-    ["transfer", volume, "from", source, "to", destination] =>
-      @add_transfer(volume, source, destination, none)
-    ["transfer", volume, "from", source, "to", destination, "mix", cycles, "x", mixed] => {
-      mix = Mix { cycles: @count(cycles), volume: @volume(mixed) }
-      @add_transfer(volume, source, destination, mix)
-    }
+    ["transfer", volume, "from", source, "to", destination, ..] =>
+      @add_transfer(volume, source, destination, words[6..])
     [keyword, ..] => fail @mistake("expected {usage(keyword)}")
   }
 }
@@ -99,18 +95,29 @@ fn Parser.add_container(edit self, labware: Labware, column: Str, name: Str, gri
   @containers[name] = container
 }
 
-fn Parser.add_transfer(edit self, volume: Str, source: Str, destination: Str, mix: Mix?) {
+fn Parser.add_transfer(edit self, volume: Str, source: Str, destination: Str, rest: [Str]) {
+  touch = rest.first() == "touch"
+  mix = @mix(if touch { rest[1..] } else { rest })
   transfer = Transfer {
     number: @transfers.size + 1,
     line: @line,
     volume: @volume(volume),
     source: @well(source),
     destination: @well(destination),
+    touch,
     mix,
   }
 
   if transfer.source == transfer.destination { fail @mistake("a transfer needs two wells") }
   @transfers.push(transfer)
+}
+
+fn Parser.mix(self, words: [Str]) -> Mix? {
+  match words {
+    [] => none
+    ["mix", cycles, "x", volume] => Mix { cycles: @count(cycles), volume: @volume(volume) }
+    else => fail @mistake("expected {usage("transfer")}")
+  }
 }
 
 fn Parser.occupy(edit self, word: Str) -> Column {

@@ -108,3 +108,24 @@ test "a comment may hold other text, and end in stray white space" {
   comment = each("transfer 5uL from dye to assay:A1", "5 µL\tat 37 °C – #2", "old\r", "page\u{c}")
   expect parse(deck + "# {comment}\r\n") == parse(deck)
 }
+
+test "touch comes once, after the destination and before any mix" {
+  transfer = "transfer 5uL from dye to assay:A1"
+  mix = each("", " mix 2 x 1uL")
+  plain = parse(deck + transfer + mix).transfers[0]
+  expect not plain.touch
+  expect parse(deck + "{transfer} touch{mix}").transfers == [Transfer { ..plain, touch: true }]
+
+  wrong = each("touch touch{mix}", "mix 2 x 1uL touch", "touch mix 2 x 1uL touch", "touch mix")
+  expect parse(deck + "{transfer} {wrong}") fails Mistake {
+    line: 6,
+    message: "expected transfer VOLUME from WELL to WELL [touch] [mix CYCLES x VOLUME]",
+  }
+}
+
+test "a plate or a trough may be named touch" {
+  (labware, well) = each(("trough 1 touch", "touch"), ("plate 1 touch 1x1", "touch:A1"))
+  (word, touch) = each(("", false), (" touch", true))
+  transfer = parse(deck + "{labware}\ntransfer 5uL from dye to {well}{word}").transfers[0]
+  expect transfer.destination.name == well and transfer.touch == touch
+}

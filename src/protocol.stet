@@ -23,7 +23,8 @@ pub data Transfer {
   source: Well,
   destination: Well,
   volume: Volume,
-  mix: Mix?,  // This is done in the destination, after the last piece.
+  touch: Bool = false,  // Whether to lower the tip into the destination for the last piece.
+  mix: Mix?,            // This is done in the destination, after the last piece.
   standing: Standing = :not_begun,
 } where if standing is :unfinished(dispensed) { dispensed <= volume } else { true }
 
@@ -39,6 +40,13 @@ pub fn Transfer.lacking(self) -> Amount {
   claim if @standing is :unfinished(dispensed) { dispensed + result == @volume }
 
   if @standing is :unfinished(dispensed) { @volume - dispensed } else { @volume }
+}
+
+// With no volume left, there's no last piece to touch off.
+pub fn Transfer.touches_off(self) -> Bool {
+  claim result == (@touch and @standing != :unfinished(@volume))
+
+  @touch and @lacking() > 0
 }
 
 // The log tells transfers apart by their numbers.

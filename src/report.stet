@@ -44,6 +44,7 @@ fn describe_transfer(transfer: Transfer, capacity: Volume) -> Text {
   var text = "{number}. {volumes.format(volume)} from {source.name} to {destination.name}"
   pieces = volumes.piece_count(volume, capacity)
   if pieces > 1 { text.add(" in {pieces} pieces") }
+  if transfer.touches_off() { text.add(", touch") }
   if transfer.mix is some(mix) {
     text.add(", mix {mix.cycles} x {volumes.format(mix.volume)}")
   }

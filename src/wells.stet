@@ -1,8 +1,8 @@
 // Follows what each well holds through a protocol, and refuses a transfer that can't safely be
 // made.
 //
-// A tip is lowered into a well to draw from it or to mix it. It dispenses from above, which touches
-// nothing.
+// A tip is lowered into a well to draw from it, to mix it or to touch off in it. Otherwise it
+// dispenses from above, which touches nothing.
 import ./protocol { Mistake, Protocol, Transfer, Well }
 import ./volumes { Volume }
 
@@ -24,11 +24,15 @@ spec fn has_reached(sample: Text, well: Well, transfers: [Transfer]) -> Bool {
     or (last.destination == well and has_reached(sample, last.source, earlier))
 }
 
+spec fn enters_destination(transfer: Transfer) -> Bool {
+  transfer.touches_off() or transfer.mix is not none
+}
+
 // Whether a tip could meet the sample while it makes the transfer at that index.
 pub spec fn meets(sample: Text, transfers: [Transfer], at: Int) -> Bool {
   transfer = transfers.get(at) else return false
   has_reached(sample, transfer.source, transfers[..at])
-    or (transfer.mix is not none and has_reached(sample, transfer.destination, transfers[..at]))
+    or (enters_destination(transfer) and has_reached(sample, transfer.destination, transfers[..at]))
 }
 
 pub spec fn keep_samples_apart(transfers: [Transfer]) -> Bool {
@@ -119,7 +123,7 @@ fn samples_after(transfer: Transfer, source: Samples, destination: Samples) -> S
     }
   }
 
-  claim if source is not :several and transfer.mix is none { succeeds }
+  claim if source is not :several and not enters_destination(transfer) { succeeds }
 
   if source is :several { fail two_samples(transfer, transfer.source) }
   combined: Samples = match (source, destination) {
@@ -128,7 +132,7 @@ fn samples_after(transfer: Transfer, source: Samples, destination: Samples) -> S
     else => if source == destination { source } else { :several }
   }
 
-  if transfer.mix is not none and combined is :several {
+  if (transfer.touches_off() or transfer.mix is not none) and combined is :several {
     fail two_samples(transfer, transfer.destination)
   }
 
@@ -141,7 +145,7 @@ spec fn is_touched(
   source: Samples,
   destination: Samples,
 ) -> Bool {
-  may_hold(source, sample) or (transfer.mix is not none and may_hold(destination, sample))
+  may_hold(source, sample) or (enters_destination(transfer) and may_hold(destination, sample))
 }
 
 fn two_samples(transfer: Transfer, well: Well) -> Mistake {

@@ -21,8 +21,22 @@ test "two samples may share a well, but no tip may enter it" {
   pool: [Str] = ["5uL from serum:A1 to assay:A1", "5uL from serum:A2 to assay:A1"]
   expect verdict(pool + ["5uL from dye to assay:A1"]) == "accepted"
 
-  last = each("5uL from dye to assay:A1 mix 1 x 1uL", "1uL from assay:A1 to assay:A2")
+  last = each(
+    "5uL from dye to assay:A1 mix 1 x 1uL",
+    "5uL from dye to assay:A1 touch",
+    "1uL from assay:A1 to assay:A2",
+  )
   expect verdict(pool + [last]) == "a tip would touch two different samples in assay:A1"
+}
+
+test "a sample isn't touched off in a well that has another" {
+  first = "5uL from serum:A1 to assay:A1 touch"
+  expect verdict([first, first, "5uL from dye to assay:A1 touch"]) == "accepted"
+  expect verdict([first, "5uL from serum:A2 to assay:A1"]) == "accepted"
+
+  well = each("assay:A1", "serum:A1")
+  expect verdict([first, "5uL from serum:A2 to {well} touch"])
+    == "a tip would touch two different samples in {well}"
 }
 
 test "a sample is followed through other wells, even one that's been emptied" {
