@@ -3,7 +3,7 @@ import tasks
 import ./audit { Attempt, Progress }
 import ./backlog { Unsaved }
 import ./board { Board, Ticket }
-import ./instrument { Arms, Step }
+import ./instrument { Arms, Height, Step }
 import ./plan { Plan }
 import ./protocol { Slot, Transfer, Well }
 import ./rail { Condition, Move, Rail, Side }
@@ -75,7 +75,7 @@ pub fn work(side: Side, plan: Plan, patience: Patience) -> Shift {
     match step {
       :move(_) => true
       :take_tip(_) => has_arrived(side, plan.deck.rack.column)
-      :aspirate(well, _) | :dispense(well, _) | :mix(well, _) => has_arrived(side, well.column)
+      :aspirate(well, _) | :dispense(well, _, _) | :mix(well, _) => has_arrived(side, well.column)
       :discard_tip => has_arrived(side, plan.deck.waste)
     }
   }
@@ -303,12 +303,13 @@ spec fn has_noted_doubt(earlier: Progress, later: Progress, has_succeeded: Bool)
 }
 
 fn Arm.pipette(edit self, transfer: Transfer) {
-  // The tip enters only the transfer's own wells, and the destination only if that's to be mixed.
+  // The tip enters only the transfer's own wells, and the destination only to touch off or to mix.
   claim before Arms.perform(_, _, step) {
     match step {
       :move(_) => true
       :aspirate(well, piece) => well == transfer.source and piece <= (old @plan).deck.rack.capacity
-      :dispense(well, _) => well == transfer.destination
+      :dispense(well, _, height) =>
+        well == transfer.destination and (height == :from_above or transfer.touches_off())
       :mix(well, volume) => well == transfer.destination and volume == transfer.mix?.volume
       :take_tip(_) | :discard_tip => false
     }
@@ -319,7 +320,7 @@ fn Arm.pipette(edit self, transfer: Transfer) {
     well == transfer.source and arm.progress.in_tip == 0 and piece <= arm.plan.deck.rack.capacity
   }
 
-  claim before Arm.dispense(arm, well, piece) {
+  claim before Arm.dispense(arm, well, piece, _) {
     well == transfer.destination and piece == arm.progress.in_tip
   }
 
@@ -346,7 +347,9 @@ fn Arm.pipette(edit self, transfer: Transfer) {
     @wait_for_access(transfer.destination.column)
     @aspirate(transfer.source, piece)
     @travel(transfer.destination.column)
-    @dispense(transfer.destination, piece)
+    is_last = @progress.dispensed + piece == transfer.lacking()
+    height: Height = if transfer.touch and is_last { :touching } else { :from_above }
+    @dispense(transfer.destination, piece, height)
   }
 
   mix = transfer.mix else return
@@ -371,7 +374,7 @@ fn wait_until_saved() {
 // How much the arm has said that it dispensed.
 spec fn confirmed_volume() -> Int {
   Arms.perform.calls.sum(call => {
-    if call.result == :done and call.args.step is :dispense(_, piece) { piece } else { 0 }
+    if call.result == :done and call.args.step is :dispense(_, piece, _) { piece } else { 0 }
   })
 }
 
@@ -383,17 +386,18 @@ fn Arm.aspirate(edit self, well: Well, piece: Volume) {
   @progress.in_tip = piece
 }
 
-fn Arm.dispense(edit self, well: Well, piece: Volume) {
+fn Arm.dispense(edit self, well: Well, piece: Volume, height: Height) {
   // A piece is counted if, and only if, the arm has confirmed it.
-  claim before Arms.perform(_, _, step) { step == :dispense(well, piece) }
+  claim before Arms.perform(_, _, step) { step == :dispense(well, piece, height) }
   claim @progress.dispensed - old @progress.dispensed
     == if Arms.perform returned :done { piece } else { 0 }
 
-  @perform(:dispense(well, piece))
+  @perform(:dispense(well, piece, height))
   @progress.in_tip = 0
   @progress.dispensed += piece
   @progress.pieces += 1
   @progress.largest_piece = max(@progress.largest_piece, piece)
+  if height is :touching { @progress.touched = piece }
 }
 
 fn Arm.mix(edit self, well: Well, volume: Volume) {
@@ -466,7 +470,7 @@ fn Arm.perform(edit self, step: Step) {
   }
 
   claim succeeds == (Arms.perform returned :done)
-  claim confirmed_volume() == if succeeds and step is :dispense(_, piece) { piece } else { 0 }
+  claim confirmed_volume() == if succeeds and step is :dispense(_, piece, _) { piece } else { 0 }
   claim @steps_done == old @steps_done + if succeeds { 1 } else { 0 }
   claim has_noted_doubt(old @progress, @progress, succeeds)
 

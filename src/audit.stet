@@ -12,6 +12,7 @@ pub data Progress {
   in_tip: Int = 0,
   pieces: Int = 0,
   largest_piece: Int = 0,
+  touched: Int = 0,
   mix_cycles: Int = 0,
   unconfirmed: Step? = none,  // It was asked for this too, and may have made any part of it.
 }
@@ -113,6 +114,7 @@ pub fn transfer_ended(transfer: Transfer, planned_arm: Side, attempt: Attempt?) 
     if not is_done { numbers.push(("in_tip_nl", progress.in_tip)) }
     numbers.push(("pieces", progress.pieces))
     numbers.push(("largest_piece_nl", progress.largest_piece))
+    if transfer.touch { numbers.push(("touched_nl", progress.touched)) }
     numbers.push(("mix_cycles", progress.mix_cycles))
     numbers.push(("slot", slot))
     if progress.unconfirmed is some(step) and describe_pipetting(step) is some((name, volume)) {
@@ -150,7 +152,7 @@ fn describe_outcome(attempt: Attempt?) -> (logging.Level, Str) {
 fn describe_pipetting(step: Step) -> (Str, Volume)? {
   match step {
     :aspirate(_, volume) => ("aspirate", volume)
-    :dispense(_, volume) => ("dispense", volume)
+    :dispense(_, volume, _) => ("dispense", volume)
     :mix(_, volume) => ("mix", volume)
     :move(_) | :take_tip(_) | :discard_tip => none
   }

@@ -1,6 +1,6 @@
 // Reads a run's log as README.md describes it, and holds it to what the bench saw the arms do.
 import ./bench { Bench }
-import ./instrument { Step }
+import ./instrument { Height, Step }
 import ./plan { Plan }
 import ./protocol { Protocol, Transfer }
 import ./rail { Side }
@@ -51,7 +51,7 @@ fn expect_entry_for(transfer: Transfer, planned_arm: Side, entry: Str) {
   expect field(entry, "planned_arm") == planned_arm.name
   if field(entry, "arm") is none {
     expect entry.starts_with(`warn: transfer outcome="not_started"`)
-    expect field(entry, "dispensed_nl") is none
+    expect field(entry, "dispensed_nl") is none and field(entry, "touched_nl") is none
     return
   }
 
@@ -82,13 +82,17 @@ fn expect_true_account(protocol: Protocol, side: Side, lines: [Text]) {
 
 // Removes the actions that the entry accounts for. The next one is at the end of the list.
 fn expect_true_transfer(transfer: Transfer, entry: Str, edit actions: List<Step>) {
-  var pieces = List<Int>()
+  var pieces = List<Int>(), touched = 0
   for _ in 0..number(entry, "pieces") {
     some(:aspirate(source, piece)) = actions.pop() else panic("a logged piece was never drawn")
-    expect source == transfer.source and actions.pop() == :dispense(transfer.destination, piece)
     pieces.push(piece)
+    if transfer.touch and pieces.sum() == transfer.volume { touched = piece }
+    height: Height = if touched > 0 { :touching } else { :from_above }
+    expect source == transfer.source
+    expect actions.pop() == :dispense(transfer.destination, piece, height)
   }
 
+  expect field(entry, "touched_nl") == if transfer.touch { "{touched}" } else { none }
   expect number(entry, "dispensed_nl") == pieces.sum()
   expect number(entry, "largest_piece_nl") == (pieces.max() else 0)
 
@@ -117,7 +121,7 @@ fn expect_transfers_announced(lines: [Text]) {
 fn pipetting_of(step: Step) -> (Text, Int)? {
   match step {
     :aspirate(_, volume) => ("aspirate", volume)
-    :dispense(_, volume) => ("dispense", volume)
+    :dispense(_, volume, _) => ("dispense", volume)
     :mix(_, volume) => ("mix", volume)
     else => none
   }

@@ -14,7 +14,12 @@ pub type Event =
 
 pub type Histories = Map<Text, List<Event>>
 
-type Tip { wells: Set<Text> = Set(), samples: Set<Text> = Set(), load: Event? = none }
+type Tip {
+  wells: Set<Text> = Set(),    // That it has drawn from or mixed.
+  liquids: Set<Text> = Set(),  // That it has drawn, or been touched off in.
+  samples: Set<Text> = Set(),
+  load: Event? = none,
+}
 
 type Hand {
   column: Int,
@@ -36,6 +41,7 @@ pub type Model {
   hands: List<Hand>,
   full_slots: Set<Int>,
   samples: Map<Text, Set<Text>> = Map(),
+  liquids: Map<Text, Text> = Map(),  // A name for what's in each well, unless it's dry.
   histories: Histories = Map(),
   overlaps: Int = 0,
   jams: List<Jam>,
@@ -114,10 +120,10 @@ fn Model.start(edit self, side: Side, number: Int, step: Step) {
       expect (column - hand.column).abs() == 1 and -2 <= column <= @protocol.deck.last_column + 3
       hand.entering = column
     }
-    :aspirate(well, _) | :dispense(well, _) | :mix(well, _) => {
+    :aspirate(well, _) | :dispense(well, _, _) | :mix(well, _) => {
       expect hand.column == well.column
       hand.unfinished = step
-      if step is :dispense(_, volume) and well.labware is :plate(some(capacity)) {
+      if step is :dispense(_, volume, _) and well.labware is :plate(some(capacity)) {
         expect level(@histories, well.name) + volume <= capacity
       }
 
@@ -154,7 +160,7 @@ fn Model.finish(edit self, side: Side, number: Int, step: Step) -> Bool {
       @full_slots.swap_remove(slot)
       hand.tip = Tip {}
     }
-    :aspirate(well, _) | :dispense(well, _) | :mix(well, _) => {
+    :aspirate(well, _) | :dispense(well, _, _) | :mix(well, _) => {
       edit tip = hand.tip else panic("the arm has no tip")
       @use_tip(edit tip, well, step)
     }
@@ -175,7 +181,11 @@ fn Model.finish(edit self, side: Side, number: Int, step: Step) -> Bool {
 fn Model.use_tip(edit self, edit tip: Tip, well: Well, step: Step) {
   edit in_well = @samples.get_or_insert(well.name, Set())
   if well.labware is :samples { in_well.add(well.name) }
-  if step is not :dispense(_, _) {
+  if well.labware is not :plate(_) and not @liquids.has(well.name) {
+    @liquids[well.name] = well.name
+  }
+
+  if step is not :dispense(_, _, _) {
     tip.wells.add(well.name)
     tip.samples.add_all(in_well)
     expect tip.samples.size <= 1 and tip.load is none
@@ -184,14 +194,29 @@ fn Model.use_tip(edit self, edit tip: Tip, well: Well, step: Step) {
   match step {
     :aspirate(_, volume) => {
       expect volume <= @protocol.deck.rack.capacity
-      expect tip.wells.size == 1  // Nothing is carried back into a source.
+
+      // Nothing is carried back into a source.
+      tip.liquids.add(@liquids[well.name])
+      expect tip.wells.size == 1 and tip.liquids.size == 1
       tip.load = draw(edit @histories, well.name, volume)
     }
-    :dispense(_, volume) => {
+    :dispense(_, volume, height) => {
       load = tip.load.take() else panic("the tip is empty")
       expect load is :given(_, _, _, held) and held == volume
       in_well.add_all(tip.samples)
       record(edit @histories, well.name, load)
+
+      [poured] = tip.liquids.keys() else panic("the tip drew one liquid")
+      edit liquid = @liquids.get_or_insert(well.name, poured)
+      if liquid != poured {
+        liquid = "{well.name} at {total_given(@histories, well.name)} nL"
+      }
+
+      if height is :touching {
+        tip.liquids.add(liquid)
+        tip.samples.add_all(in_well)
+        expect tip.samples.size <= 1
+      }
     }
     :mix(_, volume) => {
       expect volume <= @protocol.deck.rack.capacity

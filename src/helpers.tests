@@ -43,7 +43,7 @@ type Order = Int where 0 <= it < 720
 type Capacity = Int where 150 <= it <= 400  // In microlitres.
 type Spacing = Int where 1 <= it <= 2
 
-pub data Wish { from: Place, to: Place, volume: Microlitres, mixes: Bool }
+pub data Wish { from: Place, to: Place, volume: Microlitres, touches: Bool, mixes: Bool }
 type Wishes = List<Wish> where it.size <= 12
 pub data Recipe { order: Order, spacing: Spacing, capacity: Capacity?, wishes: Wishes }
 
@@ -68,8 +68,9 @@ pub fn Recipe.protocol(self) -> Protocol {
   // This gives the protocol something to do, however many wishes are refused.
   text.add("transfer 150uL from serum:A1 to assay:A1\ntransfer 150uL from dye to standards:A1\n")
   for wish in @wishes {
+    touch = if wish.touches { " touch" } else { "" }
     mix = if wish.mixes { " mix 2 x 1uL" } else { "" }
-    longer = "{text}transfer {wish.volume}uL from {wish.from.well} to {wish.to.well}{mix}\n"
+    longer = "{text}transfer {wish.volume}uL from {wish.from.well} to {wish.to.well}{touch}{mix}\n"
     _ = Plan.new(parser.parse(longer)) catch _ { continue }
     text = longer
   }

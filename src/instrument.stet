@@ -3,12 +3,16 @@ import ./protocol { Slot, Well }
 import ./rail { Side }
 import ./volumes { Volume }
 
+// From above, the tip touches nothing. Touching, it's in the well's liquid, or on a dry one's
+// floor.
+pub type Height = from_above | touching
+
 pub type Step =
   | move(column: Int)  // The column is always next to the arm's own.
   | take_tip(Slot)
   | aspirate(Well, Volume)
-  | dispense(Well, Volume)  // This is done from above, so the tip doesn't touch the well.
-  | mix(Well, Volume)       // Draws the volume up and puts it back, once.
+  | dispense(Well, Volume, Height)
+  | mix(Well, Volume)  // Draws the volume up and puts it back, once.
   | discard_tip
 
 pub fn Step.describe(self) -> Text {
@@ -16,7 +20,7 @@ pub fn Step.describe(self) -> Text {
     :move(column) => "move to column {column}"
     :take_tip(slot) => "take the tip in slot {slot}"
     :aspirate(well, volume) => "aspirate {volumes.format(volume)} from {well.name}"
-    :dispense(well, volume) => "dispense {volumes.format(volume)} into {well.name}"
+    :dispense(well, volume, _) => "dispense {volumes.format(volume)} into {well.name}"
     :mix(well, volume) => "mix {volumes.format(volume)} in {well.name}"
     :discard_tip => "discard the tip"
   }

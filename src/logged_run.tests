@@ -24,7 +24,7 @@ data WatchedArms {}
 
 WatchedArms is Arms {
   fn perform(self, side: Side, number: Int, step: Step) -> Arms.perform {
-    if step is :aspirate(well, _) | :dispense(well, _) | :mix(well, _) {
+    if step is :aspirate(well, _) | :dispense(well, _, _) | :mix(well, _) {
       entries = surviving_entries()
       latest = entries.last_where(entry => entry.arm == side.name and entry.to is not none)
       expect (if step is :aspirate(_, _) { latest?.from } else { latest?.to }) == well.name

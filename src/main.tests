@@ -878,3 +878,54 @@ test "a touch after the mix is refused at its line" with scenarios {
     )
   })
 }
+
+test "the log has the volume that was touched off, for just the transfers that ask" with scenarios {
+  with_tool(() => {
+    write_file("p.txt", touched_dilution)
+    process = start_command("run p.txt --log log --speed 100")
+    expect process.wait_for_exit(1m) == 0
+    expect process.stdout() == "transfers: 3 done, 0 interrupted, 0 not started\n"
+    expect shown_entry(process, 1).contains(" touched_nl=125000 ")
+    expect shown_entry(process, 2).contains(" touched_nl=2500 ")
+    expect entries_in_log().count(entry => entry.contains(`"touched_nl":`)) == 2
+  })
+}
+
+test "a touch that never finished is an unconfirmed dispense, and is skipped" with scenarios {
+  with_tool(() => {
+    write_file("p", dye_deck + "transfer 150uL from dye to assay:A1 touch")
+    expect outcome("run p --stall left:7 --stall-limit 5s").0 == 1
+    log = read_file("log") else panic("there's a log")
+    expect log.contains(`"step":"dispense 150uL into assay:A1"`) and log.contains(`"touched_nl":0,`)
+    expect log.contains(`"unconfirmed":"dispense"`) and log.contains(`"unconfirmed_nl":150000`)
+    expect run_command("plan p --resume log").stdout
+      .starts_with("resuming: 0 done earlier, 1 skipped\n")
+  })
+}
+
+test "a resumed run touches off the last piece of what's left" with scenarios {
+  resuming = "resuming: 1 done earlier, 0 skipped\n"
+  expected = resuming + """
+    tip 1, left arm
+      2. 400uL from water to curve:A1 in 2 pieces, touch
+    1 transfer, using 1 of 94 tips
+
+    """
+  with_old_run("touch", () => {
+    expect run_command("plan p.txt --resume old.jsonl") == CommandResult { stdout: expected }
+    expect outcome("run p.txt --resume old.jsonl --speed 100")
+      == (0, resuming + "transfers: 1 done, 0 interrupted, 0 not started\n")
+    [touched] = entries_in_log().filter(entry => entry.contains("touched_nl"))
+      else panic("a transfer that was done earlier has no touched_nl")
+    expect touched.contains(`"transfer":2,`) and touched.contains(`"touched_nl":200000,`)
+  })
+}
+
+test "a resumed plan shows no touch if no volume is left" with scenarios {
+  with_old_run("canceled", () => {
+    before = run_command("plan p.txt --resume old.jsonl")
+    replace_in("p.txt", "curve:A1 mix", "curve:A1 touch mix")
+    expect read_file("p.txt")?.count(" touch ") == 1
+    expect run_command("plan p.txt --resume old.jsonl") == before
+  })
+}

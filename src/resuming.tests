@@ -154,6 +154,18 @@ test "whichever step an arm jams in, and whether or not it made it, the rest is 
   _ = run_through(dilutions(), [mishap, mishap])
 }
 
+test "whichever step an arm jams in, a resumed touch carries nothing back to its source" {
+  protocol = helpers.protocol_of([
+    "150uL from buffer to assay:A1 touch mix 2 x 50uL",
+    "150uL from serum:A1 to assay:A2 touch",
+    "150uL from serum:A1 to assay:A1 touch",
+    "5uL from serum:A1 to assay:A3 touch",
+  ])
+  jam = (each(Side.all), StepNumber(each(1..=50)))
+  mishap = Mishap { jam, was_jammed_step_made: each(false, true) }
+  _ = run_through(protocol, [mishap, mishap])
+}
+
 test "a protocol that draws from no plate loses nothing, however often it's canceled" {
   var protocol = dilutions()
   protocol.transfers.truncate(3)

@@ -5,9 +5,9 @@ import ./auditor { expect_no_false_certainty, expect_true_log, field }
 import ./backlog { Backlog, Unsaved }
 import ./bench { Bench, FakeArms, Jam, Model, by_hand, expect_start_of_run_by_hand, total_given }
 import ./helpers { Recipe, deck, protocol_after, protocol_of }
-import ./instrument { Arms }
+import ./instrument { Arms, Height }
 import ./parser
-import ./protocol { Protocol }
+import ./protocol { Protocol, Standing }
 import ./rail { Side }
 
 const bradford_bytes: [u8] = embed "../protocols/bradford.txt"
@@ -341,4 +341,43 @@ test "an unfinished transfer gets what it lacks, perhaps nothing, and then its w
     expect actions.map(step => step.describe()).join(", ")
       == "take the tip in slot 2, {steps}mix 9uL in assay:A1, mix 9uL in assay:A1, discard the tip"
   }
+}
+
+// The volume and height of each dispense that the bench has seen.
+fn dispenses() -> List<(Int, Height)> {
+  (Bench.actions_of(:left) + Bench.actions_of(:right)).filter_map(step => {
+    :dispense(_, piece, height) = step else return none
+    (Int(piece), height)
+  })
+}
+
+fn dispenses_for(transfer: Str, standing: Standing) -> List<(Int, Height)> {
+  protocol = protocol_after([(transfer, standing)])
+  with Bench = Model.new(protocol) {
+    with Arms = FakeArms {} { expect run(Plan.new(protocol), patience).totals.done == 1 }
+    dispenses()
+  }
+}
+
+test "a touch changes only how the last piece of what's left is dispensed" {
+  transfer = "{each(1, 100_000, 100_001, 250_000, 300_000)}nL from buffer to assay:A1"
+  standing = each(Standing.not_begun, Standing.unfinished(0), Standing.unfinished(1))
+  mix = each("", " mix 2 x 1nL")
+  var expected = dispenses_for(transfer + mix, standing)
+  expect expected.all(((_, height)) => height == :from_above)
+  expect not Log.lines.any(line => line.contains("touched_nl"))
+
+  var touched = 0
+  if expected.pop() is some((piece, _)) {
+    expected.push((piece, :touching))
+    touched = piece
+  }
+
+  expect dispenses_for("{transfer} touch{mix}", standing) == expected
+  expect Log.lines.filter_map(line => field(line, "touched_nl")) == ["{touched}"]
+}
+
+test "whichever step an arm stalls in, a touch is logged only if it was confirmed" {
+  jam = Jam { side: :left, point: :at_step(each(1..=24)), tries: each(none, 2) }
+  _ = run_with_jam(["150.001uL from buffer to assay:A1 touch mix 2 x 50uL"], jam)
 }

@@ -36,12 +36,12 @@ pub fn SimulatedArms.new(speed: Speed, take stalls: List<Stall>) -> SimulatedArm
 }
 
 table duration(step: Step) -> Duration {
-  :move(_)        => 200ms
-  :take_tip(_)    => 2s
-  :aspirate(_, _) => 2s
-  :dispense(_, _) => 2s
-  :mix(_, _)      => 1s
-  :discard_tip    => 1s
+  :move(_)           => 200ms
+  :take_tip(_)       => 2s
+  :aspirate(_, _)    => 2s
+  :dispense(_, _, _) => 2s
+  :mix(_, _)         => 1s
+  :discard_tip       => 1s
 }
 
 // A stalled step hasn't changed anything here, so there's no need to remember the steps' numbers.
