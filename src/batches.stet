@@ -8,14 +8,15 @@ pub type Batch { pub readonly transfers: List<Transfer> }
   claim every transfer in @transfers { transfer.source == @transfers[0].source }
   claim every at in 0..@transfers.size - 1 { @transfers[at].mix is none }
 
-// Groups neighbors in the protocol, as far as they can share a tip.
-pub fn group(transfers: [Transfer]) -> List<Batch> {
+// Groups neighbors in the protocol, as far as they can share a tip. `soiling` has the numbers of
+// those that touch off in another liquid than their source's.
+pub fn group(transfers: [Transfer], soiling: Set<Int>) -> List<Batch> {
   // Each transfer is in exactly one batch.
   claim result.flat_map(batch => batch.transfers) == transfers
 
   var batches = List<Batch>(), start = 0
   while start < transfers.size {
-    batch = first_batch(transfers[start..])
+    batch = first_batch(transfers[start..], soiling)
     start += batch.transfers.size
     batches.push(batch)
   }
@@ -29,16 +30,19 @@ pub fn of_one(transfer: Transfer) -> Batch {
   Batch { transfers: [transfer] }
 }
 
-fn first_batch(transfers: [Transfer]) -> Batch {
+fn first_batch(transfers: [Transfer], soiling: Set<Int>) -> Batch {
   require not transfers.is_empty()
   claim result.transfers.size <= transfers.size
   claim result.transfers == transfers[..result.transfers.size]
 
   var end = 1
-  while end < transfers.size and can_share_tip(transfers[end - 1], transfers[end]) { end += 1 }
+  while end < transfers.size and can_share_tip(transfers[end - 1], transfers[end], soiling) {
+    end += 1
+  }
+
   Batch { transfers: copy transfers[..end] }
 }
 
-fn can_share_tip(earlier: Transfer, later: Transfer) -> Bool {
-  earlier.source == later.source and earlier.mix is none and not earlier.touches_off()
+fn can_share_tip(earlier: Transfer, later: Transfer, soiling: Set<Int>) -> Bool {
+  earlier.source == later.source and earlier.mix is none and not soiling.has(earlier.number)
 }

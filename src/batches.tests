@@ -1,7 +1,8 @@
 import ./helpers { protocol_of }
 
 fn numbers(transfers: [Str]) -> List<List<Int>> {
-  group(protocol_of(transfers).transfers).map(batch => batch.transfers.map(each => each.number))
+  group(protocol_of(transfers).transfers, Set())
+    .map(batch => batch.transfers.map(each => each.number))
 }
 
 test "a tip is kept until the source changes or it mixes" {

@@ -929,3 +929,78 @@ test "a resumed plan shows no touch if no volume is left" with scenarios {
     expect run_command("plan p.txt --resume old.jsonl") == before
   })
 }
+
+const duplicates = """
+  transfer 5uL from serum:A1 to assay:A1 touch
+  transfer 5uL from serum:A1 to assay:A2 touch
+  transfer 5uL from serum:B1 to assay:B1 touch
+  transfer 5uL from serum:B1 to assay:B2 touch
+
+  """
+
+const their_dye = """
+  transfer 250uL from dye to assay:A1
+  transfer 250uL from dye to assay:A2
+  transfer 250uL from dye to assay:B1
+  transfer 250uL from dye to assay:B2
+
+  """
+
+test "duplicates that are touched off in dry wells share a tip" with scenarios {
+  expected = """
+    tip 1, left arm
+      1. 5uL from serum:A1 to assay:A1, touch
+      2. 5uL from serum:A1 to assay:A2, touch
+    tip 2, left arm
+      3. 5uL from serum:B1 to assay:B1, touch
+      4. 5uL from serum:B1 to assay:B2, touch
+    tip 3, right arm, after tip 1, 2
+      5. 250uL from dye to assay:A1 in 2 pieces
+      6. 250uL from dye to assay:A2 in 2 pieces
+      7. 250uL from dye to assay:B1 in 2 pieces
+      8. 250uL from dye to assay:B2 in 2 pieces
+    8 transfers, using 3 of 96 tips
+
+    """
+  with_tool(() => {
+    write_file("p.txt", touch_deck + duplicates + their_dye)
+    expect run_command("plan p.txt") == CommandResult { stdout: expected }
+    ran = run_command("run p.txt --log log --speed 100")
+    expect (ran.exit_code, ran.stdout) == (0, "transfers: 8 done, 0 interrupted, 0 not started\n")
+    expect ran.stderr.count(" touched_nl=5000 ") == 4 and ran.stderr.count("tip taken") == 3
+  })
+}
+
+test "duplicates that are touched off in dye don't, since it would reach the serum" with scenarios {
+  with_tool(() => {
+    write_file("p.txt", touch_deck + their_dye + duplicates)
+    expect run_command("plan p.txt").stdout.ends_with("8 transfers, using 5 of 96 tips\n")
+    replace_in("p.txt", "200uL 1-96", "200uL 1-4")
+    expect run_command("plan p.txt")
+      == refusal("p.txt: the transfers need 5 tips, and the rack has 4")
+  })
+}
+
+test "a trough named touch is drawn from like any other" with scenarios {
+  expected = """
+    tip 1, left arm
+      1. 5uL from touch to assay:A1, touch
+      2. 5uL from touch to assay:A2
+    2 transfers, using 1 of 8 tips
+
+    """
+  with_tool(() => {
+    write_file(
+      "p.txt",
+      """
+        trough 1 touch
+        plate 2 assay 8x12
+        tips 4 200uL 1-8
+        waste 5
+        transfer 5uL from touch to assay:A1 touch
+        transfer 5uL from touch to assay:A2
+        """,
+    )
+    expect run_command("plan p.txt") == CommandResult { stdout: expected }
+  })
+}

@@ -1,5 +1,6 @@
 // Splits a protocol between the arms, and works out what has to wait for what.
 import ./batches { Batch }
+import ./liquids
 import ./order
 import ./protocol { Deck, Mistake, Protocol, Resumption, Standing, Transfer, are_numbered }
 import ./rail { Side, Span }
@@ -32,15 +33,18 @@ pub fn Plan.new(take protocol: Protocol) -> Plan {
 
   // Each batch is exactly one job, so each transfer that's left is in exactly one.
   claim if succeeds {
-    result.jobs.map(job => job.batch)
-      == batches.group((old protocol).transfers.filter(transfer => transfer.is_left()))
+    result.jobs.map(job => job.batch) == batches.group(
+      (old protocol).transfers.filter(transfer => transfer.is_left()),
+      liquids.find_soiling_touches((old protocol).transfers),
+    )
   }
 
   claim if succeeds { result.transfers == (old protocol).transfers }
   claim if succeeds { identical(result.deck, (old protocol).deck) }
 
   wells.check(protocol)
-  grouped = batches.group(protocol.transfers.filter(transfer => transfer.is_left()))
+  soiling = liquids.find_soiling_touches(protocol.transfers)
+  grouped = batches.group(protocol.transfers.filter(transfer => transfer.is_left()), soiling)
   rack = protocol.deck.rack
   if grouped.size > rack.full_slots.size {
     needed = grouped.size.with_noun("tip", "tips")

@@ -77,3 +77,18 @@ test "what's left is checked with the samples that earlier runs moved" {
   ])
   expect Plan.new(protocol) fails Mistake { line: 10, .. }
 }
+
+test "a tip is discarded once it's touched off in what an earlier run put there" {
+  (standing, tips) = each(
+    (Standing.not_begun, [2, 1]),
+    (Standing.unfinished(4999), [2, 1]),
+    (Standing.unfinished(5000), [3, 0]),  // There's nothing left to touch off.
+  )
+  jobs = Plan.new(protocol_after([
+    ("5uL from dye to assay:A2", :done),
+    ("5uL from serum:A1 to assay:A1 touch", :unfinished(1000)),
+    ("5uL from serum:A1 to assay:A2 touch", standing),
+    ("5uL from serum:A1 to assay:A3 touch", :not_begun),
+  ])).jobs
+  expect jobs.map(job => job.batch.transfers.size) == tips.filter(size => size > 0)
+}

@@ -4,7 +4,7 @@ import tasks
 import ./auditor { expect_no_false_certainty, expect_true_log, field }
 import ./backlog { Backlog, Unsaved }
 import ./bench { Bench, FakeArms, Jam, Model, by_hand, expect_start_of_run_by_hand, total_given }
-import ./helpers { Recipe, deck, protocol_after, protocol_of }
+import ./helpers { Place, Recipe, deck, protocol_after, protocol_of }
 import ./instrument { Arms, Height }
 import ./parser
 import ./protocol { Protocol, Standing }
@@ -380,4 +380,22 @@ test "a touch changes only how the last piece of what's left is dispensed" {
 test "whichever step an arm stalls in, a touch is logged only if it was confirmed" {
   jam = Jam { side: :left, point: :at_step(each(1..=24)), tries: each(none, 2) }
   _ = run_with_jam(["150.001uL from buffer to assay:A1 touch mix 2 x 50uL"], jam)
+}
+
+// Generated protocols seldom draw from one well twice running, so here each source gives twice.
+test "no tip that's touched off takes anything back to its source" (
+  pairs: List<(Place, Place, Place)>,
+) {
+  var transfers = List<Text>()
+  for (from, first, second) in pairs.first_items(8) {
+    longer = transfers + [first, second].map(to => "5uL from {from.well} to {to.well} touch")
+    _ = Plan.new(protocol_of(longer.map(line => line[..]))) catch _ { continue }
+    transfers = longer
+  }
+
+  protocol = protocol_of(transfers.map(line => line[..]))
+  with Bench = Model.new(protocol) {
+    with Arms = FakeArms {} { _ = run(Plan.new(protocol), patience) }
+    expect Bench.well_histories() == by_hand(protocol)
+  }
 }
