@@ -329,6 +329,22 @@ fn Arm.pipette(edit self, transfer: Transfer) {
   claim if succeeds { @progress.dispensed == transfer.lacking() }
   claim @progress.dispensed == confirmed_volume()
 
+  // Only the last piece is touched off, so the tip isn't then taken back for another.
+  claim before Arm.dispense(arm, _, piece, height) {
+    (height == :touching)
+      == (transfer.touch and arm.progress.dispensed + piece == transfer.lacking())
+  }
+
+  claim before Arm.aspirate(arm, _, _) { arm.progress.touched == 0 }
+  claim (@progress.touched > 0)
+    == (transfer.touches_off() and @progress.dispensed == transfer.lacking())
+
+  // A touch has no say in the pieces.
+  claim before Arm.aspirate(arm, _, piece) {
+    Volume.of(transfer.lacking() - arm.progress.dispensed) is some(left)
+      and piece == volumes.next_piece(left, arm.plan.deck.rack.capacity)
+  }
+
   // It's mixed as often as was asked, after the last piece.
   claim before Arm.mix(arm, _, _) { arm.progress.dispensed == transfer.lacking() }
   claim if succeeds { @progress.mix_cycles == (transfer.mix?.cycles else 0) }
@@ -341,6 +357,11 @@ fn Arm.pipette(edit self, transfer: Transfer) {
   while @progress.dispensed < transfer.lacking() {
     invariant @progress.dispensed == 0 or has_arrived(@side, transfer.destination.column)
     invariant @progress.dispensed == confirmed_volume()
+    invariant if transfer.touches_off() and @progress.dispensed == transfer.lacking() {
+      @progress.touched > 0
+    } else {
+      @progress.touched == 0
+    }
 
     piece = volumes.next_piece(transfer.lacking() - @progress.dispensed, @plan.deck.rack.capacity)
     @travel(transfer.source.column)
@@ -391,6 +412,13 @@ fn Arm.dispense(edit self, well: Well, piece: Volume, height: Height) {
   claim before Arms.perform(_, _, step) { step == :dispense(well, piece, height) }
   claim @progress.dispensed - old @progress.dispensed
     == if Arms.perform returned :done { piece } else { 0 }
+
+  claim @progress.touched
+    == if height == :touching and Arms.perform returned :done {
+      piece
+    } else {
+      old @progress.touched
+    }
 
   @perform(:dispense(well, piece, height))
   @progress.in_tip = 0

@@ -21,11 +21,20 @@ pub type Plan {
   claim @jobs.size <= @deck.rack.full_slots.size  // There's a tip for every job.
   claim are_numbered(@transfers)
   claim wells.keep_samples_apart(@transfers)
+  claim every job in @jobs { carries_nothing_back(job.batch, @transfers) }
   claim wells.never_overflow(@transfers)
   claim order.is_kept(@jobs.map(job => job.batch), @jobs.map(job => job.waits_for))
 
 pub spec fn transfers_of(jobs: [Job]) -> [Transfer] {
   jobs.map(job => job.batch).flat_map(batch => batch.transfers)
+}
+
+// A tip goes on from a touch only if that can't have put anything on it that its source lacks.
+pub spec fn carries_nothing_back(batch: Batch, all: [Transfer]) -> Bool {
+  every at in 0..batch.transfers.size - 1 {
+    not batch.transfers[at].touches_off()
+      or wells.finds_nothing_new(all, batch.transfers[at].number - 1)
+  }
 }
 
 pub fn Plan.new(take protocol: Protocol) -> Plan {

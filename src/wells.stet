@@ -16,12 +16,34 @@ spec fn may_hold(samples: Samples, sample: Text) -> Bool {
   samples is :several or (samples is :one(only) and only == sample)
 }
 
-// Whether the sample started in the well, or could have been carried there by these transfers.
-spec fn has_reached(sample: Text, well: Well, transfers: [Transfer]) -> Bool {
-  last = transfers.last() else return well.labware is :samples and well.name == sample
+// What's on the deck from the start, named for its well or its trough.
+pub spec type Stock = sample(Text) | reagent(Text)
+
+pub spec fn starts_in(stock: Stock, well: Well) -> Bool {
+  match stock {
+    :sample(name) => well.labware is :samples and well.name == name
+    :reagent(name) => well.labware is :trough and well.name == name
+  }
+}
+
+// Whether the stock started in the well, or could have been carried there by these transfers.
+pub spec fn has_reached(stock: Stock, well: Well, transfers: [Transfer]) -> Bool {
+  last = transfers.last() else return starts_in(stock, well)
   earlier = transfers[..transfers.size - 1]
-  has_reached(sample, well, earlier)
-    or (last.destination == well and has_reached(sample, last.source, earlier))
+  has_reached(stock, well, earlier)
+    or (last.destination == well and has_reached(stock, last.source, earlier))
+}
+
+// Whether the transfer at that index finds its destination dry, or with just its source's stocks.
+pub spec fn finds_nothing_new(transfers: [Transfer], at: Int) -> Bool {
+  transfer = transfers.get(at) else return false
+  (every stock: Stock {
+    not has_reached(stock, transfer.destination, transfers[..at])
+  })
+    or every stock: Stock {
+      has_reached(stock, transfer.destination, transfers[..at])
+        == has_reached(stock, transfer.source, transfers[..at])
+    }
 }
 
 spec fn enters_destination(transfer: Transfer) -> Bool {
@@ -31,8 +53,9 @@ spec fn enters_destination(transfer: Transfer) -> Bool {
 // Whether a tip could meet the sample while it makes the transfer at that index.
 pub spec fn meets(sample: Text, transfers: [Transfer], at: Int) -> Bool {
   transfer = transfers.get(at) else return false
-  has_reached(sample, transfer.source, transfers[..at])
-    or (enters_destination(transfer) and has_reached(sample, transfer.destination, transfers[..at]))
+  has_reached(:sample(sample), transfer.source, transfers[..at])
+    or (enters_destination(transfer)
+      and has_reached(:sample(sample), transfer.destination, transfers[..at]))
 }
 
 pub spec fn keep_samples_apart(transfers: [Transfer]) -> Bool {
@@ -65,7 +88,7 @@ pub fn check(protocol: Protocol) {
   var changed = Map<Well, Contents>()
   for done, transfer in protocol.transfers {
     invariant every sample: Text, well: Well {
-      if has_reached(sample, well, protocol.transfers[..done]) {
+      if has_reached(:sample(sample), well, protocol.transfers[..done]) {
         may_hold(contents_of(changed, well).samples, sample)
       }
     }
@@ -92,6 +115,9 @@ pub proof fn source_keeps_samples(transfers: [Transfer], earlier: Int, later: In
   require 0 <= earlier <= later < transfers.size
   require transfers[earlier].source == transfers[later].source
   require earlier == later or transfers[earlier].mix is none
+  require earlier == later
+    or not transfers[earlier].touches_off()
+    or finds_nothing_new(transfers, earlier)
   claim if meets(sample, transfers, earlier) { meets(sample, transfers, later) }
 }
 
