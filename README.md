@@ -22,22 +22,26 @@ The deck comes first, with one thing in each column, and then the transfers. `#`
     tips 6 200uL 1-40,49-96   # column, capacity, and the slots that have a tip
     waste 7
 
-    transfer 2.5uL from serum:A1 to assay:A1
+    transfer 2.5uL from serum:A1 to assay:A1 touch
     transfer 250uL from dye to assay:A1 mix 3 x 150uL
 
 Volumes are in nL, uL or mL. A mix is done in the destination, after the last piece. A protocol is refused at the first transfer that would take a well past its plate's capacity.
+
+`touch` comes after the destination and before any mix. The last piece is then dispensed with the tip lowered into the well's liquid, or onto its floor if it's dry, so that no drop hangs on the tip. A protocol is refused if that would put a tip in two different samples.
+
+Neighboring transfers from one source still share a tip, so long as it's touched off only in dry wells or in that source's own liquid. After a touch in any other liquid it's discarded, since it would carry that back to the source. **So to save tips, put the serum in before the dye.**
 
 ## Resuming a run
 Take off any tips, park the arms, and give `plan` or `run` the same protocol with `--resume OLDLOG`. They first list what's skipped, and then plan or make what's left. The old log is never changed.
 
 **Always give the latest log, and only once its run is over.** The program can't tell that a log has been resumed already, or that its run is still going, and either mistake would dose wells twice. If a resumed run broke off before anything moved, its log may be refused, and then the one before it is still the latest.
 
-- A transfer that's done isn't made again, and one that wasn't begun is made whole. An interrupted one gets the volume that it still lacks, perhaps none, and then its whole mix. What was in its tip is lost.
+- A transfer that's done isn't made again, and one that wasn't begun is made whole. An interrupted one gets the volume that it still lacks, perhaps none, and then its whole mix. A touch is for the last piece of what's left, if there's any. What was in its tip is lost.
 - A transfer is skipped if it has a `pipetting` entry and no `transfer` entry, or an unconfirmed dispense or mix. So is one from a `plate` well that ended with liquid in its tip, or an unconfirmed aspirate.
 - A later transfer is skipped too if it shares a well with a skipped one, unless both only draw from it. Once skipped, it's always skipped, and `run` exits with 1.
 - A slot counts as empty if an earlier run took its tip, or stalled taking it. For each log with no `run ended`, so do the two lowest slots that would still have had one. Add `--fresh-rack` if you've just refilled the rack as the `tips` line has it.
 
-A resume is refused if too few tips remain, or if the old log can't be read, has no `run started`, has an unreadable line before a readable one, differs from the protocol, or shows transfers out of order. The log holds the number of transfers, and the wells and volume of those with an entry, so other changes to the protocol, such as to a mix, aren't noticed.
+A resume is refused if too few tips remain, or if the old log can't be read, has no `run started`, has an unreadable line before a readable one, differs from the protocol, or shows transfers out of order. The log holds the number of transfers, and the wells and volume of those with an entry, so other changes to the protocol, such as to a mix or a touch, aren't noticed.
 
 On some disks, a power cut can leave a hole in the log, by losing the start of its last write and keeping the end. That's an unreadable line before a readable one, so the log is refused, and you must then work out the rest by hand.
 
@@ -52,11 +56,13 @@ On some disks, a power cut can leave a hole in the log, by losing the start of i
 | `slot empty` | `slot`, which an earlier run has or may have emptied |
 | `left to finish` | the `number`, `from`, `to`, `requested_nl` and `earlier_nl` of a transfer that an earlier run interrupted |
 | `pipetting` | `arm`, `slot`, `from`, `to` |
-| `transfer` | `transfer` (its number), `outcome`, `from`, `to`, `requested_nl`. Unless it was done earlier or skipped: `planned_arm`. If it was left to finish: `earlier_nl`. If this run began it: `arm`, `slot`, `started`, `dispensed_nl`, `pieces`, `largest_piece_nl`, `mix_cycles` |
+| `transfer` | `transfer` (its number), `outcome`, `from`, `to`, `requested_nl`. Unless it was done earlier or skipped: `planned_arm`. If it was left to finish: `earlier_nl`. If this run began it: `arm`, `slot`, `started`, `dispensed_nl`, `pieces`, `largest_piece_nl`, `mix_cycles`, and if it has `touch`, `touched_nl` |
 
 A transfer that's begun gets one `pipetting` entry, which is safely on disk before the arm draws any of it. So after a kill or a power cut, look for an arm's last `pipetting` entry. If no `transfer` entry of that arm follows it, its two wells are in doubt.
 
 An `outcome` is `done`, `interrupted` or `not_started`. An interrupted transfer also has `in_tip_nl`. Its amounts are those that the arm confirmed. If the arm was given up on, or the run was stopped, while it was stalled in a step that moves liquid, the entry also has `unconfirmed`, which is `aspirate`, `dispense` or `mix`, and that step's volume as `unconfirmed_nl`. The arm may have made none, some or all of that step.
+
+`touched_nl` is the last piece's volume if the arm confirmed it, and else 0. It's part of `dispensed_nl`. A stall in a touch is logged as one in any other dispense.
 
 In a resumed run, an `outcome` may also be `done_earlier` or `skipped`. Those entries, `left to finish` and `slot empty` are the ones that are carried over. They come first, and are on disk before an arm moves, so the new log alone is enough for the next resume. `earlier_nl` is the total that earlier runs dispensed, `requested_nl` is still the protocol's, and the other amounts are this run's.
 
@@ -67,11 +73,13 @@ In a resumed run, an `outcome` may also be `done_earlier` or `skipped`. Those en
 
 **Tips.**
 - In a protocol that's accepted, the transfers that share a tip can't meet two different samples, however those are carried from well to well. They all draw from one well, and only the last of them mixes.
+- A tip goes on to another transfer after a touch only if that well was dry, or had just the same samples and reagents as the tip's source.
 - A slot is handed out only if it had a tip, and only once. There's a tip left for all the work that's waiting.
 - An arm takes the tip that it was handed, and uses it only for that tip's transfers, in their own wells. It takes no other until it has confirmed the discard.
 
 **Volumes.**
 - Each piece fits the tip. The pieces that the arm confirms never add up to more than was asked for, with those that the old log gives for earlier runs. If the transfer is done, they add up to exactly that, and it has been mixed as often as was asked.
+- A piece is touched off if, and only if, it's the last of a transfer with `touch`. The pieces are the same with it as without it.
 - In a protocol that's accepted, no well goes past its capacity when the transfers are made in the order written.
 
 **Order.**
@@ -96,7 +104,7 @@ In a resumed run, an `outcome` may also be `done_earlier` or `skipped`. Those en
 ### Where the proofs stop
 - The rail, the handing out of work, and an arm are each proved alone. No proof follows both arms through a run, so it takes those parts together to show that they never meet, or never both make a transfer.
 - The proofs end at the steps that are sent to the arms. They take it that each arm starts parked, makes a numbered step only once, and confirms it only when it's made.
-- They take it that dispensing touches nothing, and that a trough starts with no sample in it.
+- They take it that dispensing from above touches nothing, and that a trough starts with no sample in it.
 - They end at the calls of src/audit.stet too, and don't cover the words of an entry.
 - They start from the protocol as it was read. Of the reading, only the numbering of the transfers is proved.
 - No proof follows a log from the run that writes it to the one that reads it.
@@ -107,6 +115,7 @@ The program panics if an arm would enter a column that isn't clear, or would fin
 
 ## What's only tested
 - Reading the protocol, accepting a good one, and refusing to draw or mix more than a well holds, or to mix more than a tip holds. That an overflow is refused at its first line, and a full well isn't.
+- That duplicates do share a tip when they're touched off in dry wells or in their source's liquid, and that a tip is discarded after a touch in a different blend of the same samples and reagents.
 - That the wells end up as if the transfers were made by hand, in order, and that in a run that's cut short each well has had just the start of that. That no well overflows when two arms share the work.
 - That each new step gets a new number, so that an arm doesn't take it for one that it has made.
 - That every run ends, that a stall which clears costs only time, when work moves to the other arm, and when an arm is given up on.
