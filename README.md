@@ -72,31 +72,32 @@ In a resumed run, an `outcome` may also be `done_earlier` or `skipped`. Those en
 - An arm is sent only into a column that the rail has given it, and frees the one behind only once it has confirmed the move. It takes a tip, pipettes and discards only when the rail says that it's in the right column.
 
 **Tips.**
-- In a protocol that's accepted, the transfers that share a tip can't meet two different samples, however those are carried from well to well. They all draw from one well, and only the last of them mixes.
+- In a protocol that's accepted, the transfers that share a tip can't meet two different samples, however those are carried from well to well. They all draw from one well, and only the last of them may mix.
 - A tip goes on to another transfer after a touch only if that well was dry, or had just the same samples and reagents as the tip's source.
 - A slot is handed out only if it had a tip, and only once. There's a tip left for all the work that's waiting.
 - An arm takes the tip that it was handed, and uses it only for that tip's transfers, in their own wells. It takes no other until it has confirmed the discard.
 
 **Volumes.**
-- Each piece fits the tip. The pieces that the arm confirms never add up to more than was asked for, with those that the old log gives for earlier runs. If the transfer is done, they add up to exactly that, and it has been mixed as often as was asked.
+- Each piece fits the tip. The pieces that an arm confirms, in this run and in those that the old log records, never add up to more than was asked for. If the transfer is done, they add up to exactly that, and it has been mixed as often as was asked.
 - A piece is touched off if, and only if, it's the last of a transfer with `touch`. The pieces are the same with it as without it.
-- In a protocol that's accepted, no well goes past its capacity when the transfers are made in the order written.
+- In a protocol that's accepted, no well goes past the capacity on its `plate` line when the transfers are made in the order written.
 
 **Order.**
-- A tip's transfers are made in order. They aren't handed out until all the earlier work on their wells is done, except where both only draw from a well. Work counts as done only if every one of its transfers was made, so that holds in a run that's cut short too.
+- A tip's transfers are made in order. They aren't handed to an arm until every earlier tip that uses one of their wells has made all its transfers, unless both tips only draw from that well. That holds in a run that's cut short too.
 
 **The log.**
 - Whether a run finishes, stalls or is canceled, every transfer that was left to it is logged. One that no arm began is logged once, and one is logged as not started only if it has no other entry.
-- Each transfer that's left belongs to exactly one tip, and each tip's work is handed out at most once. An arm logs each transfer that it begins once, and as done only if it was. The entry is made from that arm, its slot, the volume that it confirmed, and the step, if any, that it was asked for and never confirmed.
-- An arm logs `pipetting` once for each transfer that it begins, before that transfer's own entry. It makes no step of the transfer until it's told that the log so far is saved, and a write counts as saved only once it has been synced. Counting which entries those writes held is only tested.
+- Each transfer that's left belongs to exactly one tip, and each tip's work is handed out at most once. An arm logs each transfer that it begins once, and as done only if it was. The entry is made from the arm's own record: its tip's slot, the volume that it confirmed, and any step that it was asked for and never confirmed.
+- An arm logs `pipetting` once for each transfer that it begins, before that transfer's own entry. It makes no step of the transfer until it's told that the log so far is saved, and a write counts as saved only once it has been synced. Keeping track of which entries have been saved is only tested.
 - A tip is logged as taken or discarded if, and only if, the arm has confirmed that.
 
 **Resuming,** from the old log as it was read.
-- No arm begins a transfer that counts as done or skipped, and one that counts as done or partly made isn't then skipped.
-- An interrupted transfer is left to finish only if it has no unconfirmed dispense or mix, and no `plate` well may have lost more than was dispensed. Its total is then the earlier runs' and that run's together.
-- A skip spreads to just those later transfers that share a well with a skipped one, unless both only draw from it. In a log that's accepted, no transfer counts as done or partly made unless all that it has to wait for are done.
+- No arm begins a transfer that counts as done or skipped.
+- An interrupted transfer is left to finish only if it has no unconfirmed dispense or mix. If it draws from a `plate` well, it must also have ended with an empty tip and no unconfirmed aspirate. All that its runs have dispensed then counts toward its volume.
+- A skip spreads to just those later transfers that share a well with a skipped one, unless both only draw from it. It never spreads to one that counts as done or partly made, though a partly made one is skipped if a later run leaves it in doubt.
+- In a log that's accepted, no transfer counts as done or partly made unless all that it has to wait for are done.
 - The slots that count as empty are those that were read as used, and if the run didn't end, the two lowest of the rest. The rack loses just the slots that the new log carries over.
-- Each transfer's standing and each empty slot is passed to the new log before the arms start, and they make no step until they're told that the log so far is saved.
+- What earlier runs made of each transfer, and each empty slot, is passed to the new log before the arms start. They make no step until they're told that the log so far is saved.
 
 **Waiting.**
 - Of two arms that are ready to travel, the rail never tells both to wait. While work is waiting and none is under way, there's some that one of two working arms may begin.
@@ -108,6 +109,7 @@ In a resumed run, an `outcome` may also be `done_earlier` or `skipped`. Those en
 - They end at the calls of src/audit.stet too, and don't cover the words of an entry.
 - They start from the protocol as it was read. Of the reading, only the numbering of the transfers is proved.
 - No proof follows a log from the run that writes it to the one that reads it.
+- They cover the volume that a transfer delivers, and not its concentration. A sample well or a trough can lose a tipful when a run breaks off. If the protocol later adds to that well, **the resumed run makes a different dilution there, with no warning** (see REVIEWS.md).
 - They don't show that a good protocol is accepted, that a run ends, or that it never panics.
 
 ## What's checked at run time
@@ -122,6 +124,6 @@ The program panics if an arm would enter a column that isn't clear, or would fin
 - That each entry's fields say what the arm really did, the entries for stalls and stops, the totals, and the exit code.
 - That the log reaches its file, with the right times, even after a signal. That a power cut at any step would leave each well that was used in the log. That the arms pause if the file is held up, and stop if it's changed or can't be saved.
 - Reading an old log: which transfer or slot each entry is about, passing that to the rules above, `--fresh-rack`, which logs are refused, and that a true one isn't. That a transfer isn't skipped without cause.
-- That over a chain of broken and resumed runs, no well gets any part of a transfer twice, the wells that no skipped transfer uses end up as if by hand, and the rules for tips, slots and capacity hold.
+- That over a chain of broken and resumed runs, no well gets any part of a transfer twice, the wells that no skipped transfer uses end up as if by hand (but for the dilution above), and the rules for tips, slots and capacity hold.
 
 The tests run generated decks and protocols against a separate model of the deck, with stalls, cancels, and lost or late commands. They check the gap between the arms at every simulated step, and replay each arm's log against the steps that the model saw. They also break runs off, drop the ends of their logs and resume them on the same model.
