@@ -41,3 +41,26 @@ Each of these was tried, and follows from a limit that README.md or NOTES.md nam
 - 65,535 tips, both independent and in one chain. Each plans in 0.1 s, runs in 15 to 20 s at top speed, and is read for a resume in 0.2 s.
 
 A real power cut wasn't tried.
+
+## 2027-01-07, at 0932524
+No new bug was found. The one above is still there. This review looked where that one didn't.
+
+### For the owner to decide
+Each of these was tried. The numbers go on from the list above.
+
+6. **A log that's moved or removed during its run is replaced by an empty one, which looks as if nothing had moved.** I resumed a jammed run of protocols/bradford.txt at `--speed 30`, and ran `gzip` on the new log 3 s in. The run stopped with exit code 3, as it should, but left a new, empty file under the log's name. `--resume` refuses that for having no `run started`, just as it does when a run broke off before anything moved. For that case README.md says that the log before is still the latest. I resumed that one, and 10 finished transfers were made again, with no warning. Should the run leave no such file, or should the error say that the arms have moved?
+7. **The arms stop for as long as nobody reads standard error, and README.md doesn't say so.** With `2>&1` into a pipe that wasn't being read, as with `less`, a run of 384 transfers stood still after 210 until it was read. Ctrl-S in the terminal does the same, so one stray key could hold up an overnight assay. After 20 s of that, the log also had `arm stalled` for an arm with nothing wrong. Both runs went on to finish. Should the arms go on while the screen is held?
+8. **Pausing a run and then stopping it can cost a well.** I paused one with SIGSTOP for 12 s during a dispense, and then sent SIGTERM and SIGCONT, as Ctrl-Z and `kill %1` would. No stall was asked for, but the dispense was logged as stalled and `unconfirmed`, so the resume skipped it. That follows from the 10 s rule in NOTES.md, and is the safe choice.
+9. **A sample that's kept in a trough isn't protected.** With a control serum in `trough 2 control`, mixing it into a well that has `serum:A1` is accepted, so one tip meets both. As `samples 2 control 1x1` it's refused. README.md mentions this only under "Where the proofs stop". Should "Protocols" say to declare such a liquid with `samples`?
+10. **A mistyped well can pool two samples with no warning.** With `serum:B1 to assay:A1` in place of `serum:B1 to assay:B1` in protocols/bradford.txt, all 28 transfers are made, and the exit code is 0. NOTES.md allows a pool. Should `plan` point one out?
+11. **If `--resume` is given twice, the last one is used with no warning.** `--resume three.jsonl --resume one.jsonl` went by the older log, and made 11 finished transfers again. This is another way into item 2, and one that could be refused.
+
+### What else was tried, with nothing wrong
+- 3,000 random protocols, in 5,490 runs of the built program, against a separate model that follows concentrations exactly. They had stalls, partly made steps, `--fresh-rack`, and logs torn as by a power cut, and were resumed until nothing was left. I checked each well's makeup, capacities, slots, what a tip carried back, exit codes, and that `run` dispenses what `plan` showed. Eight ended with a wrong well, and each of those had lost liquid from a sample well or a trough that was later added to, as in the bug above.
+- A failing disk: an error from each sync of a run in turn, and a limit on the file's size at 150 points. Each log that had liquid to account for was resumed with no second dose and no empty slot. Also disks without extended attributes or locks. The log and its folder are both synced.
+- The log locked for 16 s and 37 s, with and without a signal, and given other permissions. A second run with the same `--log`.
+- A real terminal that was closed, or was given 40 Ctrl-Cs. SIGQUIT, and signals while the output was held.
+- Logs with odd names, files read from pipes, the protocol and the log swapped, a doubled protocol, one in UTF-16, and well names of up to 1,000 bytes.
+- A million transfers plan in 2 s. 65,000 on one tip, 60,000 between the same two wells, and a tip that waits for 30,000 others each run in 25 s or less at top speed, and are read for a resume in under 0.5 s. A deck of 65,525 plates plans in 0.1 s.
+
+A real power cut wasn't tried.
