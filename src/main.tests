@@ -664,6 +664,44 @@ test "a resumed plan skips what's in doubt, and what has to wait for that" with 
   })
 }
 
+test "a transfer that lost liquid from a sample is skipped if that's diluted later" with scenarios {
+  expected = """
+    resuming: 0 done earlier, 3 skipped
+      1. serum:A1 to assay:A1
+      2. water to serum:A1
+      3. serum:A1 to assay:A2
+    0 transfers, using 0 of 95 tips
+
+    """
+  with_old_run("diluted_later", () => {
+    expect run_command("plan p.txt --resume old.jsonl") == CommandResult { stdout: expected }
+  })
+}
+
+test "an unconfirmed aspirate is skipped if its trough is added to later" with scenarios {
+  expected = """
+    resuming: 0 done earlier, 3 skipped
+      1. reagent to assay:A1
+      3. copper to reagent
+      4. reagent to assay:B1
+    transfers: 1 done, 0 interrupted, 0 not started
+
+    """
+  with_old_run("blended_later", () => {
+    expect outcome("run p.txt --resume old.jsonl --speed 100") == (1, expected)
+  })
+}
+
+test "a transfer that lost liquid is finished if its sample was diluted first" with scenarios {
+  with_old_run("diluted_first", () => {
+    expect outcome("run p.txt --resume old.jsonl --speed 100")
+      == (
+        0,
+        "resuming: 1 done earlier, 0 skipped\ntransfers: 2 done, 0 interrupted, 0 not started\n",
+      )
+  })
+}
+
 test "a torn log's last transfer is skipped, and two more tips may be gone" with scenarios {
   expected = """
     resuming: 1 done earlier, 2 skipped
