@@ -274,6 +274,37 @@ pub fn level(histories: Histories, well: Str) -> Int {
     - history.sum(event => if event is :taken(amount) { amount } else { 0 })
 }
 
+// Each sample well and trough starts with this much, which is enough for any test.
+const starting_nanolitres = 20_000_000.0
+
+// How much of a well's liquid began in `stock`, from 0 to 1, once the well had been given `had`.
+pub fn concentration(
+  histories: Histories,
+  stocks: Set<Text>,
+  stock: Str,
+  well: Str,
+  had: Int,
+) -> F64 {
+  var volume = if stocks.has(well) { starting_nanolitres } else { 0.0 }
+  var share = if well == stock { 1.0 } else { 0.0 }, given = 0
+  history: List<Event> = histories.get(well) else []
+  for event in history {
+    if given == had { break }
+    match event {
+      :given(source, source_had, _, amount) => {
+        poured = concentration(histories, stocks, stock, source, source_had)
+        share = (share * volume + poured * F64(amount)) / (volume + F64(amount))
+        volume += F64(amount)
+        given += amount
+      }
+      :taken(amount) => volume -= F64(amount)
+      :mixed(_) => {}
+    }
+  }
+
+  share
+}
+
 // What the wells would have been through if someone had made each transfer by hand, in order.
 pub fn by_hand(protocol: Protocol) -> Histories {
   var histories: Histories = Map()

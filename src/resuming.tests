@@ -3,7 +3,9 @@ import io
 import system { FakeDisk, FakeLog }
 import tasks
 import ./arm { Patience }
-import ./bench { Bench, Event, FakeArms, Histories, Jam, Model, by_hand, level, record }
+import ./bench {
+  Bench, Event, FakeArms, Histories, Jam, Model, by_hand, concentration, level, record, total_given,
+}
 import ./helpers { Recipe }
 import ./instrument { Arms }
 import ./logged_run
@@ -106,7 +108,20 @@ fn expect_wells_as_by_hand(plan: Plan, protocol: Protocol) {
     if skipped.any(other => other.source == well or other.destination == well) { continue }
     expect doses(real, well.name) == doses(wanted, well.name)
     expect mixes(real, well.name) >= mixes(wanted, well.name)
-    if well.labware is :plate(_) { expect level(real, well.name) == level(wanted, well.name) }
+    if well.labware is :plate(_) {
+      expect level(real, well.name) == level(wanted, well.name)
+      expect_same_concentrations(real, wanted, protocol, well.name)
+    }
+  }
+}
+
+fn expect_same_concentrations(real: Histories, wanted: Histories, protocol: Protocol, well: Str) {
+  wells = protocol.transfers.flat_map(transfer => [transfer.source, transfer.destination])
+  stocks = Set.of(wells.filter(used => used.labware is not :plate(_)).map(used => used.name))
+  for stock in stocks {
+    found = concentration(real, stocks, stock, well, total_given(real, well))
+    right = concentration(wanted, stocks, stock, well, total_given(wanted, well))
+    expect (found - right).abs() <= right * 1e-12  // This allows only for rounding.
   }
 }
 
@@ -152,6 +167,18 @@ test "whichever step an arm jams in, and whether or not it made it, the rest is 
   jam = (each(Side.all), StepNumber(each(1..=50)))
   mishap = Mishap { jam, was_jammed_step_made: each(false, true), saved: each(0, 100) }
   _ = run_through(dilutions(), [mishap, mishap])
+}
+
+test "whichever step an arm jams in, a dilution is as it would have been, wherever it's made" {
+  (well, diluent) = each(("serum:A1", "buffer"), ("dye", "buffer"), ("assay:A3", "dye"))
+  protocol = helpers.protocol_of([
+    "250uL from buffer to {well}",
+    "150uL from {well} to assay:A1",
+    "50uL from {diluent} to {well}",
+    "50uL from {well} to assay:A2",
+  ])
+  jam = (each(Side.all), StepNumber(each(1..=50)))
+  _ = run_through(protocol, [Mishap { jam, was_jammed_step_made: each(false, true) }])
 }
 
 test "whichever step an arm jams in, a resumed touch carries nothing back to its source" {
