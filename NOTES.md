@@ -15,7 +15,7 @@
 9. An interrupted transfer's entry never presents an amount as certain when it isn't.
 10. No well ever holds more than the capacity that I gave it, whichever arm gets there first.
 11. However often a run breaks off and is resumed from its latest log, no well gets any part of a transfer twice.
-12. Once nothing is left, every `plate` well that no skipped transfer uses holds just what an unbroken run would have left.
+12. Once nothing is left, every `plate` well that no skipped transfer uses has the volume and the concentration that an unbroken run would have left.
 13. The rules for tips, slots and capacity hold across all those runs together.
 14. A transfer with `touch` gives its well exactly the volume that I asked for, in the same pieces as without it.
 15. A protocol without `touch` is planned, run, logged and resumed as if there were no such word.

@@ -37,7 +37,7 @@ Take off any tips, park the arms, and give `plan` or `run` the same protocol wit
 **Always give the latest log, and only once its run is over.** The program can't tell that a log has been resumed already, or that its run is still going, and either mistake would dose wells twice. If a resumed run broke off before anything moved, its log may be refused, and then the one before it is still the latest.
 
 - A transfer that's done isn't made again, and one that wasn't begun is made whole. An interrupted one gets the volume that it still lacks, perhaps none, and then its whole mix. A touch is for the last piece of what's left, if there's any. What was in its tip is lost.
-- A transfer is skipped if it has a `pipetting` entry and no `transfer` entry, or an unconfirmed dispense or mix. So is one from a `plate` well that ended with liquid in its tip, or an unconfirmed aspirate.
+- A transfer is skipped if it has a `pipetting` entry and no `transfer` entry, or an unconfirmed dispense or mix. So is one that ended with liquid in its tip, or an unconfirmed aspirate, if its source is a `plate` well or any later transfer adds to its source.
 - A later transfer is skipped too if it shares a well with a skipped one, unless both only draw from it. Once skipped, it's always skipped, and `run` exits with 1.
 - A slot counts as empty if an earlier run took its tip, or stalled taking it. For each log with no `run ended`, so do the two lowest slots that would still have had one. Add `--fresh-rack` if you've just refilled the rack as the `tips` line has it.
 
@@ -93,7 +93,7 @@ In a resumed run, an `outcome` may also be `done_earlier` or `skipped`. Those en
 
 **Resuming,** from the old log as it was read.
 - No arm begins a transfer that counts as done or skipped.
-- An interrupted transfer is left to finish only if it has no unconfirmed dispense or mix. If it draws from a `plate` well, it must also have ended with an empty tip and no unconfirmed aspirate. All that its runs have dispensed then counts toward its volume.
+- An interrupted transfer is left to finish only if it has no unconfirmed dispense or mix. If it draws from a `plate` well, or from one that a later transfer adds to, it must also have ended with an empty tip and no unconfirmed aspirate. Its entry gets it skipped for no other reason. All that its runs have dispensed then counts toward its volume.
 - A skip spreads to just those later transfers that share a well with a skipped one, unless both only draw from it. It never spreads to one that counts as done or partly made, though a partly made one is skipped if a later run leaves it in doubt.
 - In a log that's accepted, no transfer counts as done or partly made unless all that it has to wait for are done.
 - The slots that count as empty are those that were read as used, and if the run didn't end, the two lowest of the rest. The rack loses just the slots that the new log carries over.
@@ -109,7 +109,7 @@ In a resumed run, an `outcome` may also be `done_earlier` or `skipped`. Those en
 - They end at the calls of src/audit.stet too, and don't cover the words of an entry.
 - They start from the protocol as it was read. Of the reading, only the numbering of the transfers is proved.
 - No proof follows a log from the run that writes it to the one that reads it.
-- They cover the volume that a transfer delivers, and not its concentration. A sample well or a trough can lose a tipful when a run breaks off. If the protocol later adds to that well, **the resumed run makes a different dilution there, with no warning** (see REVIEWS.md).
+- They cover the volume that a transfer delivers, and not its concentration.
 - They don't show that a good protocol is accepted, that a run ends, or that it never panics.
 
 ## What's checked at run time
@@ -124,6 +124,6 @@ The program panics if an arm would enter a column that isn't clear, or would fin
 - That each entry's fields say what the arm really did, the entries for stalls and stops, the totals, and the exit code.
 - That the log reaches its file, with the right times, even after a signal. That a power cut at any step would leave each well that was used in the log. That the arms pause if the file is held up, and stop if it's changed or can't be saved.
 - Reading an old log: which transfer or slot each entry is about, passing that to the rules above, `--fresh-rack`, which logs are refused, and that a true one isn't. That a transfer isn't skipped without cause.
-- That over a chain of broken and resumed runs, no well gets any part of a transfer twice, the wells that no skipped transfer uses end up as if by hand (but for the dilution above), and the rules for tips, slots and capacity hold.
+- That over a chain of broken and resumed runs, no well gets any part of a transfer twice, the wells that no skipped transfer uses end up as if by hand, the `plate` wells among them with the same volume and concentration, and the rules for tips, slots and capacity hold.
 
 The tests run generated decks and protocols against a separate model of the deck, with stalls, cancels, and lost or late commands. They check the gap between the arms at every simulated step, and replay each arm's log against the steps that the model saw. They also break runs off, drop the ends of their logs and resume them on the same model.

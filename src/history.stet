@@ -9,8 +9,10 @@ pub type History {
   pub readonly transfers: [Transfer],
   pub readonly standings: List<Standing>,  // One for each transfer.
   waits: List<List<Int>>,
+  last_fills: Map<Text, Int>,  // The index of the last transfer that adds to each well.
 }
   claim @standings.size == @transfers.size and @waits.size == @transfers.size
+  claim are_last_fills(@last_fills, @transfers)
   claim every at, waits_for in @waits { is_enough(@transfers, at, waits_for) }
   claim is_in_order(@transfers, @standings)
   claim every method { @transfers == old @transfers }
@@ -38,6 +40,13 @@ spec fn is_enough(transfers: [Transfer], at: Int, waits_for: [Int]) -> Bool {
     }
 }
 
+spec fn are_last_fills(last_fills: Map<Text, Int>, transfers: [Transfer]) -> Bool {
+  (every well, last in last_fills { transfers.get(last)?.destination.name == well })
+    and every at, transfer in transfers {
+      last_fills.get(transfer.destination.name) is some(last) and at <= last
+    }
+}
+
 // A transfer was begun before this one, which it has to wait for, was done.
 pub data OutOfOrder { awaited: Int }
 
@@ -54,7 +63,21 @@ pub fn History.new(transfers: [Transfer]) -> History {
     order.order_of_single_transfers(singles[a], singles[b])
   }
 
-  History { transfers, standings: List.filled(transfers.size, Standing.not_begun), waits }
+  standings = List.filled(transfers.size, Standing.not_begun)
+  History { transfers, standings, waits, last_fills: find_last_fills(transfers) }
+}
+
+fn find_last_fills(transfers: [Transfer]) -> Map<Text, Int> {
+  claim are_last_fills(result, transfers)
+
+  var last_fills = Map<Text, Int>()
+  for at, transfer in transfers {
+    invariant are_last_fills(last_fills, transfers[..at])
+
+    last_fills[transfer.destination.name] = at
+  }
+
+  last_fills
 }
 
 // Notes how far an arm got with a transfer that it began.
@@ -143,24 +166,46 @@ pub data Interruption is Json {
 pub type Stroke = aspirate | dispense | mix
 
 // Returns none if the transfer was given more than its volume.
-pub fn standing_after(transfer: Transfer, entry: Interruption) -> Standing? {
-  claim (result is none) == (entry.earlier_nl + entry.dispensed_nl > transfer.volume)
+pub fn History.standing_after(self, at: Int, entry: Interruption) -> Standing? {
+  require 0 <= at < @transfers.size
+
+  spec source = @transfers[at].source
+  claim (result is none) == (entry.earlier_nl + entry.dispensed_nl > @transfers[at].volume)
   claim result is none or result is some(:skipped | :unfinished(_))
 
-  // It's finished only if what it gave is certain, and no plate's well lost more than that.
+  // It's finished only if what it gave is certain.
   claim if result is some(:unfinished(given)) {
     given == entry.earlier_nl + entry.dispensed_nl
       and entry.unconfirmed != :dispense
       and entry.unconfirmed != :mix
-      and (transfer.source.labware is not :plate(_)
-        or (entry.in_tip_nl == 0 and entry.unconfirmed is none))
+  }
+
+  // If its source may have lost more than that, it's no plate's well, and nothing is added to it.
+  spec is_loss_harmless = (entry.in_tip_nl == 0 and entry.unconfirmed is none)
+    or (source.labware is not :plate(_) and every later in at + 1..@transfers.size {
+      @transfers[later].destination.name != source.name
+    })
+
+  claim if result is some(:unfinished(_)) { is_loss_harmless }
+
+  // It's skipped for no other reason.
+  claim if result is some(:skipped) {
+    entry.unconfirmed is some(:dispense | :mix) or not is_loss_harmless
   }
 
   Interruption { earlier_nl, dispensed_nl, in_tip_nl, unconfirmed } = entry
-  if dispensed_nl > transfer.volume - earlier_nl { return none }
+  if dispensed_nl > @transfers[at].volume - earlier_nl { return none }
 
-  // A trough or a sample has more to give, but a plate's well may have had none to spare.
-  is_short = transfer.source.labware is :plate(_) and (in_tip_nl > 0 or unconfirmed == :aspirate)
-  if is_short or unconfirmed is some(:dispense | :mix) { return :skipped }
+  may_have_lost = in_tip_nl > 0 or unconfirmed == :aspirate
+  if may_have_lost and not @can_spare(at) { return :skipped }
+  if unconfirmed is some(:dispense | :mix) { return :skipped }
   :unfinished(earlier_nl + dispensed_nl)
+}
+
+// Whether that transfer's source can lose a tipful. A plate's well may have had none to spare. A
+// trough or a sample has more to give, but anything that's added to it would then be too strong.
+fn History.can_spare(self, at: Int) -> Bool {
+  source = @transfers[at].source
+  is_added_to_later = @last_fills.get(source.name) is some(last) and last > at
+  source.labware is not :plate(_) and not is_added_to_later
 }

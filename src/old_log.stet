@@ -170,7 +170,7 @@ fn Reader.end_transfer(edit self, ending: Ending, line: [u8]) {
     :done | :done_earlier => @advance(at, :done)
     :skipped => @history.skip(at)
     :interrupted => {
-      standing = history.standing_after(@history.transfers[at], json.decode<Interruption>(line))
+      standing = @history.standing_after(at, json.decode<Interruption>(line))
         else fail @excess_in(ending.transfer)
       @advance(at, standing)
     }
