@@ -1042,3 +1042,59 @@ test "a trough named touch is drawn from like any other" with scenarios {
     expect run_command("plan p.txt") == CommandResult { stdout: expected }
   })
 }
+
+fn refusal_to_resume(log: Str, line: Str) -> CommandResult {
+  refusal("{log} is spent, so it can't be resumed. {log}.spent says: {line}")
+}
+
+test "a log can be resumed only once, and the new one is then the latest" with scenarios {
+  with_old_run("diluted_first", () => {
+    expect run_command("run p.txt --resume old.jsonl --log new.jsonl --speed 100").exit_code == 0
+    expect run_command("run p.txt --resume old.jsonl --log again.jsonl --speed 100")
+      == refusal_to_resume("old.jsonl", "new.jsonl")
+    expect run_command("plan p.txt --resume old.jsonl")
+      == refusal_to_resume("old.jsonl", "new.jsonl")
+    expect read_file("old.jsonl.spent") == "new.jsonl\n" and read_file("again.jsonl") is none
+    expect run_command("plan p.txt --resume new.jsonl") == CommandResult {
+      stdout: "resuming: 3 done earlier, 0 skipped\n0 transfers, using 0 of 93 tips\n",
+    }
+  })
+}
+
+const log_was_changed = "the log was moved, removed or changed during its run"
+
+test "a log that was saved over during its run can't be resumed" with scenarios {
+  with_tool(() => {
+    process = start_command("run bradford --log log")
+    wait(20s)
+    early = read_file("log") else panic("there's a log")
+    wait(1m)
+    write_file("log", early)
+    expect process.wait_for_exit(20s) == 3
+    expect run_command("plan bradford --resume log") == refusal_to_resume("log", log_was_changed)
+    expect process.stderr()
+      .ends_with("The arms may have moved, so you must work out the rest by hand\n")
+  })
+}
+
+test "if a resumed run's log is removed, neither it nor the one before can be resumed"
+    with scenarios {
+  with_old_run("canceled", () => {
+    process = start_command("run p.txt --resume old.jsonl --log log")
+    wait(20s)
+    remove_file("log")
+    expect process.wait_for_exit(1m) == 3
+    expect run_command("plan p.txt --resume old.jsonl") == refusal_to_resume("old.jsonl", "log")
+    expect run_command("plan p.txt --resume log") == refusal_to_resume("log", log_was_changed)
+  })
+}
+
+test "a spent name is refused for a new log" with scenarios {
+  with_tool(() => {
+    write_file("night.jsonl.spent", "rest.jsonl\n")
+    expect run_command("run small --log night.jsonl --speed 100") == refusal(
+      "night.jsonl is spent, so a new log needs another name. night.jsonl.spent says: rest.jsonl"
+    )
+    expect read_file("night.jsonl") is none
+  })
+}
