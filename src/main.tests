@@ -7,6 +7,7 @@ import server/scenarios {
   CommandResult, DiskFault, HostProcess, kill, main_host, power_loss, read_file, remove_file,
   run_command, set_disk_fault, start_command, wait, wait_for, write_file,
 }
+import ./auditor { field }
 import ./helpers { deck }
 
 const bradford: [u8] = embed "../protocols/bradford.txt"
@@ -260,17 +261,17 @@ test "a run fails if its log is removed partway through" with scenarios {
 
 type Meddling = removes | empties | drops_first_entry | adds_entry | starts_another_log
 
-fn meddle(meddling: Meddling) {
-  text = read_file("log") else panic("there's a log")
+fn meddle(meddling: Meddling, log: Str = "log") {
+  text = read_file(log) else panic("there's a log")
   (first, rest) = text.cut('\n')
   match meddling {
-    :removes => remove_file("log")
-    :empties => write_file("log", "")
-    :drops_first_entry => write_file("log", rest else "")
-    :adds_entry => write_file("log", "{text}{first}\n")
+    :removes => remove_file(log)
+    :empties => write_file(log, "")
+    :drops_first_entry => write_file(log, rest else "")
+    :adds_entry => write_file(log, "{text}{first}\n")
     :starts_another_log => {
-      remove_file("log")
-      write_file("log", "{first}\n")
+      remove_file(log)
+      write_file(log, "{first}\n")
     }
   }
 }
@@ -291,6 +292,7 @@ test "whatever changes the log, and whenever, the arms stop and the run fails" w
     expect meddled is not none and exit_code == 3
     shown = process.stderr()
     expect shown.count(" transfer=") == 4 and shown.contains("not_started\"")
+    expect run_command("plan small --resume log") == refusal_to_resume("log", log_was_changed)
   })
 }
 
@@ -1096,5 +1098,92 @@ test "a spent name is refused for a new log" with scenarios {
       "night.jsonl is spent, so a new log needs another name. night.jsonl.spent says: rest.jsonl"
     )
     expect read_file("night.jsonl") is none
+  })
+}
+
+// `shown` is all that several runs on one deck wrote to standard error.
+fn expect_nothing_made_twice(shown: Str) {
+  made = shown.lines()
+    .filter(line => line.contains(`outcome="done"`))
+    .map(line => field(line, "transfer") else panic("the entry has its number"))
+  taken = shown.lines()
+    .filter(line => line.contains("tip taken"))
+    .map(line => field(line, "slot") else panic("the entry has its slot"))
+  expect Set.of(made).size == made.size and Set.of(taken).size == taken.size
+}
+
+type Second = Int where 1 <= it <= 20
+type LogNumber = Int where 0 <= it <= 3
+type BreakOff = by_signal | by_kill | by_power_cut | by_meddling(Meddling)
+type Resumes = List<(LogNumber, Second, BreakOff)> where it.size <= 4
+
+// Returns what the run had written to standard error by its end.
+fn break_off(arguments: Str, log: Str, after: Second, how: BreakOff) -> Text {
+  process = start_command("run small --log {log} {arguments}")
+  if process.wait_for_exit(1s * after) is none {
+    match how {
+      :by_signal => process.signal(:term)
+      :by_kill => kill()
+      :by_power_cut => power_loss()
+      :by_meddling(meddling) => meddle(meddling, log)
+    }
+  }
+
+  expect process.wait_for_exit(1h) is not none
+  process.stderr()
+}
+
+test "whichever logs are resumed, and however their runs end, nothing is made twice" (
+  first: (Second, BreakOff),
+  resumes: Resumes,
+) with scenarios {
+  with_tool(() => {
+    var shown = break_off("", "0", first.0, first.1)
+    for at, (chosen, after, how) in resumes {
+      shown.add(break_off("--resume {chosen % (at + 1)}", "{at + 1}", after, how))
+    }
+
+    expect_nothing_made_twice(shown)
+  })
+}
+
+test "of two resumes at once, only one moves, and only its log can be resumed" with scenarios {
+  operation = each(1..=120)  // These span all that comes before an arm moves.
+  with_old_run("canceled", () => {
+    (first, second) = sim.pause_at_file_operation(
+      operation,
+      10s,
+      () => run_command("run p.txt --resume old.jsonl --log a --speed 100"),
+      _ => run_command("run p.txt --resume old.jsonl --log b --speed 100"),
+    )
+
+    runs = [first, second else panic("the first run was paused")]
+    [winner, loser] = runs.sorted_by(ran => ran.exit_code) else panic("there are two")
+    expect winner.exit_code == 0 and loser.exit_code is 2 | 3
+    expect loser.stderr.contains("old.jsonl.spent") and not loser.stderr.contains("tip taken")
+    expect read_file("old.jsonl.spent") == if first.exit_code == 0 { "a\n" } else { "b\n" }
+
+    later = ["a", "b"].map(log => run_command("run p.txt --resume {log} --log {log}2").stderr)
+    expect_nothing_made_twice(winner.stderr + loser.stderr + later.join(""))
+  })
+}
+
+test "whenever the power is cut, a log is spent if an arm has moved, and the new one is then enough"
+    with scenarios {
+  operation = each(1..=120)
+  with_old_run("canceled", () => {
+    before = read_file("old.jsonl")
+    (ran, _) = sim.pause_at_file_operation(
+      operation,
+      1m,
+      () => run_command("run p.txt --resume old.jsonl --log log --speed 100"),
+      _ => power_loss(),
+    )
+
+    is_spent = read_file("old.jsonl.spent") is not none
+    expect is_spent or not ran.stderr.contains("tip taken")
+    expect run_command("plan p.txt --resume {if is_spent { "log" } else { "old.jsonl" }}").exit_code
+      == 0
+    expect read_file("old.jsonl") == before
   })
 }
