@@ -11,7 +11,7 @@ Schedules two pipetting arms over a shared plate deck. It checks a protocol, spl
 
 `plan` shows each tip's transfers and its arm, and moves nothing. `run` makes the transfers. `--stall right:0-60` jams the right arm for the first 60 seconds of the run, and `--stall right:30` jams it for good from second 30. An arm is given up on after `--stall-limit`, which is 30m by default. `--speed` shortens all of those times too.
 
-The exit code is 0 if every transfer of the protocol has been made, 1 if some haven't, 2 if the command, the protocol or an old log was refused before anything moved, and 3 if the log or the output couldn't be written.
+The exit code is 0 if every transfer of the protocol has been made, 1 if some haven't, 2 if the command, the protocol or an old log was refused before anything moved, and 3 if the log, a `.spent` file or the output couldn't be written.
 
 ## Protocols
 The deck comes first, with one thing in each column, and then the transfers. `#` starts a comment.
@@ -34,7 +34,9 @@ Neighboring transfers from one source still share a tip, so long as it's touched
 ## Resuming a run
 Take off any tips, park the arms, and give `plan` or `run` the same protocol with `--resume OLDLOG`. They first list what's skipped, and then plan or make what's left. The old log is never changed.
 
-**Always give the latest log, and only once its run is over.** The program can't tell that a log has been resumed already, or that its run is still going, and either mistake would dose wells twice. If a resumed run broke off before anything moved, its log may be refused, and then the one before it is still the latest.
+**A log can be resumed only once.** It's *spent* if there's a file with its name plus `.spent`, such as `old.jsonl.spent`. `plan` and `run` then refuse to resume it, and show that file's first line, and `--log` can't have its name. A resumed `run` makes that file before an arm moves, with the new log's name in it, so it has to be able to write in the old log's folder. If it can't, or the file is there by then, nothing moves, and the exit code is 3.
+
+**That doesn't catch a log under another name, or one whose run is still going,** and resuming either can dose wells twice. So give the latest log, and only once its run is over, and if you move or copy a log, take its `.spent` file along. If a resumed run broke off before anything moved, its log may be refused, and then the one before it is still the latest. If neither is refused, they're one log under two names, so resume only one of them.
 
 - A transfer that's done isn't made again, and one that wasn't begun is made whole. An interrupted one gets the volume that it still lacks, perhaps none, and then its whole mix. A touch is for the last piece of what's left, if there's any. What was in its tip is lost.
 - A transfer is skipped if it has a `pipetting` entry and no `transfer` entry, or an unconfirmed dispense or mix. So is one that ended with liquid in its tip, or an unconfirmed aspirate, if its source is a `plate` well or any later transfer adds to its source.
@@ -46,7 +48,7 @@ A resume is refused if too few tips remain, or if the old log can't be read, has
 On some disks, a power cut can leave a hole in the log, by losing the start of its last write and keeping the end. That's an unreadable line before a readable one, so the log is refused, and you must then work out the rest by hand.
 
 ## The audit log
-`--log` names a new file, which gets a line of JSON for each entry, with its `time` in UTC. The entries also go to standard error. Read or copy the file during a run if you like, but don't move or edit it, since that stops the run.
+`--log` names a new file, which gets a line of JSON for each entry, with its `time` in UTC. The entries also go to standard error. Read or copy the file during a run if you like, but don't move, remove or edit it. That stops the run with exit code 3 and marks the log as spent, and since the arms may have moved, you must then work out the rest by hand.
 
 | `msg` | Its fields |
 |-|-|
@@ -97,7 +99,8 @@ In a resumed run, an `outcome` may also be `done_earlier` or `skipped`. Those en
 - A skip spreads to just those later transfers that share a well with a skipped one, unless both only draw from it. It never spreads to one that counts as done or partly made, though a partly made one is skipped if a later run leaves it in doubt.
 - In a log that's accepted, no transfer counts as done or partly made unless all that it has to wait for are done.
 - The slots that count as empty are those that were read as used, and if the run didn't end, the two lowest of the rest. The rack loses just the slots that the new log carries over.
-- What earlier runs made of each transfer, and each empty slot, is passed to the new log before the arms start. They make no step until they're told that the log so far is saved.
+- What earlier runs made of each transfer, and each empty slot, is passed to the new log before the arms start. The old log is marked as spent only once the run is told that the log so far is saved, and no arm starts unless this run was the one to make that file.
+- No file is changed but by making a new one, or in the one function that adds to the run's log.
 
 **Waiting.**
 - Of two arms that are ready to travel, the rail never tells both to wait. While work is waiting and none is under way, there's some that one of two working arms may begin.
@@ -124,6 +127,7 @@ The program panics if an arm would enter a column that isn't clear, or would fin
 - That each entry's fields say what the arm really did, the entries for stalls and stops, the totals, and the exit code.
 - That the log reaches its file, with the right times, even after a signal. That a power cut at any step would leave each well that was used in the log. That the arms pause if the file is held up, and stop if it's changed or can't be saved.
 - Reading an old log: which transfer or slot each entry is about, passing that to the rules above, `--fresh-rack`, which logs are refused, and that a true one isn't. That a transfer isn't skipped without cause.
+- That a spent log or name is refused, and that a changed log is marked as spent. That of two resumes at once only one moves, and that nothing is made twice whichever logs are resumed.
 - That over a chain of broken and resumed runs, no well gets any part of a transfer twice, the wells that no skipped transfer uses end up as if by hand, the `plate` wells among them with the same volume and concentration, and the rules for tips, slots and capacity hold.
 
 The tests run generated decks and protocols against a separate model of the deck, with stalls, cancels, and lost or late commands. They check the gap between the arms at every simulated step, and replay each arm's log against the steps that the model saw. They also break runs off, drop the ends of their logs and resume them on the same model.

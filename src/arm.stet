@@ -80,9 +80,6 @@ pub fn work(side: Side, plan: Plan, patience: Patience) -> Shift {
     }
   }
 
-  // In a resumed run, it doesn't stir until what was carried over is saved.
-  claim before Arms.perform(_, _, _) { plan.resumption is none or wait_until_saved returned _ }
-
   // It reports exactly the transfers that it has logged.
   claim every number: Int { result.attempted.has(number) == audit.is_logged(number) }
 
@@ -151,8 +148,6 @@ fn Arm.make_jobs(edit self) {
   claim never uses Arms except [Arm.travel, Arm.take_tip, Arm.make_job, Arm.discard_tip]
   claim has_noted_entries(old @shift, @shift)
 
-  // Until what's carried over is saved, the old log is the one to resume, so it has to stay true.
-  if @plan.resumption is not none { wait_until_saved() }
   while @wait_for_job() {
     @travel(@plan.deck.rack.column) catch :blocked { continue }
     ticket = Jobs.begin(@side, Track.reach_alone(@side)) else continue

@@ -7,6 +7,7 @@ const max_lag = 10s
 pub type Backlog {
   lines: Text = "",
   is_closed: Bool = false,
+  has_failed: Bool = false,
   write_began: MonotonicTime? = none,
   bytes_sent: Int = 0,   // To the file, by all the writes that have begun.
   bytes_saved: Int = 0,  // By those that have ended.
@@ -18,6 +19,8 @@ pub shared port Unsaved = Backlog {
   has_news,
   begin_write,
   end_write,
+  give_up,
+  has_given_up,
   is_behind,
   log_size,
   has_saved,
@@ -52,6 +55,14 @@ fn Backlog.end_write(edit self) {
   @bytes_saved = @bytes_sent
   changed.wake_all()
 }
+
+// Notes that no more will ever be saved.
+fn Backlog.give_up(edit self) {
+  @has_failed = true
+  changed.wake_all()
+}
+
+fn Backlog.has_given_up(self) -> Bool { @has_failed }
 
 fn Backlog.is_behind(self, now: MonotonicTime) -> Bool {
   @write_began is some(began) and now - began > max_lag

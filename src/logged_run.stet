@@ -5,7 +5,8 @@ import tasks
 import ./arm { Patience }
 import ./backlog { Backlog, Unsaved }
 import ./plan { Plan }
-import ./scheduler { Summary }
+import ./scheduler { Logs, Summary }
+import ./spent
 
 // Queues each entry as JSON, with its time, and also shows it on standard error.
 data QueuedLog {}
@@ -19,21 +20,49 @@ QueuedLog is Log {
   }
 }
 
+pub type Trouble =
+  | not_saved(io.Error)
+  | changed(io.Error, unmarked: io.Error?)  // The second is why it couldn't be marked as spent.
+  | not_taken_over(io.Error)                // The old log couldn't be marked, so nothing moved.
+
 // If the log can't be saved, this stops the arms and fails, since they mustn't go on unrecorded.
-pub fn run(plan: Plan, patience: Patience, log: Path) -> Summary {
+pub fn run(plan: Plan, patience: Patience, logs: Logs) -> Summary {
   with Unsaved = Backlog.new() {
-    (_, summary) = tasks.all(() => save_whole_log(log), () => run_and_close(plan, patience))
+    (_, summary) = tasks.all(
+      // This outlasts a cancel, since the transfers that weren't made still have to be logged.
+      () => tasks.uncanceled(forever, () => {
+        save_whole_log(logs.own) catch e { fail give_up_on(logs.own, e) }
+      }),
+      () => run_and_close(plan, patience, logs),
+    )
+
+    if summary.obstacle is some(cause) { fail Trouble.not_taken_over(cause) }
     summary
   }
 }
 
-fn run_and_close(plan: Plan, patience: Patience) -> Summary {
-  summary = with Log = QueuedLog {} { scheduler.run(plan, patience) }
+fn run_and_close(plan: Plan, patience: Patience, logs: Logs) -> Summary {
+  summary = with Log = QueuedLog {} { scheduler.run(plan, patience, logs) }
   Unsaved.close()
   summary
 }
 
-// This outlasts a cancel, since the transfers that weren't made still have to be logged.
+// A log that has been changed may lack what the arms did, so it's marked as spent.
+fn give_up_on(log: Path, take cause: io.Error) -> Trouble {
+  Unsaved.give_up()
+
+  // The others mean that its folder has gone, or that something else has its name.
+  if cause.reason is not (:changed | :missing | :not_folder | :is_folder | :not_file | :invalid) {
+    return :not_saved(cause)
+  }
+
+  spent.mark(log, "the log was moved, removed or changed during its run") catch e {
+    if e.reason is not :exists { return :changed(cause, e) }
+  }
+
+  :changed(cause, none)
+}
+
 fn save_whole_log(path: Path) {
   // Lines count as saved only once they, and all before them, have been appended.
   claim before Unsaved.end_write {
@@ -42,14 +71,12 @@ fn save_whole_log(path: Path) {
 
   claim before Unsaved.begin_write(_) { append never failed }
 
-  tasks.uncanceled(forever, () => {
-    var bookmark: io.Bookmark? = none
-    while backlog.changed.wait_until(forever, () => Unsaved.has_news()) {
-      lines = Unsaved.begin_write(Clock.monotonic()) else return
-      bookmark = append(path, lines, bookmark.take())
-      Unsaved.end_write()
-    }
-  })
+  var bookmark: io.Bookmark? = none
+  while backlog.changed.wait_until(forever, () => Unsaved.has_news()) {
+    lines = Unsaved.begin_write(Clock.monotonic()) else return
+    bookmark = append(path, lines, bookmark.take())
+    Unsaved.end_write()
+  }
 }
 
 // Fails unless the file is as this run left it, which is empty if there's no bookmark yet. A log

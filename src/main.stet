@@ -11,9 +11,13 @@ import ./parser
 import ./plan { Plan }
 import ./protocol { Mistake, Protocol }
 import ./report
-import ./scheduler { Summary }
+import ./scheduler { Logs, Summary }
 import ./simulator { SimulatedArms, Speed, Stall }
+import ./spent
 import ./stopping
+
+// The limits have to allow any file, but all that it does is make new ones and add to its own log.
+claim never uses files except [files.read, io.save_new, logged_run.append]
 
 // Schedules two pipetting arms over a shared plate deck.
 type Command =
@@ -48,9 +52,17 @@ fn load_plan(file: cli.File, resume: Resume) -> Plan {
 
 fn apply_old_log(take protocol: Protocol, resume: Resume) -> Protocol {
   file = resume.old_log else return protocol
+  refuse_if_spent(file, "it can't be resumed")
   log = io.read(file.path()) catch e { fail Failure.refused(e.unquoted()) }
   old_log.resume(protocol, log, file.text(), resume.fresh_rack) catch mistake {
     fail refusal_of(file.text(), mistake)
+  }
+}
+
+fn refuse_if_spent(log: cli.File, consequence: Str) {
+  explanation = spent.explain(log.path()) catch e { fail Failure.refused(e.unquoted()) }
+  if explanation is some(why) {
+    fail Failure.refused("{log.text()} is spent, so {consequence}. {why}")
   }
 }
 
@@ -65,22 +77,24 @@ fn print(text: Str) {
   }
 }
 
-fn run_on_simulator(plan: Plan, options: RunOptions) -> Summary {
+fn run_on_simulator(plan: Plan, options: RunOptions, logs: Logs) -> Summary {
   patience = Patience {
     retry_every: 1s / options.speed,
     limit: options.stall_limit / options.speed,
   }
 
   with Arms = SimulatedArms.new(options.speed, options.stalls) {
-    logged_run.run(plan, patience, options.log.path())
+    logged_run.run(plan, patience, logs)
   }
 }
 
-fn run(plan: Plan, options: RunOptions) -> u8 {
-  io.save_new(options.log.path(), "") catch e { fail Failure.refused(e.unquoted()) }
+fn run(plan: Plan, options: RunOptions, resume: Resume) -> u8 {
+  logs = Logs { own: options.log.path(), resumed: resume.old_log?.path() }
+  refuse_if_spent(options.log, "a new log needs another name")
+  io.save_new(logs.own, "") catch e { fail Failure.refused(e.unquoted()) }
   print(report.describe_resumption(plan))
-  (summary, received) = stopping.until_signal(() => run_on_simulator(plan, options)) catch e {
-    fail Failure.output_lost("the run ended with its log incomplete: {e.unquoted()}")
+  (summary, received) = stopping.until_signal(() => run_on_simulator(plan, options, logs)) catch e {
+    fail Failure.output_lost(report.describe_trouble(e))
   }
 
   print(report.describe_run(summary))
@@ -94,7 +108,7 @@ fn execute(command: Command) -> u8 {
       print(report.describe_plan(load_plan(file, resume)))
       0
     }
-    :run(file, options, resume) => run(load_plan(file, resume), options)
+    :run(file, options, resume) => run(load_plan(file, resume), options, resume)
   }
 }
 

@@ -1187,3 +1187,73 @@ test "whenever the power is cut, a log is spent if an arm has moved, and the new
     expect read_file("old.jsonl") == before
   })
 }
+
+test "a spent log is refused before any other check of it, at its file's first line"
+    with scenarios {
+  command = each("plan small", "run small --log log")
+  (contents, line) = each(("new\nand more\n", "new"), ("new", "new"), ("", ""))
+  with_tool(() => {
+    write_file("lost.spent", contents)
+    expect run_command("{command} --resume lost") == refusal_to_resume("lost", line)
+    expect read_file("log") is none
+  })
+}
+
+test "plan spends no log, and nor does a run that's refused" with scenarios {
+  with_old_run("canceled", () => {
+    write_file("used.spent", "")
+    expect run_command("plan p.txt --resume old.jsonl").exit_code == 0
+    for arguments in ["p.txt --log small", "p.txt --log used", "small --log log"] {
+      expect run_command("run {arguments} --resume old.jsonl").exit_code == 2
+    }
+
+    expect read_file("old.jsonl.spent") is none
+  })
+}
+
+test "if the old log can't be marked as spent, nothing moves, and the new one says so"
+    with scenarios {
+  name = "o".repeat(252)  // With .spent, this is too long for a file's name.
+  with_old_run("canceled", () => {
+    write_file(name, read_file("old.jsonl") else panic("there's a log"))
+    ran = run_command("run p.txt --resume {name} --log log")
+    expect ran.exit_code == 3 and not ran.stderr.contains("tip taken")
+    expect ran.stderr.contains(
+      "assay: nothing moved, since the old log couldn't be marked as spent: {name}.spent: "
+    )
+    expect logged_outcomes(5) == ["done_earlier"] + List<Text>.filled(4, "not_started")
+    expect run_command("plan p.txt --resume log") == run_command("plan p.txt --resume {name}")
+  })
+}
+
+test "a signal doesn't keep a new log from taking over from the old one" with scenarios {
+  with_old_run("canceled", () => {
+    set_disk_fault(:slow(1s))
+    process = start_command("run p.txt --resume old.jsonl --log log")
+    wait_for(1m, () => process.stderr().contains("run started"))
+    process.signal(:term)
+    expect process.wait_for_exit(1m) == 143
+    expect logged_outcomes(5).has("not_started") and read_file("old.jsonl.spent") == "log\n"
+  })
+}
+
+test "no log is spent by a disk that fills up, at the start of a resume or later" with scenarios {
+  (room, latest) = each((100, "old.jsonl"), (2000, "log"))
+  with_old_run("canceled", () => {
+    main_host().edit_disk(disk => disk.free_bytes = room)
+    expect outcome("run p.txt --resume old.jsonl").0 == 3
+    expect run_command("plan p.txt --resume {latest}").exit_code == 0
+  })
+}
+
+test "a changed log that can't be marked as spent is still warned of" with scenarios {
+  name = "o".repeat(252)
+  with_tool(() => {
+    process = start_command("run bradford --log {name}")
+    wait(20s)
+    meddle(:empties, name)
+    expect process.wait_for_exit(20s) == 3
+    expect process.stderr().contains("Never resume it, though it couldn't be marked as spent: ")
+    expect process.stderr().ends_with("you must work out the rest by hand\n")
+  })
+}

@@ -1,6 +1,7 @@
 // What the commands print for the scientist.
 import ./arm { Halt }
 import ./audit { Totals }
+import ./logged_run { Trouble }
 import ./plan { Plan }
 import ./protocol { Transfer }
 import ./scheduler { Summary }
@@ -64,4 +65,21 @@ table explain(halt: Halt) -> Str {
   :stalled_too_long => "it was stalled for too long"
   :blocked          => "the other arm is in its way"
   :canceled         => "the run was canceled"
+}
+
+pub fn describe_trouble(trouble: Trouble) -> Text {
+  incomplete = "the run ended with its log incomplete"
+  match trouble {
+    :not_saved(cause) => "{incomplete}: {cause.unquoted()}"
+    :changed(cause, unmarked) => {
+      var text = "{incomplete}: {cause.unquoted()}. "
+      if unmarked is some(e) {
+        text.add("Never resume it, though it couldn't be marked as spent: {e.unquoted()}. ")
+      }
+
+      text + "The arms may have moved, so you must work out the rest by hand"
+    }
+    :not_taken_over(cause) =>
+      "nothing moved, since the old log couldn't be marked as spent: {cause.unquoted()}"
+  }
 }

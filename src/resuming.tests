@@ -13,6 +13,7 @@ import ./old_log
 import ./plan { Plan }
 import ./protocol { Protocol }
 import ./rail { Side }
+import ./scheduler { Logs }
 
 with Log = FakeLog.new(), Fs, Disk, FileInfo, FileControl = FakeDisk.new()
 
@@ -34,11 +35,13 @@ type Mishaps = List<Mishap> where it.size <= 5
 fn run_until(mishap: Mishap, plan: Plan) -> Text {
   if mishap.jam is some((side, step)) { Bench.set_jams([Jam { side, point: :at_step(step) }]) }
   io.save("log", "")
+  io.remove("old.spent")  // Each log in turn is resumed under the name old.
+  logs = Logs { own: "log", resumed: if plan.resumption is none { none } else { "old" } }
   with Arms = FakeArms {} {
     _ = always(
       () => Bench.are_arms_apart(),
       () => tasks.cancel_when(
-        () => logged_run.run(plan, Patience { retry_every: 5s, limit: 1m }, "log"),
+        () => logged_run.run(plan, Patience { retry_every: 5s, limit: 1m }, logs),
         () => {
           _ = tasks.sleep(mishap.canceled_at.map(at => 1s * at) else 24h)
         },
@@ -63,10 +66,10 @@ fn lose_end(log: Str, saved: Percent) -> Text {
 }
 
 fn resume(protocol: Protocol, log: Str) -> Plan {
-  Plan.new(old_log.resume(protocol, log, "log", is_rack_fresh: false)) catch mistake {
+  Plan.new(old_log.resume(protocol, log, "old", is_rack_fresh: false)) catch mistake {
     expect mistake.message.starts_with("too few tips remain")
     Bench.refill_rack()
-    Plan.new(old_log.resume(protocol, log, "log", is_rack_fresh: true))
+    Plan.new(old_log.resume(protocol, log, "old", is_rack_fresh: true))
   }
 }
 

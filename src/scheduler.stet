@@ -1,22 +1,32 @@
 // Runs a plan on both arms at once.
+import io
 import tasks
-import ./arm { Halt, Jobs, Patience, Track }
+import ./arm { Halt, Jobs, Patience, Shift, Track }
 import ./audit { Totals }
 import ./board { Board }
 import ./instrument { Arms }
 import ./plan { Plan, transfers_of }
 import ./protocol { Transfer }
 import ./rail { Rail }
+import ./spent
 
-// `halts` has why the left and the right arm stopped early, if they did.
-pub data Summary { totals: Totals, halts: (Halt?, Halt?) }
+pub data Summary {
+  totals: Totals,
+  halts: (Halt?, Halt?),  // Why the left and the right arm stopped early, if they did.
+  obstacle: io.Error?,    // Why nothing moved, if the old log couldn't be marked as spent.
+}
 
-pub fn run(plan: Plan, patience: Patience) -> Summary {
+// The file that a run's entries are saved in, and the one that it resumes.
+pub data Logs { own: Path, resumed: Path? = none }
+
+pub fn run(plan: Plan, patience: Patience, logs: Logs) -> Summary {
+  require (logs.resumed is none) == (plan.resumption is none)
+
   // What's proved of one arm's work covers every step of the run.
   claim never uses Arms except [arm.work]
   claim never uses audit.transfer_ended except [arm.work, log_not_started]
-  claim if succeeds { arm.work.calls.size == 2 }
-  claim arm.work(:left) called and arm.work(:right) called
+  claim arm.work.calls.size == if spent.take_over never failed { 2 } else { 0 }
+  claim spent.take_over failed _ or (arm.work(:left) called and arm.work(:right) called)
   claim before arm.work(_, given, _) { identical(given, plan) }
   claim before Board.new(given) { identical(given, plan) }
 
@@ -31,6 +41,13 @@ pub fn run(plan: Plan, patience: Patience) -> Summary {
   claim before arm.work(_, _, _) { carry_over returned _ }
   claim before carry_over(given) { identical(given, plan) }
 
+  // In a resumed run, the old log is spent after that, and no arm starts unless this run spent it.
+  claim before spent.take_over(_, _) { carry_over returned _ }
+  claim before arm.work(_, _, _) {
+    plan.resumption is none
+      or (logs.resumed is some(old_log) and spent.take_over(old_log, logs.own) returned _)
+  }
+
   // A transfer is logged as not started only if it has no other entry.
   claim before log_not_started(_, attempted) {
     every number: Int { attempted.has(number) == audit.is_logged(number) }
@@ -38,8 +55,17 @@ pub fn run(plan: Plan, patience: Patience) -> Summary {
 
   audit.run_started(plan)
   carry_over(plan)
-  (left, right) = with Track = Rail.new(plan.deck.last_column), Jobs = Board.new(plan) {
-    tasks.all(() => arm.work(:left, plan, patience), () => arm.work(:right, plan, patience))
+  var obstacle: io.Error? = none
+  if logs.resumed is some(old_log) {
+    spent.take_over(old_log, logs.own) catch e { obstacle = e }
+  }
+
+  (left, right) = if obstacle is none {
+    with Track = Rail.new(plan.deck.last_column), Jobs = Board.new(plan) {
+      tasks.all(() => arm.work(:left, plan, patience), () => arm.work(:right, plan, patience))
+    }
+  } else {
+    (Shift {}, Shift {})
   }
 
   // The arms have logged each transfer that they began, which leaves the rest.
@@ -54,7 +80,7 @@ pub fn run(plan: Plan, patience: Patience) -> Summary {
   }
 
   audit.run_ended(plan, totals)
-  Summary { totals, halts: (left.halt, right.halt) }
+  Summary { totals, halts: (left.halt, right.halt), obstacle }
 }
 
 // Logs all that the next resume would need to know of the earlier runs.
