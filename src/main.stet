@@ -77,7 +77,9 @@ fn print(text: Str) {
   }
 }
 
-fn run_on_simulator(plan: Plan, options: RunOptions, logs: Logs) -> Summary {
+// It can't use Log, Stdout or Stderr, which hold up every task while nobody is reading.
+fn run_on_simulator(plan: Plan, options: RunOptions, logs: Logs) -> Summary
+    uses Log.implement, Clock, Random, Timer, files, tasks {
   patience = Patience {
     retry_every: 1s / options.speed,
     limit: options.stall_limit / options.speed,
