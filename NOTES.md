@@ -20,6 +20,7 @@
 14. A transfer with `touch` gives its well exactly the volume that I asked for, in the same pieces as without it.
 15. A protocol without `touch` is planned, run, logged and resumed as if there were no such word.
 16. No two runs that resume a log by the same name both move an arm.
+17. Nothing that an arm does waits on the screen.
 
 ## Other rules
 - The arms are simulated. Unless a piece is touched off, they dispense from above, which touches nothing, so one tip may give a reagent to wells of different samples.
@@ -43,7 +44,7 @@
 - An arm that has begun a transfer waits where it is until its `pipetting` entry is on disk, with every entry before it. If a signal comes first, or the entry can't be saved, the transfer is `interrupted` with nothing drawn.
 - A transfer that wasn't made is still logged once, as `interrupted`, `not_started` or, in a resumed run, `skipped`.
 - If any of a tip's transfers isn't made, neither is anything that waits for that tip.
-- Ctrl-C, SIGTERM and SIGHUP stop each arm after its current step. The log is completed, and the program then ends by that signal. A second Ctrl-C doesn't hurry that, unless the program is stuck printing to a pager or on a dead mount, when it kills it. After any kill, a power cut or a stop that takes over 30 s, the log has no `run ended`, and lacks the `transfer` entries of those that hadn't ended or been saved. A power cut may also leave its last lines torn.
+- Ctrl-C, SIGTERM and SIGHUP stop each arm after its current step. The log is completed, and the program then ends by that signal. A second Ctrl-C doesn't hurry that, unless the program is stuck on a dead mount, when it kills it. Once the log is complete, any further signal ends the program without waiting for the screen to be read. After any kill, a power cut or a stop that takes over 30 s, the log has no `run ended`, and lacks the `transfer` entries of those that hadn't ended or been saved. A power cut may also leave its last lines torn.
 - If the log can't be saved, the arms stop in the same way, and the remaining entries go only to standard error.
 - A changed log ends the run in that way too, at the first entry after something else has moved, removed or written to the file. Reading or copying it does no harm. If its `.spent` file can't be made, as when its folder has gone, the error says so.
 - If a write to the log has taken over 10 s, as when another program has it locked, the arms pause until it's saved, however long that takes.
@@ -52,7 +53,7 @@
 - Once that's on disk, the old log is spent, even if a signal has come or nothing is left to make.
 - If the old log can't be marked as spent, the new one is still completed, with all that's left as `not_started`. If that's because another run has spent it, the new log is marked as spent too, since resuming it would repeat that run's transfers.
 - Anything named like a `.spent` file counts as one, even if it's empty or can't be read.
-- A resumed `run` prints its counts before the arms start. If it can't, nothing moves, and its log is left empty.
+- A resumed `run` prints its counts before its entries. If that fails, nothing moves, and its log is left empty. It allows a tenth of a second for that to fail, and if the output is only being held, the arms then start.
 - Only a transfer that an earlier run began counts as left to finish. It has `earlier_nl` even if that's 0, and one that was never begun has none.
 - A transfer that lacks no volume still gets a tip for its mix, and its source isn't visited. If it has `touch`, its `touched_nl` is 0.
 - When an old log is checked, a transfer must wait for each earlier one that shares a well with it, unless both only draw from it. Sharing a tip doesn't count.

@@ -48,7 +48,7 @@ A resume is refused if too few tips remain, or if the old log can't be read, has
 On some disks, a power cut can leave a hole in the log, by losing the start of its last write and keeping the end. That's an unreadable line before a readable one, so the log is refused, and you must then work out the rest by hand.
 
 ## The audit log
-`--log` names a new file, which gets a line of JSON for each entry, with its `time` in UTC. The entries also go to standard error. Read or copy the file during a run if you like, but don't move, remove or edit it. That stops the run with exit code 3 and marks the log as spent, and since the arms may have moved, you must then work out the rest by hand.
+`--log` names a new file, which gets a line of JSON for each entry, with its `time` in UTC. The entries also go to standard error. If nobody is reading that, as after Ctrl-S or behind `less`, the arms go on and the file is saved. It gets every entry, in order, once it's read again, and the program waits for that before it exits. Read or copy the file during a run if you like, but don't move, remove or edit it. That stops the run with exit code 3 and marks the log as spent, and since the arms may have moved, you must then work out the rest by hand.
 
 | `msg` | Its fields |
 |-|-|
@@ -104,6 +104,7 @@ In a resumed run, an `outcome` may also be `done_earlier` or `skipped`. Those en
 
 **Waiting.**
 - Of two arms that are ready to travel, the rail never tells both to wait. While work is waiting and none is under way, there's some that one of two working arms may begin.
+- The arms, and the task that saves the log, never write to standard output or standard error. They only add to a queue.
 
 ### Where the proofs stop
 - The rail, the handing out of work, and an arm are each proved alone. No proof follows both arms through a run, so it takes those parts together to show that they never meet, or never both make a transfer.
@@ -126,6 +127,7 @@ The program panics if an arm would enter a column that isn't clear, or would fin
 - That every run ends, that a stall which clears costs only time, when work moves to the other arm, and when an arm is given up on.
 - That each entry's fields say what the arm really did, the entries for stalls and stops, the totals, and the exit code.
 - That the log reaches its file, with the right times, even after a signal. That a power cut at any step would leave each well that was used in the log. That the arms pause if the file is held up, and stop if it's changed or can't be saved.
+- That the arms go on while a pipe, a socket or a terminal is held, and that it then gets every entry in order.
 - Reading an old log: which transfer or slot each entry is about, passing that to the rules above, `--fresh-rack`, which logs are refused, and that a true one isn't. That a transfer isn't skipped without cause.
 - That a spent log or name is refused, and that a changed log is marked as spent. That of two resumes at once only one moves, and that nothing is made twice whichever logs are resumed.
 - That over a chain of broken and resumed runs, no well gets any part of a transfer twice, the wells that no skipped transfer uses end up as if by hand, the `plate` wells among them with the same volume and concentration, and the rules for tips, slots and capacity hold.

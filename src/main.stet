@@ -3,6 +3,8 @@ import cli
 import io
 import sockets
 import system
+import tasks
+import unix
 import ./arm { Patience }
 import ./instrument { Arms }
 import ./logged_run
@@ -12,6 +14,7 @@ import ./plan { Plan }
 import ./protocol { Mistake, Protocol }
 import ./report
 import ./scheduler { Logs, Summary }
+import ./screen { Screen, ScreenLog, Unshown }
 import ./simulator { SimulatedArms, Speed, Stall }
 import ./spent
 import ./stopping
@@ -40,8 +43,8 @@ Command is cli.Cli
 Resume is cli.Cli { old_log as "--resume OLDLOG" }
 RunOptions is cli.Cli { log as "--log FILE", stalls as "--stall ARM:FROM[-UNTIL]" }
 
-// Why a command ends early, with the message for the user.
-type Failure = refused(Text) | output_lost(Text)
+// Why a command ends early, with any message for the user.
+type Failure = refused(Text) | output_lost(Text) | reader_gone
 
 fn load_plan(file: cli.File, resume: Resume) -> Plan {
   text = io.read_text(file.path()) catch e { fail Failure.refused(e.unquoted()) }
@@ -79,14 +82,25 @@ fn print(text: Str) {
 
 // It can't use Log, Stdout or Stderr, which hold up every task while nobody is reading.
 fn run_on_simulator(plan: Plan, options: RunOptions, logs: Logs) -> Summary
-    uses Log.implement, Clock, Random, Timer, files, tasks {
+    uses Screen, Log.implement, Clock, Random, Timer, files, tasks {
   patience = Patience {
     retry_every: 1s / options.speed,
     limit: options.stall_limit / options.speed,
   }
 
-  with Arms = SimulatedArms.new(options.speed, options.stalls) {
+  with Arms = SimulatedArms.new(options.speed, options.stalls), Log = ScreenLog {} {
     logged_run.run(plan, patience, logs)
+  }
+}
+
+fn run_until_signal(plan: Plan, options: RunOptions, logs: Logs) -> (Summary, unix.SignalKind?) {
+  screen.check_heading() catch e {
+    if e.reason is :closed { fail Failure.reader_gone }
+    fail Failure.output_lost("the output is incomplete: {e.text()}")
+  }
+
+  stopping.until_signal(() => run_on_simulator(plan, options, logs)) catch e {
+    fail Failure.output_lost(report.describe_trouble(e))
   }
 }
 
@@ -94,9 +108,11 @@ fn run(plan: Plan, options: RunOptions, resume: Resume) -> u8 {
   logs = Logs { own: options.log.path(), resumed: resume.old_log?.path() }
   refuse_if_spent(options.log, "a new log needs another name")
   io.save_new(logs.own, "") catch e { fail Failure.refused(e.unquoted()) }
-  print(report.describe_resumption(plan))
-  (summary, received) = stopping.until_signal(() => run_on_simulator(plan, options, logs)) catch e {
-    fail Failure.output_lost(report.describe_trouble(e))
+  (summary, received) = with Screen = Unshown.new() {
+    tasks.cancel_when(
+      () => run_until_signal(plan, options, logs),
+      () => screen.show(report.describe_resumption(plan)),
+    )
   }
 
   print(report.describe_run(summary))
@@ -124,6 +140,10 @@ fn main() -> u8 {
     match failure {
       :refused(message) => report_error(2, message)
       :output_lost(message) => report_error(3, message)
+      :reader_gone => {
+        Signals.exit_with_signal(:pipe)  // As after any other print to a closed pipe.
+        3
+      }
     }
   }
 }
