@@ -1257,3 +1257,14 @@ test "a changed log that can't be marked as spent is still warned of" with scena
     expect process.stderr().ends_with("you must work out the rest by hand\n")
   })
 }
+
+test "a finished log that has lost a transfer's entries is refused at its totals" with scenarios {
+  with_tool(() => {
+    write_file("p.txt", two_fills)
+    expect outcome("run p.txt").0 == 0
+    lines = (read_file("log") else panic("there's a log")).lines().map(line => "{line}\n")
+    write_file("old.jsonl", lines.filter(line => not line.contains("assay:A2")).join(""))
+    expect run_command("plan p.txt --resume old.jsonl")
+      == refusal(`old.jsonl:6: this counts 2 transfers as done, and the log has entries for 1`)
+  })
+}
