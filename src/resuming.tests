@@ -11,7 +11,7 @@ import ./instrument { Arms }
 import ./logged_run
 import ./old_log
 import ./plan { Plan }
-import ./protocol { Protocol }
+import ./protocol { Protocol, Standing }
 import ./rail { Side }
 import ./scheduler { Logs }
 
@@ -201,4 +201,33 @@ test "a protocol that draws from no plate loses nothing, however often it's canc
   protocol.transfers.truncate(3)
   mishap = Mishap { canceled_at: Second(each(0..=25)) }
   expect run_through(protocol, List.filled(4, mishap)).count(:done) == 3
+}
+
+fn standings_from(protocol: Protocol, log: Str) -> List<Standing> {
+  old_log.resume(protocol, log, "old", is_rack_fresh: true).transfers.map(each => each.standing)
+}
+
+test "whichever entries a finished log loses, it's refused or it still says the same" (
+  recipe: Recipe,
+  first: Mishap,
+  second: Mishap,
+) {
+  protocol = recipe.protocol()
+  with Bench = Model.new(protocol) {
+    var plan = Plan.new(protocol)
+    for mishap in [first, second] {
+      log = run_until(Mishap { ..mishap, saved: 100 }, plan)
+      truth = standings_from(protocol, log)
+      lines = log.lines().map(line => "{line}\n")
+      for from in 1..lines.size - 1 {
+        for until in from + 1..min(from + 4, lines.size) {
+          shorter = lines[..from].join("") + lines[until..].join("")
+          believed = standings_from(protocol, shorter) catch _ { continue }
+          expect believed == truth
+        }
+      }
+
+      plan = resume(protocol, log)
+    }
+  }
 }
