@@ -43,7 +43,7 @@ Take off any tips, park the arms, and give `plan` or `run` the same protocol wit
 - A later transfer is skipped too if it shares a well with a skipped one, unless both only draw from it. Once skipped, it's always skipped, and `run` exits with 1.
 - A slot counts as empty if an earlier run took its tip, or stalled taking it. For each log with no `run ended`, so do the two lowest slots that would still have had one. Add `--fresh-rack` if you've just refilled the rack as the `tips` line has it.
 
-A resume is refused if too few tips remain, or if the old log can't be read, has no `run started`, has an unreadable line before a readable one, differs from the protocol, or shows transfers out of order. The log holds the number of transfers, and the wells and volume of those with an entry, so other changes to the protocol, such as to a mix or a touch, aren't noticed.
+A resume is refused if too few tips remain, or if the old log can't be read, has no `run started`, has an unreadable line before a readable one, differs from the protocol, shows transfers out of order, or has totals in `run ended` that disagree with its `transfer` entries. The log holds the number of transfers, and the wells and volume of those with an entry, so other changes to the protocol, such as to a mix or a touch, aren't noticed.
 
 On some disks, a power cut can leave a hole in the log, by losing the start of its last write and keeping the end. That's an unreadable line before a readable one, so the log is refused, and you must then work out the rest by hand.
 

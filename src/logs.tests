@@ -17,7 +17,8 @@ fn ending(transfer: Transfer, outcome: Str) -> json.Writer {
     .int("requested_nl", transfer.volume)
 }
 
-pub const run_ended: Text = `{"msg":"run ended"}`
+// This is for a log with no `transfer` entry.
+pub const run_ended: Text = `{"msg":"run ended","done":0,"interrupted":0,"not_started":0}`
 
 pub fn run_started(transfers: Int) -> Text {
   entry("run started").int("transfers", transfers).finish()

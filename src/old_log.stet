@@ -8,6 +8,15 @@ import ./volumes { Amount }
 // These have just the fields that a resume needs.
 data Heading is Json { msg: Text }
 data RunStarted is Json { transfers: Int, carried_over: Int = 0 }
+
+data RunEnded is Json {
+  done: Int,
+  interrupted: Int,
+  not_started: Int,
+  done_earlier: Int = 0,  // Only a resumed run has these two.
+  skipped: Int = 0,
+}
+
 data Tip is Json { slot: Slot }
 data Stall is Json { step: Text }
 data Wells is Json { from: Text, to: Text }
@@ -17,12 +26,13 @@ data Leftover is Json { number: Int, from: Text, to: Text, requested_nl: Int, ea
 
 type Reader {
   history: History,
-  unclaimed: Map<Wells, Deque<Int>>,  // The transfers that a `pipetting` entry could be for.
-  logged: Set<Int> = Set(),           // Those that have had their `transfer` entry.
+  unclaimed: Map<Wells, Deque<Int>>,    // The transfers that a `pipetting` entry could be for.
+  logged: Set<Int> = Set(),             // Those that have had their `transfer` entry.
+  outcomes: Map<Outcome, Int> = Map(),  // How many of those entries have each outcome.
   taken_slots: Set<Slot> = Set(),
   start: RunStarted? = none,
   carried_over: Int = 0,
-  has_ended: Bool = false,
+  ends: List<(Int, RunEnded)> = [],  // Each `run ended` entry, after its line.
   line: Int = 0,
   first_unreadable: Int? = none,
 }
@@ -51,12 +61,13 @@ pub fn resume(protocol: Protocol, log: [u8], log_name: Str, is_rack_fresh: Bool)
 
   var reader = Reader.new(protocol.transfers)
   for line in log.split('\n') { reader.read_line(line) }
+  for (line, totals) in reader.ends { reader.check_totals(line, totals) }
   reader.check_start()
 
   empty_slots: Set<Slot> = if is_rack_fresh {
     Set()
   } else {
-    used_tips.empty_slots(protocol.deck.rack, reader.taken_slots, reader.has_ended)
+    used_tips.empty_slots(protocol.deck.rack, reader.taken_slots, not reader.ends.is_empty())
   }
 
   var deck = protocol.deck
@@ -73,6 +84,28 @@ fn Reader.new(transfers: [Transfer]) -> Reader {
   }
 
   Reader { history: History.new(transfers), unclaimed }
+}
+
+// A transfer whose entries have been lost would be made a second time.
+fn Reader.check_totals(self, line: Int, totals: RunEnded) {
+  for outcome in Outcome.all {
+    (counted, logged) = (totals.count(outcome), @outcomes.get(outcome) else 0)
+    if counted != logged {
+      transfers = counted.with_noun("transfer", "transfers")
+      message = "this counts {transfers} as {outcome.name}, and the log has entries for {logged}"
+      fail Mistake { line, message }
+    }
+  }
+}
+
+fn RunEnded.count(self, outcome: Outcome) -> Int {
+  match outcome {
+    :done => @done
+    :interrupted => @interrupted
+    :not_started => @not_started
+    :done_earlier => @done_earlier
+    :skipped => @skipped
+  }
 }
 
 // With only some of what a resumed run carried over, transfers would be made a second time.
@@ -107,7 +140,7 @@ fn Reader.read_entry(edit self, msg: Str, line: [u8]) {
 
   match msg {
     "run started" => @start_run(json.decode<RunStarted>(line))
-    "run ended" => @has_ended = true
+    "run ended" => @ends.push((@line, json.decode<RunEnded>(line)))
     "left to finish" => @leave_to_finish(json.decode<Leftover>(line))
     "slot empty" => {
       @taken_slots.add(json.decode<Tip>(line).slot)
@@ -165,6 +198,7 @@ fn Reader.claim_transfer(edit self, wells: Wells) -> Int? {
 fn Reader.end_transfer(edit self, ending: Ending, line: [u8]) {
   at = @find(ending.transfer, ending.from, ending.to, ending.requested_nl)
   if not @logged.add(at) { fail @repeat_of(ending.transfer) }
+  @outcomes.increment(ending.outcome)
 
   match ending.outcome {
     :done | :done_earlier => @advance(at, :done)

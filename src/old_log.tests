@@ -146,3 +146,23 @@ test "a log that shows transfers out of order is refused" {
   expect refusal([run_started(4)] + made(1) + [begun, done(transfer(2))])
     == "4: transfer 3 was begun before transfer 2 was done"
 }
+
+test "a log is refused at its end if any total disagrees with its entries" {
+  outcome = each(Outcome.all)
+  entry = interrupted(transfer(4), 0).replace("interrupted", outcome.name)
+  totals = Outcome.all.map(other => "\"{other.name}\":{if other == outcome { 1 } else { 0 }}")
+  ended = `{"msg":"run ended",` + totals.join(",") + "}"
+  expect refusal([run_started(4), entry, ended]) == "accepted"
+  expect refusal([run_started(4), ended])
+    == "2: this counts 1 transfer as {outcome.name}, and the log has entries for 0"
+
+  extra = "this counts 0 transfers as {outcome.name}, and the log has entries for 1"
+  expect refusal([run_started(4), entry, run_ended]) == "3: {extra}"
+  expect refusal([run_started(4), run_ended, entry]) == "2: {extra}"
+}
+
+test "a finished log that has lost what it carried over is refused for its totals" {
+  started = run_started(4).replace("}", `,"carried_over":1}`)
+  expect refusal([started, run_ended.replace("}", `,"done_earlier":1}`)])
+    == "2: this counts 1 transfer as done_earlier, and the log has entries for 0"
+}
