@@ -1268,3 +1268,16 @@ test "a finished log that has lost a transfer's entries is refused at its totals
       == refusal(`old.jsonl:6: this counts 2 transfers as done, and the log has entries for 1`)
   })
 }
+
+test "whole nanolitres may be written with a point" with scenarios {
+  expected = """
+    tip 1, left arm
+      1. 0.005uL from serum:A1 to assay:A1
+    1 transfer, using 1 of 49 tips
+
+    """
+  with_tool(() => {
+    write_file("p.txt", deck + "transfer 5.0nL from serum:A1 to assay:A1")
+    expect run_command("plan p.txt") == CommandResult { stdout: expected }
+  })
+}

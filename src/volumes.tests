@@ -1,5 +1,9 @@
 test parse {
   "500nL"      => 500
+  "5.0nL"      => 5
+  "5.5nL"      => none
+  "0.0nL"      => none
+  "1.0000uL"   => 1000
   "2.5uL"      => 2500
   "2.5µL"      => 2500
   "2.5μL"      => 2500
@@ -21,6 +25,13 @@ test format {
 
 test "a volume reads back as it's printed" (volume: Volume) {
   expect parse(format(volume)) == volume
+}
+
+test "zeros after the point change nothing, in any unit" (volume: Volume) {
+  zeros = "0".repeat(each(1, 4, 30))
+  expect parse("{volume}nL") == volume and parse("{volume}.{zeros}nL") == volume
+  expect parse("{volume / 1000}.{(volume % 1000).zero_pad(3)}{zeros}uL") == volume
+  expect parse("{volume / 1_000_000}.{(volume % 1_000_000).zero_pad(6)}{zeros}mL") == volume
 }
 
 fn pieces(volume: Volume, capacity: Volume) -> List<Int> {
