@@ -25,7 +25,7 @@ The deck comes first, with one thing in each column, and then the transfers. `#`
     transfer 2.5uL from serum:A1 to assay:A1 touch
     transfer 250uL from dye to assay:A1 mix 3 x 150uL
 
-Volumes are in nL, uL or mL. A mix is done in the destination, after the last piece. A protocol is refused at the first transfer that would take a well past its plate's capacity.
+Volumes are in nL, uL or mL, and have to come to whole nanolitres, as `5.0nL` and `2.5uL` do. A mix is done in the destination, after the last piece. A protocol is refused at the first transfer that would take a well past its plate's capacity.
 
 `touch` comes after the destination and before any mix. The last piece is then dispensed with the tip lowered into the well's liquid, or onto its floor if it's dry, so that no drop hangs on the tip. A protocol is refused if that would put a tip in two different samples.
 

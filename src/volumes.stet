@@ -4,12 +4,16 @@ pub type Volume = Int where it >= 1  // In nanolitres.
 pub type Amount = Int where it >= 0  // The same, where there may be none.
 
 // With these places, a Decimal's units are nanolitres.
+type Nanolitres = Decimal(0)
 type Microlitres = Decimal(3)
 type Millilitres = Decimal(6)
 
 // Reads a volume such as 500nL, 2.5uL or 1mL. A fraction of a nanolitre is refused, never rounded.
 pub fn parse(text: Str) -> Volume? {
-  if text.strip_suffix("nL") is some(number) { return Volume.of(try number.to_int()) }
+  if text.strip_suffix("nL") is some(number) {
+    return Volume.of((try Nanolitres.read(number)).units)
+  }
+
   if text.strip_suffix("mL") is some(number) {
     return Volume.of((try Millilitres.read(number)).units)
   }
