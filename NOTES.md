@@ -1,7 +1,7 @@
 # Notes
 
 ## Open questions
-- Is it all right that duplicates with `touch` get a tip each if their wells already have another liquid, such as dye? You asked for them to share one, but a tip that has been in the dye would carry it back into the serum, against rule 2, so that rule wins. They do share if the serum goes in first.
+- A resume that's killed just before it makes the `.spent` file, or that can't make it, has moved nothing, but leaves two logs that can each be resumed. Resuming both would dose wells twice. README.md gives that as a case of a log under another name. Should resuming the newer one also spend the older?
 
 ## Rules that must always hold
 1. The arms are never in the same column or in neighboring ones, even while one is moving or stalled.
@@ -28,6 +28,7 @@
 - An arm holds both columns while it moves between them, and the arms can't pass each other. They park three columns past the ends of the deck.
 - The deck has one tip rack and one waste chute. A protocol that needs more tips than the rack has is refused before anything moves. When it's resumed, only the transfers and the tips that are left count.
 - Neighboring transfers from one source share a tip, until one of them mixes, or touches off in another liquid than its source's. One arm makes them all. In a resumed run, they're neighbors if all those between them are done or skipped.
+- So duplicates with `touch` get a tip each if their wells already have another liquid, such as dye, since rule 2 comes first.
 - A well is dry only if it's on a `plate` and has never been given anything, in this run or an earlier one. One that's been emptied is still wet with what it held.
 - Each trough and each sample well starts with its own liquid, and a liquid stays the same wherever it's moved. Each time that two different ones meet, they make a new one, so a dilution is neither its sample nor its water.
 - Transfers may run out of order if they share no well, or only draw from the same one. No time between them is promised.
