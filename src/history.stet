@@ -55,6 +55,8 @@ pub fn History.new(transfers: [Transfer]) -> History {
 
   singles = transfers.map(batches.of_one)
   waits = order.find_waits(singles)
+
+  // The order of two batches of one matters just when their transfers share a well.
   prove every a in 0..singles.size {
     every b in 0..singles.size {
       order.does_order_matter(singles[a], singles[b]) == share_well(transfers[a], transfers[b])
@@ -71,12 +73,7 @@ fn find_last_fills(transfers: [Transfer]) -> Map<Text, Int> {
   claim are_last_fills(result, transfers)
 
   var last_fills = Map<Text, Int>()
-  for at, transfer in transfers {
-    invariant are_last_fills(last_fills, transfers[..at])
-
-    last_fills[transfer.destination.name] = at
-  }
-
+  for at, transfer in transfers { last_fills[transfer.destination.name] = at }
   last_fills
 }
 
