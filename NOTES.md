@@ -49,6 +49,7 @@
 - If the log can't be saved, the arms stop in the same way, and the remaining entries go only to standard error.
 - A changed log ends the run in that way too, at the first entry after something else has moved, removed or written to the file. Reading or copying it does no harm. If its `.spent` file can't be made, as when its folder has gone, the error says so.
 - If a write to the log has taken over 10 s, as when another program has it locked, the arms pause until it's saved, however long that takes.
+- One kind of screen can still hold up the arms: a terminal that the program isn't allowed to open again, as after `su`, if it stops taking output partway through a write.
 - The log's times are real ones, whatever `--speed` is.
 - In a resumed run, the arms stay parked until all that's carried over from the old log is on disk. A log that has only part of that is refused, and the one before it is then still the latest.
 - Once that's on disk, the old log is spent, even if a signal has come or nothing is left to make.

@@ -48,7 +48,7 @@ A resume is refused if too few tips remain, or if the old log can't be read, has
 On some disks, a power cut can leave a hole in the log, by losing the start of its last write and keeping the end. That's an unreadable line before a readable one, so the log is refused, and you must then work out the rest by hand.
 
 ## The audit log
-`--log` names a new file, which gets a line of JSON for each entry, with its `time` in UTC. The entries also go to standard error. If nobody is reading that, as after Ctrl-S or behind `less`, the arms go on and the file is saved. It gets every entry, in order, once it's read again, and the program waits for that before it exits. Read or copy the file during a run if you like, but don't move, remove or edit it. That stops the run with exit code 3 and marks the log as spent, and since the arms may have moved, you must then work out the rest by hand.
+`--log` names a new file, which gets a line of JSON for each entry, with its `time` in UTC. The entries also go to standard error. If nobody is reading that, as after Ctrl-S or behind `less`, the arms go on and the file is saved. Standard error gets every entry, in order, once it's read again, and the program waits for that before it exits. Read or copy the file during a run if you like, but don't move, remove or edit it. That stops the run with exit code 3 and marks the log as spent, and since the arms may have moved, you must then work out the rest by hand.
 
 | `msg` | Its fields |
 |-|-|
