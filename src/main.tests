@@ -606,13 +606,13 @@ test "a run that would overflow makes no log, so the mended protocol can use its
   })
 }
 
-// Protocols, each with the log of a real run of it that was cut short.
-const cut_short = embed "../test/cut_short/"
+// Protocols, each with the log of an earlier run of it.
+const old_runs = embed "../test/old_runs/"
 
 // Runs the scene with one of those as p.txt and old.jsonl.
 fn with_old_run(name: Str, scene: fn()) {
   with_tool(() => {
-    for (file, contents) in cut_short {
+    for (file, contents) in old_runs {
       if file == "{name}.txt" { write_file("p.txt", contents) }
       if file == "{name}.jsonl" { write_file("old.jsonl", contents) }
     }
@@ -1279,5 +1279,137 @@ test "whole nanolitres may be written with a point" with scenarios {
   with_tool(() => {
     write_file("p.txt", deck + "transfer 5.0nL from serum:A1 to assay:A1")
     expect run_command("plan p.txt") == CommandResult { stdout: expected }
+  })
+}
+
+const serum_deck = """
+  samples 1 serum 8x12
+  plate 2 assay 8x12
+  trough 4 dye
+  tips 6 200uL 1-96
+  waste 7
+
+  """
+
+test "two samples may be pooled in a well, with no warning" with scenarios {
+  protocol = serum_deck + """
+    transfer 5uL from serum:A1 to assay:A1
+    transfer 5uL from serum:B1 to assay:A1
+    transfer 200uL from dye to assay:A1
+    """
+  expected = """
+    tip 1, left arm
+      1. 5uL from serum:A1 to assay:A1
+    tip 2, left arm, after tip 1
+      2. 5uL from serum:B1 to assay:A1
+    tip 3, right arm, after tip 2
+      3. 200uL from dye to assay:A1
+    3 transfers, using 3 of 96 tips
+
+    """
+  with_tool(() => {
+    write_file("p.txt", protocol)
+    expect run_command("plan p.txt") == CommandResult { stdout: expected }
+  })
+}
+
+test "a control serum counts as a sample only if it's declared with samples" with scenarios {
+  transfers = "transfer 5uL from serum:A1 to assay:A1\n"
+    + "transfer 5uL from control:A1 to assay:A1 mix 2 x 5uL\n"
+  with_tool(() => {
+    write_file("p.txt", serum_deck + "samples 9 control 1x1\n" + transfers)
+    expect run_command("plan p.txt")
+      == refusal("p.txt:8: a tip would touch two different samples in assay:A1")
+    replace_in("p.txt", "samples 9 control 1x1", "trough 9 control")
+    replace_in("p.txt", "control:A1", "control")
+    expect run_command("plan p.txt").exit_code == 0
+  })
+}
+
+test "a protocol may have CR LF, any unit, and any spelling of a well" with scenarios {
+  protocol = "# Saved with CR LF.\r\ntrough 1 dye\r\nplate 2 assay 8x12\r\ntips 4 0.2mL 3,7-8\r\n"
+    + "waste 5\r\n\r\ntransfer 400.001µL from dye to assay:h012 # three pieces\r\n"
+  expected = """
+    tip 1, left arm
+      1. 400.001uL from dye to assay:H12 in 3 pieces
+    1 transfer, using 1 of 3 tips
+
+    """
+  with_tool(() => {
+    write_file("p.txt", protocol)
+    expect run_command("plan p.txt") == CommandResult { stdout: expected }
+  })
+}
+
+test "a draw of more than a well holds by then is refused at its line" with scenarios {
+  protocol = serum_deck + """
+    transfer 5uL from serum:A1 to assay:A1
+    transfer 3uL from assay:A1 to assay:A2
+    transfer 2.001uL from assay:A1 to assay:A3
+    """
+  with_tool(() => {
+    write_file("p.txt", protocol)
+    expect run_command("plan p.txt") == refusal("p.txt:8: assay:A1 holds only 2uL by then")
+  })
+}
+
+test "a run that loses an arm can succeed, and its log's name is then taken" with scenarios {
+  protocol = serum_deck + """
+    plate 9 curve 8x12
+    samples 11 albumin 1x1
+    transfer 5uL from serum:A1 to assay:A1
+    transfer 5uL from albumin:A1 to curve:A1
+    """
+  with_tool(() => {
+    write_file("p.txt", protocol)
+    ran = run_command("run p.txt --log log.jsonl --speed 100 --stall right:0 --stall-limit 5s")
+    expect ran.exit_code == 0 and ran.stderr.contains("stalled_too_long")
+    expect ran.stdout
+      == "the right arm stopped: it was stalled for too long\n"
+        + "transfers: 2 done, 0 interrupted, 0 not started\n"
+    expect run_command("run p.txt --log log.jsonl --speed 100")
+      == refusal("log.jsonl: it already exists")
+  })
+}
+
+test "a log with a hole in it is refused at that line" with scenarios {
+  with_old_run("finished", () => {
+    lines = (read_file("old.jsonl") else panic("there's a log")).lines().map(line => "{line}\n")
+    (_, some(end)) = lines[3].cut_text(`"msg":"tra`) else panic("that's a transfer's entry")
+    write_file("old.jsonl", lines[..3].join("") + end + lines[4..].join(""))
+    expect run_command("plan p.txt --resume old.jsonl")
+      == refusal("old.jsonl:4: this line is unreadable, and a later one isn't")
+  })
+}
+
+test "if --resume is given twice, the last one is used" with scenarios {
+  with_old_run("finished", () => {
+    lines = (read_file("old.jsonl") else panic("there's a log")).lines().map(line => "{line}\n")
+    write_file("early.jsonl", lines[..4].join(""))
+    expect run_command("plan p.txt --resume early.jsonl --resume old.jsonl") == CommandResult {
+      stdout: "resuming: 2 done earlier, 0 skipped\n0 transfers, using 0 of 95 tips\n",
+    }
+
+    expect run_command("plan p.txt --resume old.jsonl --resume early.jsonl").stdout
+      .starts_with("resuming: 1 done earlier, 0 skipped\n")
+  })
+}
+
+test "a resumed run logs the old log's name just as it was typed" with scenarios {
+  with_old_run("finished", () => {
+    expect outcome("run p.txt --resume ././old.jsonl").0 == 0
+    expect entries_in_log()[0].contains(`"resumes":"././old.jsonl"`)
+    expect read_file("old.jsonl.spent") == "log\n"
+  })
+}
+
+test "both arms stop as canceled at a changed log, however long it takes to mark" with scenarios {
+  with_tool(() => {
+    process = start_command("run bradford --log log")
+    wait(5s * each(1..=20))
+    set_disk_fault(:slow(5s))
+    meddle(:empties)
+    expect process.wait_for_exit(1h) == 3
+    expect process.stderr().count(`reason="canceled"`) == 2
   })
 }
