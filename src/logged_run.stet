@@ -3,9 +3,11 @@ import io
 import system
 import tasks
 import ./arm { Patience }
+import ./audit
 import ./backlog { Backlog, Unsaved }
-import ./plan { Plan }
-import ./scheduler { Logs, Summary }
+import ./instrument { Arms }
+import ./plan { Plan, transfers_of }
+import ./scheduler { Summary }
 import ./spent
 
 // Queues each entry as JSON, with its time, and also shows it on standard error.
@@ -25,26 +27,66 @@ pub type Trouble =
   | changed(io.Error, unmarked: io.Error?)  // The second is why it couldn't be marked as spent.
   | not_taken_over(io.Error)                // The old log couldn't be marked, so nothing moved.
 
+// A run that's called off can't just fail, since it would hide a later failure to save its log.
+type Ending = ran(Summary) | called_off(io.Error)
+
 // If the log can't be saved, this stops the arms and fails, since they mustn't go on unrecorded.
-pub fn run(plan: Plan, patience: Patience, logs: Logs) -> Summary {
+pub fn run(plan: Plan, patience: Patience, log: Path) -> Summary {
   with Unsaved = Backlog.new() {
-    (_, summary) = tasks.all(
+    (_, ending) = tasks.all(
       // This outlasts a cancel, since the transfers that weren't made still have to be logged.
       () => tasks.uncanceled(forever, () => {
-        save_whole_log(logs.own) catch e { fail give_up_on(logs.own, e) }
+        save_whole_log(log) catch e { fail give_up_on(log, e) }
       }),
-      () => run_and_close(plan, patience, logs),
+      () => {
+        ending = with Log = QueuedLog {} { take_over_and_run(plan, patience, log) }
+        Unsaved.close()
+        ending
+      },
     )
 
-    if summary.obstacle is some(cause) { fail Trouble.not_taken_over(cause) }
-    summary
+    match ending {
+      :ran(summary) => summary
+      :called_off(cause) => fail Trouble.not_taken_over(cause)
+    }
   }
 }
 
-fn run_and_close(plan: Plan, patience: Patience, logs: Logs) -> Summary {
-  summary = with Log = QueuedLog {} { scheduler.run(plan, patience, logs) }
-  Unsaved.close()
-  summary
+// Starts the log, spends the old one if the run is resumed, and only then lets the arms work.
+fn take_over_and_run(plan: Plan, patience: Patience, log: Path) -> Ending {
+  // The arms work, unless the old log can't be spent, and then the run is called off.
+  claim never uses Arms except [scheduler.run]
+  claim never uses audit.transfer_ended except [scheduler.run, scheduler.call_off]
+  claim arm.work.calls.size == if spent.take_over never failed { 2 } else { 0 }
+  claim scheduler.call_off.calls.size == if spent.take_over never failed { 0 } else { 1 }
+  claim before scheduler.run(given, _) { identical(given, plan) }
+
+  // However the run ends, every transfer is logged.
+  claim every transfer in transfers_of(plan.jobs) { audit.is_logged(transfer.number) }
+  claim audit.transfer_carried_over.calls.size == plan.transfers.size
+  claim before audit.transfer_carried_over(transfer) {
+    plan.transfers.get(audit.transfer_carried_over.calls.size) == transfer
+  }
+
+  // What the earlier runs did is logged before either arm starts.
+  claim before scheduler.run(_, _) { scheduler.log_start returned _ }
+  claim before scheduler.log_start(given) { identical(given, plan) }
+
+  // In a resumed run, the old log is spent after that, and no arm starts unless this run spent it.
+  claim before spent.take_over(_, _) { scheduler.log_start returned _ }
+  claim before scheduler.run(_, _) {
+    if plan.resumption is some(resumption) { spent.take_over(resumption.log(), log) returned _ }
+  }
+
+  scheduler.log_start(plan)
+  if plan.resumption is some(resumption) {
+    spent.take_over(resumption.log(), log) catch e {
+      scheduler.call_off(plan)
+      return :called_off(e)
+    }
+  }
+
+  :ran(scheduler.run(plan, patience))
 }
 
 // A log that has been changed may lack what the arms did, so it's marked as spent.

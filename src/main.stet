@@ -13,7 +13,7 @@ import ./parser
 import ./plan { Plan }
 import ./protocol { Mistake, Protocol }
 import ./report
-import ./scheduler { Logs, Summary }
+import ./scheduler { Summary }
 import ./screen { Screen, ScreenLog, Unshown }
 import ./simulator { SimulatedArms, Speed, Stall }
 import ./spent
@@ -57,7 +57,7 @@ fn apply_old_log(take protocol: Protocol, resume: Resume) -> Protocol {
   file = resume.old_log else return protocol
   refuse_if_spent(file, "it can't be resumed")
   log = io.read(file.path()) catch e { fail Failure.refused(e.unquoted()) }
-  old_log.resume(protocol, log, file.text(), resume.fresh_rack) catch mistake {
+  old_log.resume(protocol, log, file.setting(), resume.fresh_rack) catch mistake {
     fail refusal_of(file.text(), mistake)
   }
 }
@@ -81,7 +81,7 @@ fn print(text: Str) {
 }
 
 // It can't use Log, Stdout or Stderr, which hold up every task while nobody is reading.
-fn run_on_simulator(plan: Plan, options: RunOptions, logs: Logs) -> Summary
+fn run_on_simulator(plan: Plan, options: RunOptions) -> Summary
     uses Screen, Log.implement, Clock, Random, Timer, files, tasks {
   patience = Patience {
     retry_every: 1s / options.speed,
@@ -89,28 +89,27 @@ fn run_on_simulator(plan: Plan, options: RunOptions, logs: Logs) -> Summary
   }
 
   with Arms = SimulatedArms.new(options.speed, options.stalls), Log = ScreenLog {} {
-    logged_run.run(plan, patience, logs)
+    logged_run.run(plan, patience, options.log.path())
   }
 }
 
-fn run_until_signal(plan: Plan, options: RunOptions, logs: Logs) -> (Summary, unix.SignalKind?) {
+fn run_until_signal(plan: Plan, options: RunOptions) -> (Summary, unix.SignalKind?) {
   screen.check_heading() catch e {
     if e.reason is :closed { fail Failure.reader_gone }
     fail Failure.output_lost("the output is incomplete: {e.text()}")
   }
 
-  stopping.until_signal(() => run_on_simulator(plan, options, logs)) catch e {
+  stopping.until_signal(() => run_on_simulator(plan, options)) catch e {
     fail Failure.output_lost(report.describe_trouble(e))
   }
 }
 
-fn run(plan: Plan, options: RunOptions, resume: Resume) -> u8 {
-  logs = Logs { own: options.log.path(), resumed: resume.old_log?.path() }
+fn run(plan: Plan, options: RunOptions) -> u8 {
   refuse_if_spent(options.log, "a new log needs another name")
-  io.save_new(logs.own, "") catch e { fail Failure.refused(e.unquoted()) }
+  io.save_new(options.log.path(), "") catch e { fail Failure.refused(e.unquoted()) }
   (summary, received) = with Screen = Unshown.new() {
     tasks.cancel_when(
-      () => run_until_signal(plan, options, logs),
+      () => run_until_signal(plan, options),
       () => screen.show(report.describe_resumption(plan)),
     )
   }
@@ -126,7 +125,7 @@ fn execute(command: Command) -> u8 {
       print(report.describe_plan(load_plan(file, resume)))
       0
     }
-    :run(file, options, resume) => run(load_plan(file, resume), options, resume)
+    :run(file, options, resume) => run(load_plan(file, resume), options)
   }
 }
 

@@ -1,5 +1,6 @@
 // Reads the log of an earlier run, whose entries src/audit.stet wrote, to find what's left to do.
 import json { Json }
+import system { Setting }
 import ./history { History, Interruption, OutOfOrder }
 import ./protocol { Mistake, Protocol, Resumption, Slot, Standing, Transfer }
 import ./used_tips
@@ -38,7 +39,7 @@ type Reader {
 }
 
 // Returns the protocol as that run left it. A Mistake's line is the log's.
-pub fn resume(protocol: Protocol, log: [u8], log_name: Str, is_rack_fresh: Bool) -> Protocol {
+pub fn resume(protocol: Protocol, log: [u8], log_name: Setting, is_rack_fresh: Bool) -> Protocol {
   // Only the transfers' standings change, and none that's left has to wait for a skipped one.
   claim if succeeds {
     result.transfers.size == protocol.transfers.size and every at, transfer in result.transfers {

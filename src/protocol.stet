@@ -1,4 +1,5 @@
 // What a scientist asks for: a deck's layout, and a list of transfers.
+import system { Setting }
 import ./volumes { Amount, Volume }
 
 pub type Count = Int where 1 <= it <= 65_535
@@ -57,8 +58,13 @@ pub spec fn are_numbered(transfers: [Transfer]) -> Bool {
 pub data TipRack { column: Column, capacity: Volume, full_slots: Set<Slot> }
 pub data Deck { rack: TipRack, waste: Column, last_column: Column }
 
-// The log that a run carries on from. The deck's rack already lacks the empty slots.
-pub data Resumption { log_name: Text, empty_slots: Set<Slot> }
+// What a run carries on from.
+pub data Resumption {
+  log_name: Setting,       // As it was typed, which is how it's logged. A Path would drop any /./.
+  empty_slots: Set<Slot>,  // The deck's rack already lacks these.
+}
+
+pub fn Resumption.log(self) -> Path { "{@log_name}" }
 
 pub data Protocol { deck: Deck, transfers: List<Transfer>, resumption: Resumption? = none }
 

@@ -13,7 +13,6 @@ import ./old_log
 import ./plan { Plan }
 import ./protocol { Protocol, Standing }
 import ./rail { Side }
-import ./scheduler { Logs }
 
 with Log = FakeLog.new(), Fs, Disk, FileInfo, FileControl = FakeDisk.new()
 
@@ -36,12 +35,11 @@ fn run_until(mishap: Mishap, plan: Plan) -> Text {
   if mishap.jam is some((side, step)) { Bench.set_jams([Jam { side, point: :at_step(step) }]) }
   io.save("log", "")
   io.remove("old.spent")  // Each log in turn is resumed under the name old.
-  logs = Logs { own: "log", resumed: if plan.resumption is none { none } else { "old" } }
   with Arms = FakeArms {} {
     _ = always(
       () => Bench.are_arms_apart(),
       () => tasks.cancel_when(
-        () => logged_run.run(plan, Patience { retry_every: 5s, limit: 1m }, logs),
+        () => logged_run.run(plan, Patience { retry_every: 5s, limit: 1m }, "log"),
         () => {
           _ = tasks.sleep(mishap.canceled_at.map(at => 1s * at) else 24h)
         },

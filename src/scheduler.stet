@@ -1,5 +1,4 @@
 // Runs a plan on both arms at once.
-import io
 import tasks
 import ./arm { Halt, Jobs, Patience, Shift, Track }
 import ./audit { Totals }
@@ -8,64 +7,49 @@ import ./instrument { Arms }
 import ./plan { Plan, transfers_of }
 import ./protocol { Transfer }
 import ./rail { Rail }
-import ./spent
 
 pub data Summary {
   totals: Totals,
   halts: (Halt?, Halt?),  // Why the left and the right arm stopped early, if they did.
-  obstacle: io.Error?,    // Why nothing moved, if the old log couldn't be marked as spent.
 }
 
-// The file that a run's entries are saved in, and the one that it resumes.
-pub data Logs { own: Path, resumed: Path? = none }
-
-pub fn run(plan: Plan, patience: Patience, logs: Logs) -> Summary {
-  require (logs.resumed is none) == (plan.resumption is none)
-
-  // What's proved of one arm's work covers every step of the run.
-  claim never uses Arms except [arm.work]
-  claim never uses audit.transfer_ended except [arm.work, log_not_started]
-  claim arm.work.calls.size == if spent.take_over never failed { 2 } else { 0 }
-  claim spent.take_over failed _ or (arm.work(:left) called and arm.work(:right) called)
-  claim before arm.work(_, given, _) { identical(given, plan) }
-  claim before Board.new(given) { identical(given, plan) }
-
-  // However the run ends, every transfer is logged.
-  claim every transfer in transfers_of(plan.jobs) { audit.is_logged(transfer.number) }
+// Makes a run's first entries, with all that the next resume would need to know of earlier runs.
+// Either `run` or `call_off` then makes the rest.
+pub fn log_start(plan: Plan) {
   claim audit.transfer_carried_over.calls.size == plan.transfers.size
   claim before audit.transfer_carried_over(transfer) {
     plan.transfers.get(audit.transfer_carried_over.calls.size) == transfer
   }
 
-  // What the earlier runs did is logged before either arm starts.
-  claim before arm.work(_, _, _) { carry_over returned _ }
-  claim before carry_over(given) { identical(given, plan) }
-
-  // In a resumed run, the old log is spent after that, and no arm starts unless this run spent it.
-  claim before spent.take_over(_, _) { carry_over returned _ }
-  claim before arm.work(_, _, _) {
-    plan.resumption is none
-      or (logs.resumed is some(old_log) and spent.take_over(old_log, logs.own) returned _)
+  claim if plan.resumption is some(resumption) {
+    every slot in resumption.empty_slots { audit.slot_empty(slot) called }
   }
+
+  audit.run_started(plan)
+  for transfer in plan.transfers { audit.transfer_carried_over(transfer) }
+  resumption = plan.resumption else return
+  for slot in resumption.empty_slots.keys().sorted() { audit.slot_empty(slot) }
+}
+
+pub fn run(plan: Plan, patience: Patience) -> Summary {
+  // What's proved of one arm's work covers every step of the run.
+  claim never uses Arms except [arm.work]
+  claim never uses audit.transfer_ended except [arm.work, log_not_started]
+  claim arm.work(:left) called and arm.work(:right) called
+  claim if succeeds { arm.work.calls.size == 2 }
+  claim before arm.work(_, given, _) { identical(given, plan) }
+  claim before Board.new(given) { identical(given, plan) }
+
+  // However the run ends, every transfer is logged.
+  claim every transfer in transfers_of(plan.jobs) { audit.is_logged(transfer.number) }
 
   // A transfer is logged as not started only if it has no other entry.
   claim before log_not_started(_, attempted) {
     every number: Int { attempted.has(number) == audit.is_logged(number) }
   }
 
-  audit.run_started(plan)
-  carry_over(plan)
-  var obstacle: io.Error? = none
-  if logs.resumed is some(old_log) {
-    spent.take_over(old_log, logs.own) catch e { obstacle = e }
-  }
-
-  (left, right) = if obstacle is none {
-    with Track = Rail.new(plan.deck.last_column), Jobs = Board.new(plan) {
-      tasks.all(() => arm.work(:left, plan, patience), () => arm.work(:right, plan, patience))
-    }
-  } else {
-    (Shift {}, Shift {})
+  (left, right) = with Track = Rail.new(plan.deck.last_column), Jobs = Board.new(plan) {
+    tasks.all(() => arm.work(:left, plan, patience), () => arm.work(:right, plan, patience))
   }
 
   // The arms have logged each transfer that they began, which leaves the rest.
@@ -80,23 +64,15 @@ pub fn run(plan: Plan, patience: Patience, logs: Logs) -> Summary {
   }
 
   audit.run_ended(plan, totals)
-  Summary { totals, halts: (left.halt, right.halt), obstacle }
+  Summary { totals, halts: (left.halt, right.halt) }
 }
 
-// Logs all that the next resume would need to know of the earlier runs.
-fn carry_over(plan: Plan) {
-  claim audit.transfer_carried_over.calls.size == plan.transfers.size
-  claim before audit.transfer_carried_over(transfer) {
-    plan.transfers.get(audit.transfer_carried_over.calls.size) == transfer
-  }
+// Ends a run without starting either arm.
+pub fn call_off(plan: Plan) {
+  claim every transfer in transfers_of(plan.jobs) { audit.is_logged(transfer.number) }
 
-  claim if plan.resumption is some(resumption) {
-    every slot in resumption.empty_slots { audit.slot_empty(slot) called }
-  }
-
-  for transfer in plan.transfers { audit.transfer_carried_over(transfer) }
-  resumption = plan.resumption else return
-  for slot in resumption.empty_slots.keys().sorted() { audit.slot_empty(slot) }
+  log_not_started(plan, Set())
+  audit.run_ended(plan, Totals { done: 0, interrupted: 0, not_started: plan.transfer_count() })
 }
 
 fn log_not_started(plan: Plan, attempted: Set<Int>) {

@@ -16,15 +16,18 @@ with Log = FakeLog.new(), Unsaved = Backlog.new()
 
 fn bradford() -> Protocol { parser.parse(bradford_bytes.utf8_lossy()) }
 
-fn logs() -> Logs { Logs { own: "log" } }
-
 const patience = Patience { retry_every: 5s, limit: 30m }
+
+fn start_and_run(plan: Plan, stall_limit: Duration = patience.limit) -> Summary {
+  log_start(plan)
+  run(plan, Patience { ..patience, limit: stall_limit })
+}
 
 // This also loses, delays and repeats the arms' steps and answers.
 fn run_on_bench(protocol: Protocol) -> (Halt?, Halt?) {
   plan = Plan.new(protocol)
   with Arms = FakeArms {} {
-    always(() => Bench.are_arms_apart(), () => simulate(() => run(plan, patience, logs()).halts))
+    always(() => Bench.are_arms_apart(), () => simulate(() => start_and_run(plan).halts))
   }
 }
 
@@ -97,7 +100,7 @@ test "whichever command or answer is lost, no amount that's in doubt is logged a
   with Bench = Model.new(protocol) {
     with Arms = FakeArms {} {
       // An arm is given up on at its first failed try, whether or not it made the step.
-      _ = simulate(() => run(plan, Patience { ..patience, limit: 0s }, logs()))
+      _ = simulate(() => start_and_run(plan, stall_limit: 0s))
     }
 
     for side in Side.all { expect_no_false_certainty(side, Log.lines) }
@@ -117,7 +120,7 @@ test "whenever a run is canceled, the log says what reached the wells" (
       _ = always(
         () => Bench.are_arms_apart(),
         () => tasks.cancel_when(
-          () => run(plan, patience, logs()),
+          () => start_and_run(plan),
           () => { _ = tasks.sleep(Duration.from_ms(delay)) },
         ),
       )
@@ -135,7 +138,7 @@ test "a run that's canceled during a stall has a true log too" {
   jam = Jam { side: each(Side.all), point: :at_step(each(1..=30)) }
   with Bench = Model.new(protocol, [jam]) {
     with Arms = FakeArms {} {
-      summary = tasks.cancel_when(() => run(plan, patience, logs()), () => { _ = tasks.sleep(10m) })
+      summary = tasks.cancel_when(() => start_and_run(plan), () => { _ = tasks.sleep(10m) })
       expect_true_ending(:left, summary.halts.0)
       expect_true_ending(:right, summary.halts.1)
     }
@@ -151,7 +154,7 @@ test "a cancel lets a step finish, even one that takes nearly as long as an arm 
   with Bench = Model.new(protocol) {
     with Arms = FakeArms { action_time: 9s } {
       // The arm has just begun to dispense.
-      summary = tasks.cancel_when(() => run(plan, patience, logs()), () => { _ = tasks.sleep(21s) })
+      summary = tasks.cancel_when(() => start_and_run(plan), () => { _ = tasks.sleep(21s) })
       expect summary.totals.done == 1
     }
 
@@ -172,7 +175,7 @@ fn run_with_jam(transfers: [Str], jam: Jam) -> ((Halt?, Halt?), List<Text>) {
   plan = Plan.new(protocol)
   with Bench = Model.new(protocol, [jam]) {
     with Arms = FakeArms {} {
-      halts = always(() => Bench.are_arms_apart(), () => run(plan, patience, logs()).halts)
+      halts = always(() => Bench.are_arms_apart(), () => start_and_run(plan).halts)
       expect_start_of_run_by_hand(protocol)
       expect_true_log(protocol, Log.lines)
       expect_true_ending(:left, halts.0)
@@ -255,7 +258,7 @@ test "a full well isn't refilled until it's been drawn from, whichever arm is he
   with Bench = Model.new(protocol, [jam]) {
     with Arms = FakeArms {} {
       // The bench fails the test at a dispense that doesn't fit.
-      summary = run(plan, patience, logs())
+      summary = start_and_run(plan)
       expect tries is none or summary.totals.done == 3
     }
   }
@@ -357,9 +360,7 @@ fn dispenses() -> List<(Int, Height)> {
 fn dispenses_for(transfer: Str, standing: Standing) -> List<(Int, Height)> {
   protocol = protocol_after([(transfer, standing)])
   with Bench = Model.new(protocol) {
-    with Arms = FakeArms {} {
-      expect run(Plan.new(protocol), patience, logs()).totals.done == 1
-    }
+    with Arms = FakeArms {} { expect start_and_run(Plan.new(protocol)).totals.done == 1 }
 
     dispenses()
   }
@@ -401,7 +402,7 @@ test "no tip that's touched off takes anything back to its source" (
 
   protocol = protocol_of(transfers.map(line => line[..]))
   with Bench = Model.new(protocol) {
-    with Arms = FakeArms {} { _ = run(Plan.new(protocol), patience, logs()) }
+    with Arms = FakeArms {} { _ = start_and_run(Plan.new(protocol)) }
     expect Bench.well_histories() == by_hand(protocol)
   }
 }
