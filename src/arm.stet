@@ -244,7 +244,7 @@ fn Arm.make_transfer(edit self, transfer: Transfer, ticket: Ticket) {
   claim before audit.transfer_ended(_, _, _) { audit.transfer_begun returned _ }
   claim before Arms.perform(_, _, _) {
     audit.transfer_begun returned _
-      and after audit.transfer_begun returned _ { wait_until_saved returned _ }
+      and after audit.transfer_begun returned _ { backlog.wait_until_saved returned true }
   }
 
   // However the transfer ends, it's logged once, and as done only if it was.
@@ -348,7 +348,11 @@ fn Arm.pipette(edit self, transfer: Transfer) {
   claim never uses Arms except [Arm.travel, Arm.aspirate, Arm.dispense, Arm.mix]
 
   @progress = Progress {}
-  wait_until_saved()
+
+  // If the log is given up on, the arm still waits for the cancel that follows. Were it to stop
+  // sooner, the other arm would take over its jobs, or stop as blocked.
+  if not backlog.wait_until_saved(unless_given_up: false) { fail Halt.canceled }
+
   while @progress.dispensed < transfer.lacking() {
     invariant @progress.dispensed == 0 or has_arrived(@side, transfer.destination.column)
     invariant @progress.dispensed == confirmed_volume()
@@ -375,16 +379,6 @@ fn Arm.pipette(edit self, transfer: Transfer) {
 
     @mix(transfer.destination, mix.volume)
   }
-}
-
-// Waits until every entry so far is on the disk, where it would outlast a power cut.
-fn wait_until_saved() {
-  claim if succeeds {
-    last Unsaved.log_size returned size and Unsaved.has_saved(size) returned true
-  }
-
-  size = Unsaved.log_size()
-  wait(backlog.changed, () => Unsaved.has_saved(size))
 }
 
 // How much the arm has said that it dispensed.

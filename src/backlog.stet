@@ -72,3 +72,18 @@ fn Backlog.is_behind(self, now: MonotonicTime) -> Bool {
 fn Backlog.log_size(self) -> Int { @bytes_sent + @lines.size }
 
 fn Backlog.has_saved(self, size: Int) -> Bool { size <= @bytes_saved }
+
+// Waits until every entry so far is on the disk, where it would outlast a power cut. Returns false
+// if the task is canceled first, or with `unless_given_up`, as soon as they can't be saved.
+pub fn wait_until_saved(unless_given_up: Bool) -> Bool {
+  claim if result {
+    last Unsaved.log_size returned size and Unsaved.has_saved(size) returned true
+  }
+
+  size = Unsaved.log_size()
+  has_ended = changed.wait_until(forever, () => {
+    Unsaved.has_saved(size) or (unless_given_up and Unsaved.has_given_up())
+  })
+
+  has_ended and Unsaved.has_saved(size)
+}

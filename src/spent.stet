@@ -35,10 +35,8 @@ pub fn take_over(old_log: Path, new_log: Path) {
     last Unsaved.log_size returned size and Unsaved.has_saved(size) returned true
   }
 
-  size = Unsaved.log_size()
   tasks.uncanceled(forever, () => {
-    _ = backlog.changed.wait_until(forever, () => Unsaved.has_saved(size) or Unsaved.has_given_up())
-    if not Unsaved.has_saved(size) { fail io.error(new_log, :canceled) }
+    if not backlog.wait_until_saved(unless_given_up: true) { fail io.error(new_log, :canceled) }
 
     mark(old_log, new_log.display()) catch e {
       // If another run has taken over, what this one carried over is out of date too.
