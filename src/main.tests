@@ -19,10 +19,130 @@ const small = deck + """
   transfer 50uL from dye to standards:A1 mix 2 x 40uL
   """
 
-data Entry is json.Json { time: Moment, msg: Text, transfer: Int?, outcome: Text? }
+const dye_deck = """
+  trough 1 dye
+  plate 2 assay 8x12
+  tips 3 200uL 1-96
+  waste 4
+
+  """
+
+const two_fills = dye_deck + """
+  transfer 100uL from dye to assay:A1
+  transfer 100uL from dye to assay:A2
+  """
+
+const serum_deck = """
+  samples 1 serum 8x12
+  plate 2 assay 8x12
+  trough 4 dye
+  tips 6 200uL 1-96
+  waste 7
+
+  """
+
+// Protocols, each with the log of an earlier run of it.
+const old_runs = embed "../test/old_runs/"
 
 fn with_tool(scene: fn()) {
   scenarios.run(main, autostart: false, files: [("small", small), ("bradford", bradford)], scene)
+}
+
+// Runs the scene with one of `old_runs` as p.txt and old.jsonl.
+fn with_old_run(name: Str, scene: fn()) {
+  with_tool(() => {
+    for (file, contents) in old_runs {
+      if file == "{name}.txt" { write_file("p.txt", contents) }
+      if file == "{name}.jsonl" { write_file("old.jsonl", contents) }
+    }
+
+    scene()
+  })
+}
+
+// Runs a command to its end with `--log log`, and returns its exit code and standard output.
+fn run_with_log(arguments: Str) -> (Int, Text) {
+  process = start_command("{arguments} --log log")
+  (process.wait_for_exit(2h) else panic("the run ends"), process.stdout())
+}
+
+fn refusal(message: Str) -> CommandResult {
+  CommandResult { exit_code: 2, stderr: "assay: {message}\n" }
+}
+
+fn refusal_to_resume(log: Str, line: Str) -> CommandResult {
+  refusal("{log} is spent, so it can't be resumed. {log}.spent says: {line}")
+}
+
+const log_was_changed = "the log was moved, removed or changed during its run"
+
+fn text_of(file: Str) -> Text { read_file(file) else panic("the file is there") }
+
+// Each keeps its line break, so that any of them can be joined into a file again.
+fn lines_of(file: Str) -> List<Text> { text_of(file).lines().map(line => "{line}\n") }
+
+fn replace_in(file: Str, was: Str, now: Str) { write_file(file, text_of(file).replace(was, now)) }
+
+data Entry is json.Json { time: Moment, msg: Text, transfer: Int?, outcome: Text? }
+
+fn decoded_entries() -> List<Entry> { lines_of("log").map(line => json.decode<Entry>(line)) }
+
+// Checks that the log is whole and in time order, with one entry for each transfer.
+fn logged_outcomes(transfers: Int) -> List<Text> {
+  entries = decoded_entries()
+  expect entries[0].msg == "run started" and entries[entries.size - 1].msg == "run ended"
+  expect entries.map(entry => entry.time).is_sorted()
+  logged =
+    entries.filter(entry => entry.msg == "transfer").sorted_by(entry => entry.transfer else 0)
+  expect logged.filter_map(entry => entry.transfer) == List.filled_by(transfers, at => at + 1)
+  logged.filter_map(entry => entry.outcome)
+}
+
+// The entries in the file named log, each from its `msg` on.
+fn entry_texts() -> List<Text> {
+  log = text_of("log")
+  log.lines().map(line => "{line.cut_text(`"msg":`).1 else panic("each entry has a msg")}")
+}
+
+// The entry for that transfer, as it was shown on standard error.
+fn shown_entry(process: HostProcess, number: Int) -> Text {
+  shown = process.stderr()
+  entry = shown.lines().first_where(line => line.contains(" transfer={number} "))
+  "{entry else panic("the transfer is logged")}"
+}
+
+type Meddling = removes | empties | drops_first_entry | adds_entry | starts_another_log
+
+fn meddle(meddling: Meddling, log: Str = "log") {
+  text = text_of(log)
+  (first, rest) = text.cut('\n')
+  match meddling {
+    :removes => remove_file(log)
+    :empties => write_file(log, "")
+    :drops_first_entry => write_file(log, rest else "")
+    :adds_entry => write_file(log, "{text}{first}\n")
+    :starts_another_log => {
+      remove_file(log)
+      write_file(log, "{first}\n")
+    }
+  }
+}
+
+type Delay = lock | hung_disk
+
+// Keeps anything from being saved to the log until `meanwhile` has returned.
+fn hold_up_log(delay: Delay, meanwhile: fn()) {
+  match delay {
+    :lock => main_host().run_function(() => {
+      _lock = io.lock("log", shared: true)
+      meanwhile()
+    })
+    :hung_disk => {
+      set_disk_fault(:stalled("log"))
+      meanwhile()
+      set_disk_fault(:ok)
+    }
+  }
 }
 
 test "plan shows each tip's transfers" with scenarios {
@@ -41,10 +161,6 @@ test "plan shows each tip's transfers" with scenarios {
     expect run_command("plan small") == CommandResult { stdout: expected }
     expect run_command("plan bradford").stdout.ends_with("28 transfers, using 14 of 96 tips\n")
   })
-}
-
-fn refusal(message: Str) -> CommandResult {
-  CommandResult { exit_code: 2, stderr: "assay: {message}\n" }
 }
 
 test "a protocol that's missing or wrong is refused" with scenarios {
@@ -66,27 +182,10 @@ test "a reader that goes away ends the tool with 141" with scenarios {
   })
 }
 
-fn outcome(arguments: Str) -> (Int, Text) {
-  process = start_command("{arguments} --log log")
-  (process.wait_for_exit(2h) else panic("the run ends"), process.stdout())
-}
-
-// Checks that the log is whole and in time order, with one entry for each transfer.
-fn logged_outcomes(transfers: Int) -> List<Text> {
-  lines = (read_file("log") else panic("there's a log")).lines().map(line => "{line}")
-  entries = lines.map(line => json.decode<Entry>(line))
-  expect entries[0].msg == "run started" and entries[entries.size - 1].msg == "run ended"
-  expect entries.map(entry => entry.time).is_sorted()
-  logged =
-    entries.filter(entry => entry.msg == "transfer").sorted_by(entry => entry.transfer else 0)
-  expect logged.filter_map(entry => entry.transfer) == List.filled_by(transfers, at => at + 1)
-  logged.filter_map(entry => entry.outcome)
-}
-
 test "run makes every transfer, even after stalls that clear" with scenarios {
   options = each("", "--speed 100", "--stall left:10-600 --stall right:0-20")
   with_tool(() => {
-    expect outcome("run bradford {options}")
+    expect run_with_log("run bradford {options}")
       == (0, "transfers: 28 done, 0 interrupted, 0 not started\n")
     expect logged_outcomes(28).all(logged => logged == "done")
   })
@@ -96,7 +195,7 @@ test "run says what a stall that doesn't clear has cost" with scenarios {
   stopped = "the left arm stopped: it was stalled for too long\n"
   with_tool(() => {
     // By then the left arm is on the deck, between the other arm and the serum.
-    expect outcome("run small --stall left:1-600 --stall-limit 1m")
+    expect run_with_log("run small --stall left:1-600 --stall-limit 1m")
       == (1, stopped + "transfers: 1 done, 0 interrupted, 3 not started\n")
     expect logged_outcomes(4) == ["not_started", "done", "not_started", "not_started"]
   })
@@ -106,7 +205,7 @@ test "an arm is given up on at the stall limit, and no sooner, at any speed" wit
   speed = each(1, 10)
   (until, is_given_up_on) = each((55, false), (65, true))
   with_tool(() => {
-    (_, report) = outcome("run small --stall left:0-{until} --stall-limit 1m --speed {speed}")
+    (_, report) = run_with_log("run small --stall left:0-{until} --stall-limit 1m --speed {speed}")
     expect report.starts_with("the left arm stopped") == is_given_up_on
   })
 }
@@ -114,7 +213,7 @@ test "an arm is given up on at the stall limit, and no sooner, at any speed" wit
 test "a run fails if its only transfer is interrupted" with scenarios {
   with_tool(() => {
     write_file("p", deck + "transfer 900uL from buffer to assay:A1")
-    expect outcome("run p --stall left:10 --stall-limit 1m")
+    expect run_with_log("run p --stall left:10 --stall-limit 1m")
       == (
         1,
         "the left arm stopped: it was stalled for too long\n"
@@ -128,10 +227,8 @@ test "the file has every entry, with its fields and the time that it was made" w
   with_tool(() => {
     write_file("p", deck + "transfer 5uL from buffer to assay:A1")
     began = Clock.now()
-    expect outcome("run p --stall left:4-5").0 == 0
-    lines = (read_file("log") else panic("there's a log")).lines().map(line => "{line}")
-    entries = lines.map(line => json.decode<Entry>(line))
-    expect entries.map(entry => (entry.msg, (entry.time - began).seconds())) == [
+    expect run_with_log("run p --stall left:4-5").0 == 0
+    expect decoded_entries().map(entry => (entry.msg, (entry.time - began).seconds())) == [
       ("run started", 0),
       ("tip taken", 3),
       ("pipetting", 3),
@@ -141,6 +238,9 @@ test "the file has every entry, with its fields and the time that it was made" w
       ("tip discarded", 12),
       ("run ended", 14),
     ]
+
+    log = text_of("log")
+    lines = log.lines()
     expect lines[2].ends_with(
       `"level":"info","msg":"pipetting","arm":"left","from":"buffer","to":"assay:A1","slot":2}`
     )
@@ -156,7 +256,7 @@ test "one arm does it all if the other never moves" with scenarios {
   side = each("left", "right")
   stopped = "the {side} arm stopped: it was stalled for too long\n"
   with_tool(() => {
-    expect outcome("run small --stall {side}:0")
+    expect run_with_log("run small --stall {side}:0")
       == (0, stopped + "transfers: 4 done, 0 interrupted, 0 not started\n")
   })
 }
@@ -259,23 +359,6 @@ test "a run fails if its log is removed partway through" with scenarios {
   })
 }
 
-type Meddling = removes | empties | drops_first_entry | adds_entry | starts_another_log
-
-fn meddle(meddling: Meddling, log: Str = "log") {
-  text = read_file(log) else panic("there's a log")
-  (first, rest) = text.cut('\n')
-  match meddling {
-    :removes => remove_file(log)
-    :empties => write_file(log, "")
-    :drops_first_entry => write_file(log, rest else "")
-    :adds_entry => write_file(log, "{text}{first}\n")
-    :starts_another_log => {
-      remove_file(log)
-      write_file(log, "{first}\n")
-    }
-  }
-}
-
 test "whatever changes the log, and whenever, the arms stop and the run fails" with scenarios {
   meddling = each(Meddling.all)
   operation = each(1..=40)  // These span more than one write.
@@ -308,23 +391,6 @@ test "the arms wait while another program keeps the log locked" with scenarios {
 
     expect process.wait_for_exit(1h) == 0
   })
-}
-
-type Delay = lock | hung_disk
-
-// Keeps anything from being saved to the log until `meanwhile` has returned.
-fn hold_up_log(delay: Delay, meanwhile: fn()) {
-  match delay {
-    :lock => main_host().run_function(() => {
-      _lock = io.lock("log", shared: true)
-      meanwhile()
-    })
-    :hung_disk => {
-      set_disk_fault(:stalled("log"))
-      meanwhile()
-      set_disk_fault(:ok)
-    }
-  }
 }
 
 test "whatever holds up the log, the arms soon wait for it, and it costs only time" with scenarios {
@@ -363,7 +429,7 @@ test "a signal stops arms that are waiting for the log" with scenarios {
 test "a stall that's just shorter than the limit costs only time" with scenarios {
   with_tool(() => {
     write_file("p", deck + "transfer 5uL from buffer to assay:A1")
-    expect outcome("run p --stall left:3-62 --stall-limit 1m")
+    expect run_with_log("run p --stall left:3-62 --stall-limit 1m")
       == (0, "transfers: 1 done, 0 interrupted, 0 not started\n")
   })
 }
@@ -375,7 +441,7 @@ test "in any step, an arm is given up on only if its stall outlasts the limit" w
   with_tool(() => {
     write_file("p", deck + "transfer 5uL from buffer to assay:A1 mix 2 x 1uL")
     (_, report) =
-      outcome("run p --stall left:{from}-{from + limit + beyond} --stall-limit {limit}s")
+      run_with_log("run p --stall left:{from}-{from + limit + beyond} --stall-limit {limit}s")
     expect report.starts_with("the left arm stopped") == is_given_up_on
   })
 }
@@ -391,14 +457,6 @@ test "a stall that clears while the program is paused costs only time" with scen
   })
 }
 
-const dye_deck = """
-  trough 1 dye
-  plate 2 assay 8x12
-  tips 3 200uL 1-96
-  waste 4
-
-  """
-
 test "after a kill or a power cut, the log names a well that was partly filled" with scenarios {
   with_tool(() => {
     write_file(
@@ -412,21 +470,9 @@ test "after a kill or a power cut, the log names a well that was partly filled" 
     _ = start_command("run p --log log")
     wait(18s)
     if each(false, true) { power_loss() } else { kill() }
-    log = read_file("log") else panic("there's a log")
+    log = text_of("log")
     expect log.contains("assay:A1") and log.contains("assay:A2") and not log.contains("assay:A3")
   })
-}
-
-const two_fills = dye_deck + """
-  transfer 100uL from dye to assay:A1
-  transfer 100uL from dye to assay:A2
-  """
-
-// The entry for that transfer, as it was shown on standard error.
-fn shown_entry(process: HostProcess, number: Int) -> Text {
-  shown = process.stderr()
-  entry = shown.lines().first_where(line => line.contains(" transfer={number} "))
-  "{entry else panic("the transfer is logged")}"
 }
 
 test "an arm draws nothing of a transfer whose start can't be saved" with scenarios {
@@ -499,8 +545,8 @@ test "a step that was never asked for isn't logged as unconfirmed" with scenario
 test "a dispense that never finished is logged as unconfirmed" with scenarios {
   with_tool(() => {
     write_file("p", dye_deck + "transfer 150uL from dye to assay:A1")
-    expect outcome("run p --stall left:7 --stall-limit 5s").0 == 1
-    log = read_file("log") else panic("there's a log")
+    expect run_with_log("run p --stall left:7 --stall-limit 5s").0 == 1
+    log = text_of("log")
     expect log.contains(`"step":"dispense 150uL into assay:A1"`)
     expect log.contains(`"dispensed_nl":0,"in_tip_nl":150000,`)
     expect log.contains(`"unconfirmed":"dispense"`) and log.contains(`"unconfirmed_nl":150000`)
@@ -606,25 +652,6 @@ test "a run that would overflow makes no log, so the mended protocol can use its
   })
 }
 
-// Protocols, each with the log of an earlier run of it.
-const old_runs = embed "../test/old_runs/"
-
-// Runs the scene with one of those as p.txt and old.jsonl.
-fn with_old_run(name: Str, scene: fn()) {
-  with_tool(() => {
-    for (file, contents) in old_runs {
-      if file == "{name}.txt" { write_file("p.txt", contents) }
-      if file == "{name}.jsonl" { write_file("old.jsonl", contents) }
-    }
-
-    scene()
-  })
-}
-
-fn replace_in(file: Str, was: Str, now: Str) {
-  write_file(file, (read_file(file) else panic("the file is there")).replace(was, now))
-}
-
 test "a resumed plan has what each interrupted transfer lacks, and its mix" with scenarios {
   expected = """
     resuming: 1 done earlier, 0 skipped
@@ -690,13 +717,13 @@ test "an unconfirmed aspirate is skipped if its trough is added to later" with s
 
     """
   with_old_run("blended_later", () => {
-    expect outcome("run p.txt --resume old.jsonl --speed 100") == (1, expected)
+    expect run_with_log("run p.txt --resume old.jsonl --speed 100") == (1, expected)
   })
 }
 
 test "a transfer that lost liquid is finished if its sample was diluted first" with scenarios {
   with_old_run("diluted_first", () => {
-    expect outcome("run p.txt --resume old.jsonl --speed 100")
+    expect run_with_log("run p.txt --resume old.jsonl --speed 100")
       == (
         0,
         "resuming: 1 done earlier, 0 skipped\ntransfers: 2 done, 0 interrupted, 0 not started\n",
@@ -760,16 +787,10 @@ test "--fresh-rack is refused without --resume" with scenarios {
   })
 }
 
-// The entries in the file named log, each from its `msg` on.
-fn entries_in_log() -> List<Text> {
-  log = read_file("log") else panic("there's a log")
-  log.lines().map(line => "{line.cut_text(`"msg":`).1 else panic("each entry has a msg")}")
-}
-
 test "a resumed run makes what's left, and logs the whole protocol" with scenarios {
   with_old_run("canceled", () => {
     before = read_file("old.jsonl")
-    expect outcome("run p.txt --resume old.jsonl --speed 100")
+    expect run_with_log("run p.txt --resume old.jsonl --speed 100")
       == (
         0,
         "resuming: 1 done earlier, 0 skipped\ntransfers: 4 done, 0 interrupted, 0 not started\n",
@@ -777,7 +798,7 @@ test "a resumed run makes what's left, and logs the whole protocol" with scenari
     expect logged_outcomes(5) == ["done_earlier", "done", "done", "done", "done"]
     expect read_file("old.jsonl") == before
 
-    entries = entries_in_log()
+    entries = entry_texts()
     expect entries[..6] == [
       `"run started","resumes":"old.jsonl","transfers":5,"carried_over":5}`,
       `"transfer","outcome":"done_earlier","from":"dye","to":"assay:A1","transfer":1,`
@@ -811,7 +832,7 @@ test "a resumed run fails if a transfer is skipped, though it makes all the rest
 
     """
   with_old_run("jammed", () => {
-    expect outcome("run p.txt --resume old.jsonl --fresh-rack --speed 100") == (1, expected)
+    expect run_with_log("run p.txt --resume old.jsonl --fresh-rack --speed 100") == (1, expected)
     expect logged_outcomes(4) == ["skipped", "done", "done_earlier", "done"]
     expect run_command("plan p.txt --resume log") == CommandResult {
       stdout: "resuming: 3 done earlier, 1 skipped\n  1. dye to assay:A1\n"
@@ -833,7 +854,7 @@ test "a run that had nothing left to make succeeds, and can be resumed in turn" 
   expected = "resuming: 4 done earlier, 0 skipped\n"
   with_tool(() => {
     expect start_command("run small --log first").wait_for_exit(1h) == 0
-    expect outcome("run small --resume first")
+    expect run_with_log("run small --resume first")
       == (0, expected + "transfers: 0 done, 0 interrupted, 0 not started\n")
     expect run_command("plan small --resume log").stdout
       == expected + "0 transfers, using 0 of 46 tips\n"
@@ -844,8 +865,8 @@ test "a resumed run's log is refused until it has all that's carried over, and i
     with scenarios {
   with_old_run("canceled", () => {
     before = run_command("plan p.txt --resume old.jsonl").stdout
-    expect outcome("run p.txt --resume old.jsonl").0 == 0
-    lines = (read_file("log") else panic("there's a log")).lines().map(line => "{line}\n")
+    expect run_with_log("run p.txt --resume old.jsonl").0 == 0
+    lines = lines_of("log")
     for kept in 1..6 {
       write_file("cut", lines[..kept].join(""))
       expect run_command("plan p.txt --resume cut") == refusal(
@@ -927,15 +948,15 @@ test "the log has the volume that was touched off, for just the transfers that a
     expect process.stdout() == "transfers: 3 done, 0 interrupted, 0 not started\n"
     expect shown_entry(process, 1).contains(" touched_nl=125000 ")
     expect shown_entry(process, 2).contains(" touched_nl=2500 ")
-    expect entries_in_log().count(entry => entry.contains(`"touched_nl":`)) == 2
+    expect entry_texts().count(entry => entry.contains(`"touched_nl":`)) == 2
   })
 }
 
 test "a touch that never finished is an unconfirmed dispense, and is skipped" with scenarios {
   with_tool(() => {
     write_file("p", dye_deck + "transfer 150uL from dye to assay:A1 touch")
-    expect outcome("run p --stall left:7 --stall-limit 5s").0 == 1
-    log = read_file("log") else panic("there's a log")
+    expect run_with_log("run p --stall left:7 --stall-limit 5s").0 == 1
+    log = text_of("log")
     expect log.contains(`"step":"dispense 150uL into assay:A1"`) and log.contains(`"touched_nl":0,`)
     expect log.contains(`"unconfirmed":"dispense"`) and log.contains(`"unconfirmed_nl":150000`)
     expect run_command("plan p --resume log").stdout
@@ -953,9 +974,9 @@ test "a resumed run touches off the last piece of what's left" with scenarios {
     """
   with_old_run("touch", () => {
     expect run_command("plan p.txt --resume old.jsonl") == CommandResult { stdout: expected }
-    expect outcome("run p.txt --resume old.jsonl --speed 100")
+    expect run_with_log("run p.txt --resume old.jsonl --speed 100")
       == (0, resuming + "transfers: 1 done, 0 interrupted, 0 not started\n")
-    [touched] = entries_in_log().filter(entry => entry.contains("touched_nl"))
+    [touched] = entry_texts().filter(entry => entry.contains("touched_nl"))
       else panic("a transfer that was done earlier has no touched_nl")
     expect touched.contains(`"transfer":2,`) and touched.contains(`"touched_nl":200000,`)
   })
@@ -1045,10 +1066,6 @@ test "a trough named touch is drawn from like any other" with scenarios {
   })
 }
 
-fn refusal_to_resume(log: Str, line: Str) -> CommandResult {
-  refusal("{log} is spent, so it can't be resumed. {log}.spent says: {line}")
-}
-
 test "a log can be resumed only once, and the new one is then the latest" with scenarios {
   with_old_run("diluted_first", () => {
     expect run_command("run p.txt --resume old.jsonl --log new.jsonl --speed 100").exit_code == 0
@@ -1063,13 +1080,11 @@ test "a log can be resumed only once, and the new one is then the latest" with s
   })
 }
 
-const log_was_changed = "the log was moved, removed or changed during its run"
-
 test "a log that was saved over during its run can't be resumed" with scenarios {
   with_tool(() => {
     process = start_command("run bradford --log log")
     wait(20s)
-    early = read_file("log") else panic("there's a log")
+    early = text_of("log")
     wait(1m)
     write_file("log", early)
     expect process.wait_for_exit(20s) == 3
@@ -1113,8 +1128,11 @@ fn expect_nothing_made_twice(shown: Str) {
 }
 
 type Second = Int where 1 <= it <= 20
+
 type LogNumber = Int where 0 <= it <= 3
+
 type BreakOff = by_signal | by_kill | by_power_cut | by_meddling(Meddling)
+
 type Resumes = List<(LogNumber, Second, BreakOff)> where it.size <= 4
 
 // Returns what the run had written to standard error by its end.
@@ -1215,7 +1233,7 @@ test "if the old log can't be marked as spent, nothing moves, and the new one sa
     with scenarios {
   name = "o".repeat(252)  // With .spent, this is too long for a file's name.
   with_old_run("canceled", () => {
-    write_file(name, read_file("old.jsonl") else panic("there's a log"))
+    write_file(name, text_of("old.jsonl"))
     ran = run_command("run p.txt --resume {name} --log log")
     expect ran.exit_code == 3 and not ran.stderr.contains("tip taken")
     expect ran.stderr.contains(
@@ -1241,7 +1259,7 @@ test "no log is spent by a disk that fills up, at the start of a resume or later
   (room, latest) = each((100, "old.jsonl"), (2000, "log"))
   with_old_run("canceled", () => {
     main_host().edit_disk(disk => disk.free_bytes = room)
-    expect outcome("run p.txt --resume old.jsonl").0 == 3
+    expect run_with_log("run p.txt --resume old.jsonl").0 == 3
     expect run_command("plan p.txt --resume {latest}").exit_code == 0
   })
 }
@@ -1261,8 +1279,8 @@ test "a changed log that can't be marked as spent is still warned of" with scena
 test "a finished log that has lost a transfer's entries is refused at its totals" with scenarios {
   with_tool(() => {
     write_file("p.txt", two_fills)
-    expect outcome("run p.txt").0 == 0
-    lines = (read_file("log") else panic("there's a log")).lines().map(line => "{line}\n")
+    expect run_with_log("run p.txt").0 == 0
+    lines = lines_of("log")
     write_file("old.jsonl", lines.filter(line => not line.contains("assay:A2")).join(""))
     expect run_command("plan p.txt --resume old.jsonl")
       == refusal(`old.jsonl:6: this counts 2 transfers as done, and the log has entries for 1`)
@@ -1281,15 +1299,6 @@ test "whole nanolitres may be written with a point" with scenarios {
     expect run_command("plan p.txt") == CommandResult { stdout: expected }
   })
 }
-
-const serum_deck = """
-  samples 1 serum 8x12
-  plate 2 assay 8x12
-  trough 4 dye
-  tips 6 200uL 1-96
-  waste 7
-
-  """
 
 test "two samples may be pooled in a well, with no warning" with scenarios {
   protocol = serum_deck + """
@@ -1374,7 +1383,7 @@ test "a run that loses an arm can succeed, and its log's name is then taken" wit
 
 test "a log with a hole in it is refused at that line" with scenarios {
   with_old_run("finished", () => {
-    lines = (read_file("old.jsonl") else panic("there's a log")).lines().map(line => "{line}\n")
+    lines = lines_of("old.jsonl")
     (_, some(end)) = lines[3].cut_text(`"msg":"tra`) else panic("that's a transfer's entry")
     write_file("old.jsonl", lines[..3].join("") + end + lines[4..].join(""))
     expect run_command("plan p.txt --resume old.jsonl")
@@ -1384,7 +1393,7 @@ test "a log with a hole in it is refused at that line" with scenarios {
 
 test "if --resume is given twice, the last one is used" with scenarios {
   with_old_run("finished", () => {
-    lines = (read_file("old.jsonl") else panic("there's a log")).lines().map(line => "{line}\n")
+    lines = lines_of("old.jsonl")
     write_file("early.jsonl", lines[..4].join(""))
     expect run_command("plan p.txt --resume early.jsonl --resume old.jsonl") == CommandResult {
       stdout: "resuming: 2 done earlier, 0 skipped\n0 transfers, using 0 of 95 tips\n",
@@ -1397,8 +1406,8 @@ test "if --resume is given twice, the last one is used" with scenarios {
 
 test "a resumed run logs the old log's name just as it was typed" with scenarios {
   with_old_run("finished", () => {
-    expect outcome("run p.txt --resume ././old.jsonl").0 == 0
-    expect entries_in_log()[0].contains(`"resumes":"././old.jsonl"`)
+    expect run_with_log("run p.txt --resume ././old.jsonl").0 == 0
+    expect entry_texts()[0].contains(`"resumes":"././old.jsonl"`)
     expect read_file("old.jsonl.spent") == "log\n"
   })
 }
