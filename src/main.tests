@@ -61,7 +61,7 @@ fn with_old_run(name: Str, scene: fn()) {
 }
 
 // Runs a command to its end with `--log log`, and returns its exit code and standard output.
-fn run_with_log(arguments: Str) -> (Int, Text) {
+pub fn run_with_log(arguments: Str) -> (Int, Text) {
   process = start_command("{arguments} --log log")
   (process.wait_for_exit(2h) else panic("the run ends"), process.stdout())
 }
@@ -76,7 +76,7 @@ fn refusal_to_resume(log: Str, line: Str) -> CommandResult {
 
 const log_was_changed = "the log was moved, removed or changed during its run"
 
-fn text_of(file: Str) -> Text { read_file(file) else panic("the file is there") }
+pub fn text_of(file: Str) -> Text { read_file(file) else panic("the file is there") }
 
 // Each keeps its line break, so that any of them can be joined into a file again.
 fn lines_of(file: Str) -> List<Text> { text_of(file).lines().map(line => "{line}\n") }
@@ -90,7 +90,7 @@ data Entry is json.Json { time: Moment, msg: Text, transfer: Int?, outcome: Text
 fn decoded_entries() -> List<Entry> { lines_of("log").map(line => json.decode<Entry>(line)) }
 
 // Checks that the log is whole and in time order, with one entry for each transfer.
-fn logged_outcomes(transfers: Int) -> List<Text> {
+pub fn logged_outcomes(transfers: Int) -> List<Text> {
   entries = decoded_entries()
   expect entries[0].msg == "run started" and entries[entries.size - 1].msg == "run ended"
   expect entries.map(entry => entry.time).is_sorted()
@@ -107,7 +107,7 @@ fn entry_texts() -> List<Text> {
 }
 
 // The entry for that transfer, as it was shown on standard error.
-fn shown_entry(process: HostProcess, number: Int) -> Text {
+pub fn shown_entry(process: HostProcess, number: Int) -> Text {
   shown = process.stderr()
   entry = shown.lines().first_where(line => line.contains(" transfer={number} "))
   "{entry else panic("the transfer is logged")}"
@@ -130,10 +130,10 @@ fn meddle(meddling: Meddling, log: Str = "log") {
   }
 }
 
-type Delay = lock | hung_disk
+pub type Delay = lock | hung_disk
 
 // Keeps anything from being saved to the log until `meanwhile` has returned.
-fn hold_up_log(delay: Delay, meanwhile: fn()) {
+pub fn hold_up_log(delay: Delay, meanwhile: fn()) {
   match delay {
     :lock => main_host().run_function(() => {
       _lock = io.lock("log", shared: true)
@@ -145,47 +145,6 @@ fn hold_up_log(delay: Delay, meanwhile: fn()) {
       set_disk_fault(:ok)
     }
   }
-}
-
-test "run makes every transfer, even after stalls that clear" with scenarios {
-  options = each("", "--speed 100", "--stall left:10-600 --stall right:0-20")
-  with_tool(() => {
-    expect run_with_log("run bradford {options}")
-      == (0, "transfers: 28 done, 0 interrupted, 0 not started\n")
-    expect logged_outcomes(28).all(logged => logged == "done")
-  })
-}
-
-test "run says what a stall that doesn't clear has cost" with scenarios {
-  stopped = "the left arm stopped: it was stalled for too long\n"
-  with_tool(() => {
-    // By then the left arm is on the deck, between the other arm and the serum.
-    expect run_with_log("run small --stall left:1-600 --stall-limit 1m")
-      == (1, stopped + "transfers: 1 done, 0 interrupted, 3 not started\n")
-    expect logged_outcomes(4) == ["not_started", "done", "not_started", "not_started"]
-  })
-}
-
-test "an arm is given up on at the stall limit, and no sooner, at any speed" with scenarios {
-  speed = each(1, 10)
-  (until, is_given_up_on) = each((55, false), (65, true))
-  with_tool(() => {
-    (_, report) = run_with_log("run small --stall left:0-{until} --stall-limit 1m --speed {speed}")
-    expect report.starts_with("the left arm stopped") == is_given_up_on
-  })
-}
-
-test "a run fails if its only transfer is interrupted" with scenarios {
-  with_tool(() => {
-    write_file("p", deck + "transfer 900uL from buffer to assay:A1")
-    expect run_with_log("run p --stall left:10 --stall-limit 1m")
-      == (
-        1,
-        "the left arm stopped: it was stalled for too long\n"
-          + "transfers: 0 done, 1 interrupted, 0 not started\n",
-      )
-    expect logged_outcomes(1) == ["interrupted"]
-  })
 }
 
 test "the file has every entry, with its fields and the time that it was made" with scenarios {
@@ -214,15 +173,6 @@ test "the file has every entry, with its fields and the time that it was made" w
       `"transfer":1,"requested_nl":5000,"dispensed_nl":5000,"pieces":1,`
         + `"largest_piece_nl":5000,"mix_cycles":0,"slot":2}`
     )
-  })
-}
-
-test "one arm does it all if the other never moves" with scenarios {
-  side = each("left", "right")
-  stopped = "the {side} arm stopped: it was stalled for too long\n"
-  with_tool(() => {
-    expect run_with_log("run small --stall {side}:0")
-      == (0, stopped + "transfers: 4 done, 0 interrupted, 0 not started\n")
   })
 }
 
@@ -391,37 +341,6 @@ test "a signal stops arms that are waiting for the log" with scenarios {
   })
 }
 
-test "a stall that's just shorter than the limit costs only time" with scenarios {
-  with_tool(() => {
-    write_file("p", deck + "transfer 5uL from buffer to assay:A1")
-    expect run_with_log("run p --stall left:3-62 --stall-limit 1m")
-      == (0, "transfers: 1 done, 0 interrupted, 0 not started\n")
-  })
-}
-
-test "in any step, an arm is given up on only if its stall outlasts the limit" with scenarios {
-  limit = each(2, 60)
-  from = each(0..10)
-  (beyond, is_given_up_on) = each((0, false), (6, true))
-  with_tool(() => {
-    write_file("p", deck + "transfer 5uL from buffer to assay:A1 mix 2 x 1uL")
-    (_, report) =
-      run_with_log("run p --stall left:{from}-{from + limit + beyond} --stall-limit {limit}s")
-    expect report.starts_with("the left arm stopped") == is_given_up_on
-  })
-}
-
-test "a stall that clears while the program is paused costs only time" with scenarios {
-  with_tool(() => {
-    write_file("p", deck + "transfer 5uL from buffer to assay:A1")
-    process = start_command("run p --log log --stall left:3-20 --stall-limit 1m")
-    wait(500ms * each(6..24))
-    main_host().pause(10m)
-    expect process.wait_for_exit(1h) == 0
-    expect process.stdout() == "transfers: 1 done, 0 interrupted, 0 not started\n"
-  })
-}
-
 test "after a kill or a power cut, the log names a well that was partly filled" with scenarios {
   with_tool(() => {
     write_file(
@@ -487,48 +406,6 @@ test "an arm pauses in the midst of a transfer if the other's entry is held up" 
     })
 
     expect process.wait_for_exit(1h) == 0
-  })
-}
-
-test "a step that was never asked for isn't logged as unconfirmed" with scenarios {
-  with_tool(() => {
-    write_file("p", dye_deck + "transfer 1uL from dye to assay:A1 mix 600 x 1uL")
-    process = start_command("run p --log log --stall left:20-21")
-    wait(15s)
-    hold_up_log(:lock, () => {
-      wait(1m)  // The stall has cleared, and the arm has paused for the log between two mixes.
-      process.signal(:term)
-      wait(1s)
-    })
-
-    expect process.wait_for_exit(5s) == 143
-    expect process.stderr().contains("arm resumed") and logged_outcomes(1) == ["interrupted"]
-    expect not process.stderr().contains("unconfirmed")
-  })
-}
-
-test "a dispense that never finished is logged as unconfirmed" with scenarios {
-  with_tool(() => {
-    write_file("p", dye_deck + "transfer 150uL from dye to assay:A1")
-    expect run_with_log("run p --stall left:7 --stall-limit 5s").0 == 1
-    log = text_of("log")
-    expect log.contains(`"step":"dispense 150uL into assay:A1"`)
-    expect log.contains(`"dispensed_nl":0,"in_tip_nl":150000,`)
-    expect log.contains(`"unconfirmed":"dispense"`) and log.contains(`"unconfirmed_nl":150000`)
-  })
-}
-
-test "a mix that never finished is logged as unconfirmed" with scenarios {
-  with_tool(() => {
-    write_file("p", dye_deck + "transfer 150uL from dye to assay:A1 mix 600 x 100uL")
-    process = start_command("run p --log log --speed 100 --stall left:200 --stall-limit 5s")
-    expect process.wait_for_exit(1m) == 1
-    expect process.stdout()
-      == "the left arm stopped: it was stalled for too long\n"
-        + "transfers: 0 done, 1 interrupted, 0 not started\n"
-    entry = shown_entry(process, 1)
-    expect entry.contains(" dispensed_nl=150000 in_tip_nl=0 ")
-    expect entry.contains(` unconfirmed="mix" `) and entry.ends_with(" unconfirmed_nl=100000")
   })
 }
 
@@ -1164,25 +1041,6 @@ test "a finished log that has lost a transfer's entries is refused at its totals
     write_file("old.jsonl", lines.filter(line => not line.contains("assay:A2")).join(""))
     expect run_command("plan p.txt --resume old.jsonl")
       == refusal(`old.jsonl:6: this counts 2 transfers as done, and the log has entries for 1`)
-  })
-}
-
-test "a run that loses an arm can succeed, and its log's name is then taken" with scenarios {
-  protocol = serum_deck + """
-    plate 9 curve 8x12
-    samples 11 albumin 1x1
-    transfer 5uL from serum:A1 to assay:A1
-    transfer 5uL from albumin:A1 to curve:A1
-    """
-  with_tool(() => {
-    write_file("p.txt", protocol)
-    ran = run_command("run p.txt --log log.jsonl --speed 100 --stall right:0 --stall-limit 5s")
-    expect ran.exit_code == 0 and ran.stderr.contains("stalled_too_long")
-    expect ran.stdout
-      == "the right arm stopped: it was stalled for too long\n"
-        + "transfers: 2 done, 0 interrupted, 0 not started\n"
-    expect run_command("run p.txt --log log.jsonl --speed 100")
-      == refusal("log.jsonl: it already exists")
   })
 }
 
