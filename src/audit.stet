@@ -1,10 +1,23 @@
-// The entries of the audit log. README.md describes them for its readers.
+// The entries of the audit log. README.md describes them for its readers. src/old_log.stet reads
+// them back, perhaps as an earlier version wrote them, so their words can't be changed.
 import logging
 import ./instrument { Step }
 import ./plan { Plan }
 import ./protocol { Slot, Transfer }
 import ./rail { Side }
 import ./volumes { Volume }
+
+// What became of a transfer. Only a resumed run has the last two.
+pub table Outcome | level: logging.Level {
+  done            | :info
+  interrupted     | :error
+  not_started     | :warn
+  done_earlier    | :info
+  skipped         | :warn
+}
+
+// A step that moves liquid, as an entry's `unconfirmed` field names it.
+pub type Stroke = aspirate | dispense | mix
 
 // What an arm has confirmed of a transfer so far. Volumes are in nanolitres.
 pub data Progress {
@@ -61,8 +74,8 @@ pub fn transfer_carried_over(transfer: Transfer) {
       ("requested_nl", transfer.volume),
       ("earlier_nl", earlier),
     ])
-    :done => log_transfer(:info, "done_earlier", transfer, [], [])
-    :skipped => log_transfer(:warn, "skipped", transfer, [], [])
+    :done => log_transfer(:done_earlier, transfer, [], [])
+    :skipped => log_transfer(:skipped, transfer, [], [])
   }
 }
 
@@ -103,7 +116,6 @@ pub spec fn is_logged(number: Int) -> Bool {
 
 // This is for a transfer that was left to this run. It has no attempt if no arm began it.
 pub fn transfer_ended(transfer: Transfer, planned_arm: Side, attempt: Attempt?) {
-  (level, outcome) = describe_outcome(attempt)
   var fields: List<(LogLine, LogLine)> = [("planned_arm", "{planned_arm.name}")]
   var numbers = List<(LogLine, Int)>()
   if transfer.standing is :unfinished(earlier) { numbers.push(("earlier_nl", earlier)) }
@@ -117,43 +129,43 @@ pub fn transfer_ended(transfer: Transfer, planned_arm: Side, attempt: Attempt?) 
     if transfer.touch { numbers.push(("touched_nl", progress.touched)) }
     numbers.push(("mix_cycles", progress.mix_cycles))
     numbers.push(("slot", slot))
-    if progress.unconfirmed is some(step) and describe_pipetting(step) is some((name, volume)) {
-      fields.push(("unconfirmed", "{name}"))
+    if progress.unconfirmed is some(step) and stroke_of(step) is some((stroke, volume)) {
+      fields.push(("unconfirmed", "{stroke.name}"))
       numbers.push(("unconfirmed_nl", volume))
     }
   }
 
-  log_transfer(level, outcome, transfer, fields, numbers)
+  log_transfer(outcome_of(attempt), transfer, fields, numbers)
 }
 
 // This is the only entry with a `transfer` field, so that counting those finds each just once.
 fn log_transfer(
-  level: logging.Level,
-  outcome: Str,
+  outcome: Outcome,
   transfer: Transfer,
   more_fields: [(LogLine, LogLine)],
   more_numbers: [(LogLine, Int)],
 ) {
-  fields: List<(LogLine, LogLine)> = [("outcome", "{outcome}")]
+  fields: List<(LogLine, LogLine)> = [("outcome", "{outcome.name}")]
   numbers: List<(LogLine, Int)> = [("transfer", transfer.number), ("requested_nl", transfer.volume)]
-  logging.log(level, "transfer", fields + wells_of(transfer) + more_fields, numbers + more_numbers)
+  all_fields = fields + wells_of(transfer) + more_fields
+  logging.log(outcome.level, "transfer", all_fields, numbers + more_numbers)
 }
 
 fn wells_of(transfer: Transfer) -> List<(LogLine, LogLine)> {
   [("from", "{transfer.source.name}"), ("to", "{transfer.destination.name}")]
 }
 
-fn describe_outcome(attempt: Attempt?) -> (logging.Level, Str) {
-  made = attempt else return (:warn, "not_started")
-  if made.is_done { (:info, "done") } else { (:error, "interrupted") }
+fn outcome_of(attempt: Attempt?) -> Outcome {
+  made = attempt else return :not_started
+  if made.is_done { :done } else { :interrupted }
 }
 
 // This is none for a step that moves no liquid, since that leaves no amount in doubt.
-fn describe_pipetting(step: Step) -> (Str, Volume)? {
+fn stroke_of(step: Step) -> (Stroke, Volume)? {
   match step {
-    :aspirate(_, volume) => ("aspirate", volume)
-    :dispense(_, volume, _) => ("dispense", volume)
-    :mix(_, volume) => ("mix", volume)
+    :aspirate(_, volume) => (:aspirate, volume)
+    :dispense(_, volume, _) => (:dispense, volume)
+    :mix(_, volume) => (:mix, volume)
     :move(_) | :take_tip(_) | :discard_tip => none
   }
 }

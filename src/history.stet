@@ -1,5 +1,6 @@
 // Follows what earlier runs made of each transfer, and works out which can't safely be made now.
 import json { Json }
+import ./audit { Stroke }
 import ./batches
 import ./order { share_well }
 import ./protocol { Standing, Transfer }
@@ -159,8 +160,6 @@ pub data Interruption is Json {
   in_tip_nl: Amount,
   unconfirmed: Stroke?,
 }
-
-pub type Stroke = aspirate | dispense | mix
 
 // Returns none if the transfer was given more than its volume.
 pub fn History.standing_after(self, at: Int, entry: Interruption) -> Standing? {

@@ -15,10 +15,14 @@ pub type Step =
   | mix(Well, Volume)  // Draws the volume up and puts it back, once.
   | discard_tip
 
+// Don't reword this. An `arm stalled` entry has its slot only in the step's description, so that's
+// how a resume finds, in logs that are already written, a tip that may have been taken.
+pub const take_tip_prefix = "take the tip in slot "
+
 pub fn Step.describe(self) -> Text {
   match self {
     :move(column) => "move to column {column}"
-    :take_tip(slot) => "take the tip in slot {slot}"
+    :take_tip(slot) => "{take_tip_prefix}{slot}"
     :aspirate(well, volume) => "aspirate {volumes.format(volume)} from {well.name}"
     :dispense(well, volume, _) => "dispense {volumes.format(volume)} into {well.name}"
     :mix(well, volume) => "mix {volumes.format(volume)} in {well.name}"

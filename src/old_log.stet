@@ -1,7 +1,9 @@
 // Reads the log of an earlier run, whose entries src/audit.stet wrote, to find what's left to do.
 import json { Json }
 import system { Setting }
+import ./audit { Outcome }
 import ./history { History, Interruption, OutOfOrder }
+import ./instrument { take_tip_prefix }
 import ./protocol { Mistake, Protocol, Resumption, Slot, Standing, Transfer }
 import ./used_tips
 import ./volumes { Amount }
@@ -22,7 +24,6 @@ data Tip is Json { slot: Slot }
 data Stall is Json { step: Text }
 data Wells is Json { from: Text, to: Text }
 data Ending is Json { transfer: Int, outcome: Outcome, from: Text, to: Text, requested_nl: Int }
-type Outcome = done | interrupted | not_started | done_earlier | skipped
 data Leftover is Json { number: Int, from: Text, to: Text, requested_nl: Int, earlier_nl: Amount }
 
 type Reader {
@@ -176,7 +177,7 @@ fn Reader.leave_to_finish(edit self, leftover: Leftover) {
 
 // An arm that stalled while it was taking a tip may have got it.
 fn Reader.note_stall(edit self, stall: Stall) {
-  digits = stall.step.strip_prefix("take the tip in slot ") else return
+  digits = stall.step.strip_prefix(take_tip_prefix) else return
   number = digits.parse_digits(10) else fail @mistake("{digits} isn't a slot")
   @taken_slots.add(Slot.of(number) else fail @mistake("{digits} isn't a slot"))
 }

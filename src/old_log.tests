@@ -83,6 +83,10 @@ test "a slot is empty if its tip was taken, or an arm stalled taking it" {
   expect lowest_tips([tip_taken(2)] + stalls + [run_ended]) == [3, 5, 6]
 }
 
+test "a stall's slot is found by the words that logs have always had" {
+  expect lowest_tips([arm_stalled("take the tip in slot 2"), run_ended]) == [3, 4, 5]
+}
+
 test "if the run didn't end, so are the two lowest slots that would still have had a tip" {
   expect lowest_tips([]) == [4, 5, 6]
   expect lowest_tips([2, 4, 5, 6, 7, 8].map(slot => tip_taken(slot))) == [20, 21, 22]
