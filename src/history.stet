@@ -92,8 +92,17 @@ pub fn History.advance(edit self, at: Int, standing: Standing) {
   @standings[at] = standing
 }
 
-// Notes that an earlier resume skipped the transfer, whether or not it had been begun.
-pub fn History.skip(edit self, at: Int) {
+// Notes that an arm began the transfer, and may have made any part of it. That doubt gets it
+// skipped, unless `advance` then says how far the arm got.
+pub fn History.put_in_doubt(edit self, at: Int) {
+  require @standings[at] != :done
+
+  @advance(at, :skipped)
+}
+
+// Notes that an earlier resume skipped the transfer. No arm need have begun it, so this can't be
+// out of order.
+pub fn History.carry_over_skip(edit self, at: Int) {
   require @standings[at] != :done
 
   @standings[at] = :skipped

@@ -34,7 +34,9 @@ type Reader {
   taken_slots: Set<Slot> = Set(),
   start: RunStarted? = none,
   carried_over: Int = 0,
-  ends: List<(Int, RunEnded)> = [],  // Each `run ended` entry, after its line.
+  // Each `run ended` entry, after its line's number. A run writes only one, but a log that has been
+  // edited may have more, or entries after one. So each is checked once the whole log is read.
+  ends: List<(Int, RunEnded)> = [],
   line: Int = 0,
   first_unreadable: Int? = none,
 }
@@ -183,10 +185,11 @@ fn Reader.note_stall(edit self, stall: Stall) {
 }
 
 // Transfers between the same two wells are made in order, so this is the first that's still open.
-// It's skipped unless its own entry follows, since the arm may have made any part of it.
 fn Reader.begin_transfer(edit self, wells: Wells) {
   while @claim_transfer(wells) is some(at) {
-    if not @logged.has(at) { return @advance(at, :skipped) }
+    if @logged.has(at) { continue }
+    @history.put_in_doubt(at) catch e { fail @out_of_order(at, e) }
+    return
   }
 
   fail @mistake("the protocol has no transfer left from {wells.from} to {wells.to}")
@@ -204,7 +207,7 @@ fn Reader.end_transfer(edit self, ending: Ending, line: [u8]) {
 
   match ending.outcome {
     :done | :done_earlier => @advance(at, :done)
-    :skipped => @history.skip(at)
+    :skipped => @history.carry_over_skip(at)
     :interrupted => {
       standing = @history.standing_after(at, json.decode<Interruption>(line))
         else fail @excess_in(ending.transfer)
@@ -234,9 +237,11 @@ fn Reader.find(self, number: Int, from: Str, to: Str, requested: Int) -> Int {
 }
 
 fn Reader.advance(edit self, at: Int, standing: Standing) {
-  @history.advance(at, standing) catch OutOfOrder { awaited } {
-    fail @mistake("transfer {at + 1} was begun before transfer {awaited + 1} was done")
-  }
+  @history.advance(at, standing) catch e { fail @out_of_order(at, e) }
+}
+
+fn Reader.out_of_order(self, at: Int, cause: OutOfOrder) -> Mistake {
+  @mistake("transfer {at + 1} was begun before transfer {cause.awaited + 1} was done")
 }
 
 fn Reader.repeat_of(self, number: Int) -> Mistake {

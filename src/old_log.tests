@@ -165,6 +165,14 @@ test "a log is refused at its end if any total disagrees with its entries" {
   expect refusal([run_started(4), run_ended, entry]) == "2: {extra}"
 }
 
+test "a log may end more than once, if each end has the right totals" {
+  wrong = run_ended.replace(`"done":0`, `"done":1`)
+  fault = "this counts 1 transfer as done, and the log has entries for 0"
+  expect refusal([run_started(4), run_ended, run_ended]) == "accepted"
+  expect refusal([run_started(4), wrong, run_ended]) == "2: {fault}"
+  expect refusal([run_started(4), run_ended, wrong]) == "3: {fault}"
+}
+
 test "a finished log that has lost what it carried over is refused for its totals" {
   started = run_started(4).replace("}", `,"carried_over":1}`)
   expect refusal([started, run_ended.replace("}", `,"done_earlier":1}`)])
