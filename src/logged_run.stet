@@ -10,7 +10,8 @@ import ./plan { Plan, transfers_of }
 import ./scheduler { Summary }
 import ./spent
 
-// Queues each entry as JSON, with its time, and also shows it on standard error.
+// Queues each entry for the file, as JSON with its time, and passes it on to the Log around this
+// one.
 data QueuedLog {}
 
 QueuedLog is Log {
@@ -30,8 +31,9 @@ pub type Trouble =
 // A run that's called off can't just fail, since it would hide a later failure to save its log.
 type Ending = ran(Summary) | called_off(io.Error)
 
-// If the log can't be saved, this stops the arms and fails, since they mustn't go on unrecorded.
-pub fn run(plan: Plan, patience: Patience, log: Path) -> Summary {
+// Saves the run's entries to the file as they're made. If they can't be saved, this stops the arms
+// and fails, since they mustn't go on unrecorded.
+pub fn run_and_save(plan: Plan, patience: Patience, log: Path) -> Summary {
   with Unsaved = Backlog.new() {
     (_, ending) = tasks.all(
       // This outlasts a cancel, since the transfers that weren't made still have to be logged.

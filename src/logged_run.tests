@@ -55,7 +55,7 @@ test "whenever the power is cut, the saved log names each well that an arm has u
       with Arms = WatchedArms {} {
         // The disk may be slow or fail, and then so may the run.
         simulate(() => {
-          _ = run(plan, patience, "log") catch _ { return }
+          _ = run_and_save(plan, patience, "log") catch _ { return }
         })
       }
     }

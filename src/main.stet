@@ -75,12 +75,51 @@ fn refusal_of(file: Str, mistake: Mistake) -> Failure {
 }
 
 fn print(text: Str) {
-  io.with_stdout(add => add(text)) catch e {
-    fail Failure.output_lost("the output is incomplete: {e.text()}")
+  io.with_stdout(add => add(text)) catch e { fail incomplete_output(e) }
+}
+
+fn incomplete_output(cause: io.Error) -> Failure {
+  :output_lost("the output is incomplete: {cause.text()}")
+}
+
+// Makes the log's file before the run, and afterward prints the totals and returns the exit code.
+fn run_and_report(plan: Plan, options: RunOptions) -> u8 {
+  refuse_if_spent(options.log, "a new log needs another name")
+  io.save_new(options.log.path(), "") catch e { fail Failure.refused(e.unquoted()) }
+  (summary, received) = run_with_screen(plan, options)
+  print(report.describe_run(summary))
+  if received is some(signal) { Signals.exit_with_signal(signal) }
+  if plan.count(:done) + summary.totals.done == plan.transfers.size { 0 } else { 1 }
+}
+
+// Shows a resume's counts and then the entries, from a task of their own.
+fn run_with_screen(plan: Plan, options: RunOptions) -> (Summary, unix.SignalKind?) {
+  with Screen = Unshown.new() {
+    tasks.cancel_when(
+      () => {
+        fail_if_counts_lost()
+        run_until_signal(plan, options)
+      },
+      () => screen.show(report.describe_resumption(plan)),
+    )
   }
 }
 
-// It can't use Log, Stdout or Stderr, which hold up every task while nobody is reading.
+fn fail_if_counts_lost() {
+  screen.check_counts() catch e {
+    fail if e.reason is :closed { Failure.reader_gone } else { incomplete_output(e) }
+  }
+}
+
+// Also returns the signal that stopped the run, if one did.
+fn run_until_signal(plan: Plan, options: RunOptions) -> (Summary, unix.SignalKind?) {
+  stopping.until_signal(() => run_on_simulator(plan, options)) catch e {
+    fail Failure.output_lost(report.describe_trouble(e))
+  }
+}
+
+// Provides the simulated arms, and a Log that queues for the screen. It can't use the real Log,
+// Stdout or Stderr, which hold up every task while nobody is reading.
 fn run_on_simulator(plan: Plan, options: RunOptions) -> Summary
     uses Screen, Log.implement, Clock, Random, Timer, files, tasks {
   patience = Patience {
@@ -89,34 +128,8 @@ fn run_on_simulator(plan: Plan, options: RunOptions) -> Summary
   }
 
   with Arms = SimulatedArms.new(options.speed, options.stalls), Log = ScreenLog {} {
-    logged_run.run(plan, patience, options.log.path())
+    logged_run.run_and_save(plan, patience, options.log.path())
   }
-}
-
-fn run_until_signal(plan: Plan, options: RunOptions) -> (Summary, unix.SignalKind?) {
-  screen.check_heading() catch e {
-    if e.reason is :closed { fail Failure.reader_gone }
-    fail Failure.output_lost("the output is incomplete: {e.text()}")
-  }
-
-  stopping.until_signal(() => run_on_simulator(plan, options)) catch e {
-    fail Failure.output_lost(report.describe_trouble(e))
-  }
-}
-
-fn run(plan: Plan, options: RunOptions) -> u8 {
-  refuse_if_spent(options.log, "a new log needs another name")
-  io.save_new(options.log.path(), "") catch e { fail Failure.refused(e.unquoted()) }
-  (summary, received) = with Screen = Unshown.new() {
-    tasks.cancel_when(
-      () => run_until_signal(plan, options),
-      () => screen.show(report.describe_resumption(plan)),
-    )
-  }
-
-  print(report.describe_run(summary))
-  if received is some(signal) { Signals.exit_with_signal(signal) }
-  if plan.count(:done) + summary.totals.done == plan.transfers.size { 0 } else { 1 }
 }
 
 fn execute(command: Command) -> u8 {
@@ -125,7 +138,7 @@ fn execute(command: Command) -> u8 {
       print(report.describe_plan(load_plan(file, resume)))
       0
     }
-    :run(file, options, resume) => run(load_plan(file, resume), options)
+    :run(file, options, resume) => run_and_report(load_plan(file, resume), options)
   }
 }
 

@@ -9,7 +9,7 @@ import ./used_tips
 import ./volumes { Amount }
 
 // These have just the fields that a resume needs.
-data Heading is Json { msg: Text }
+data AnyEntry is Json { msg: Text }
 data RunStarted is Json { transfers: Int, carried_over: Int = 0 }
 
 data RunEnded is Json {
@@ -124,7 +124,7 @@ fn Reader.check_start(self) {
 
 fn Reader.read_line(edit self, line: [u8]) {
   @line += 1
-  heading = json.decode<Heading>(line) catch _ {
+  entry = json.decode<AnyEntry>(line) catch _ {
     @first_unreadable = @first_unreadable else @line
     return
   }
@@ -134,7 +134,7 @@ fn Reader.read_line(edit self, line: [u8]) {
     fail Mistake { line: unreadable, message: "this line is unreadable, and a later one isn't" }
   }
 
-  @read_entry(heading.msg, line) catch json.Error(e) { fail @mistake("this entry is damaged: {e}") }
+  @read_entry(entry.msg, line) catch json.Error(e) { fail @mistake("this entry is damaged: {e}") }
 }
 
 fn Reader.read_entry(edit self, msg: Str, line: [u8]) {

@@ -39,7 +39,7 @@ fn run_until(mishap: Mishap, plan: Plan) -> Text {
     _ = always(
       () => Bench.are_arms_apart(),
       () => tasks.cancel_when(
-        () => logged_run.run(plan, Patience { retry_every: 5s, limit: 1m }, "log"),
+        () => logged_run.run_and_save(plan, Patience { retry_every: 5s, limit: 1m }, "log"),
         () => {
           _ = tasks.sleep(mishap.canceled_at.map(at => 1s * at) else 24h)
         },

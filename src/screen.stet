@@ -9,11 +9,12 @@ import tasks
 // A print that's going to fail does so in far less than this, and one that takes longer is held.
 const time_to_fail = 100ms
 
-type Heading = unprinted | printed | lost(io.Error)
+// What has become of the counts that a resumed run prints before its entries.
+type Printing = pending | printed | lost(io.Error)
 
-pub type Unshown { heading: Heading = :unprinted, lines: Text = "" }
+pub type Unshown { counts: Printing = :pending, lines: Text = "" }
 
-pub shared port Screen = Unshown { add, has_lines, take_lines, heading, set_heading }
+pub shared port Screen = Unshown { add, has_lines, take_lines, counts, set_counts }
 
 const changed = tasks.Notify.new()
 
@@ -28,10 +29,10 @@ fn Unshown.has_lines(self) -> Bool { not @lines.is_empty() }
 
 fn Unshown.take_lines(edit self) -> Text { replace(edit @lines, "") }
 
-fn Unshown.heading(self) -> Heading { @heading }
+fn Unshown.counts(self) -> Printing { @counts }
 
-fn Unshown.set_heading(edit self, take heading: Heading) {
-  @heading = heading
+fn Unshown.set_counts(edit self, take counts: Printing) {
+  @counts = counts
   changed.wake_all()
 }
 
@@ -46,16 +47,18 @@ pub ScreenLog is Log {
   fn record(self, record: system.LogRecord) { Screen.add(record.text()) }
 }
 
-// Prints the heading on standard output, and then each queued line on standard error. Once it's
+// Prints the counts on standard output, and then each queued line on standard error. Once it's
 // canceled, it still waits to write all that has been queued.
-pub fn show(heading: Str) {
-  Screen.set_heading(print_heading(heading))
+pub fn show(counts: Str) {
+  Screen.set_counts(print_counts(counts))
   stream = Exec.standard_stream(:error)
   while changed.wait_until(forever, () => Screen.has_lines()) {
     lines = Screen.take_lines()
     match stream {
       :ok(id) => write(id, lines)
-      // That takes a simulated machine, or one with no descriptor left for the log either.
+      // There's no stream on the tests' simulated machine, or if file descriptors have run out.
+      // This plain write can hold up the arms, but the simulated screen is never held, and a run
+      // with no descriptors has to stop anyway, since it can't open its log.
       :failed(_) => _ = Stderr.write(lines)
     }
   }
@@ -72,14 +75,14 @@ fn write(stream: net.ConnId, lines: Str) {
   _ = connection.into_id()  // Closing it would lose whatever is written later.
 }
 
-fn print_heading(heading: Str) -> Heading {
-  if heading.is_empty() { return :printed }
-  tasks.uncanceled(forever, () => io.write_stdout(heading)) catch e { return :lost(e) }
+fn print_counts(counts: Str) -> Printing {
+  if counts.is_empty() { return :printed }
+  tasks.uncanceled(forever, () => io.write_stdout(counts)) catch e { return :lost(e) }
   :printed
 }
 
-// Fails if the heading couldn't be printed, but not if it's only waiting for its reader.
-pub fn check_heading() {
-  _ = changed.wait_until(time_to_fail, () => Screen.heading() is not :unprinted)
-  if Screen.heading() is :lost(e) { fail e }
+// Fails if the counts couldn't be printed, but not if they're only waiting for their reader.
+pub fn check_counts() {
+  _ = changed.wait_until(time_to_fail, () => Screen.counts() is not :pending)
+  if Screen.counts() is :lost(e) { fail e }
 }
