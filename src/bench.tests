@@ -57,6 +57,7 @@ pub shared port Bench = Model {
   actions_of,
   unfinished_pipetting,
   overlap_count,
+  start_over,
   set_jams,
   clear_up,
   refill_rack,
@@ -71,6 +72,8 @@ pub fn Model.new(protocol: Protocol, jams: [Jam] = []) -> Model {
     full_slots: Set.of(protocol.deck.rack.full_slots.map(slot => Int(slot))),
   }
 }
+
+fn Model.start_over(edit self, protocol: Protocol, jams: [Jam]) { self = Model.new(protocol, jams) }
 
 fn Model.set_jams(edit self, jams: [Jam]) { @jams = jams }
 

@@ -13,10 +13,17 @@ import ./rail { Side }
 const bradford_bytes: [u8] = embed "../protocols/bradford.txt"
 
 with Log = FakeLog.new(), Unsaved = Backlog.new()
+with Bench = Model.new(protocol_of([])), Arms = FakeArms {}
 
 fn bradford() -> Protocol { parser.parse(bradford_bytes.utf8_lossy()) }
 
 const patience = Patience { retry_every: 5s, limit: 30m }
+
+// Lays the protocol's deck out on a clean bench, and returns its plan.
+fn set_up(protocol: Protocol, jams: [Jam] = []) -> Plan {
+  Bench.start_over(protocol, jams)
+  Plan.new(protocol)
+}
 
 fn start_and_run(plan: Plan, stall_limit: Duration = patience.limit) -> Summary {
   log_start(plan)
@@ -24,15 +31,12 @@ fn start_and_run(plan: Plan, stall_limit: Duration = patience.limit) -> Summary 
 }
 
 // This also loses, delays and repeats the arms' steps and answers.
-fn run_on_bench(protocol: Protocol) -> (Halt?, Halt?) {
-  plan = Plan.new(protocol)
-  with Arms = FakeArms {} {
-    always(() => Bench.are_arms_apart(), () => simulate(() => start_and_run(plan).halts))
-  }
+fn run_with_faults(plan: Plan) -> (Halt?, Halt?) {
+  always(() => Bench.are_arms_apart(), () => simulate(() => start_and_run(plan).halts))
 }
 
-test "the arms make a Bradford assay together" with Bench = Model.new(bradford()) {
-  expect run_on_bench(bradford()) == (none, none)
+test "the arms make a Bradford assay together" {
+  expect run_with_faults(set_up(bradford())) == (none, none)
   expect Bench.well_histories() == by_hand(bradford())
   expect_true_log(bradford(), Log.lines)
   expect Bench.is_tidy() and Bench.overlap_count() > 10
@@ -48,11 +52,10 @@ test "two arms that want the same columns both get their turn" {
     transfer 5uL from serum:A1 to assay:A1
     transfer 5uL from serum:A2 to assay:A2
     """)
-  with Bench = Model.new(protocol) {
-    expect run_on_bench(protocol) == (none, none)
-    expect Bench.well_histories() == by_hand(protocol) and Bench.is_tidy()
-    expect_true_log(protocol, Log.lines)
-  }
+  plan = set_up(protocol)
+  expect run_with_faults(plan) == (none, none)
+  expect Bench.well_histories() == by_hand(protocol) and Bench.is_tidy()
+  expect_true_log(protocol, Log.lines)
 }
 
 type StepNumber = Int where 1 <= it <= 80
@@ -65,12 +68,11 @@ test "on any deck, stalls that clear leave the wells as if the transfers were ma
   protocol = recipe.protocol()
   jams = stalls.first_items(8)
     .map(((side, number, tries)) => Jam { side, point: :at_step(number), tries })
-  with Bench = Model.new(protocol, jams) {
-    expect run_on_bench(protocol) == (none, none)
-    expect Bench.well_histories() == by_hand(protocol)
-    expect Bench.is_tidy()
-    expect_true_log(protocol, Log.lines)
-  }
+  plan = set_up(protocol, jams)
+  expect run_with_faults(plan) == (none, none)
+  expect Bench.well_histories() == by_hand(protocol)
+  expect Bench.is_tidy()
+  expect_true_log(protocol, Log.lines)
 }
 
 test "if an arm stalls for good, the run ends, and the log has each transfer once" (
@@ -84,27 +86,22 @@ test "if an arm stalls for good, the run ends, and the log has each transfer onc
     Jam { side, point: :at_step(number) },
     Jam { side: side.other, point: :at_step(other_stall.0), tries: other_stall.1.map(n => Int(n)) },
   ]
-  with Bench = Model.new(protocol, jams) {
-    (left, right) = run_on_bench(protocol)
-    expect_true_ending(:left, left)
-    expect_true_ending(:right, right)
-    expect_start_of_run_by_hand(protocol)
-    expect_true_log(protocol, Log.lines)
-  }
+  plan = set_up(protocol, jams)
+  (left, right) = run_with_faults(plan)
+  expect_true_ending(:left, left)
+  expect_true_ending(:right, right)
+  expect_start_of_run_by_hand(protocol)
+  expect_true_log(protocol, Log.lines)
 }
 
 test "whichever command or answer is lost, no amount that's in doubt is logged as certain" {
   protocol =
     protocol_of(["150uL from buffer to assay:A1 mix 2 x 50uL", "5uL from dye to standards:A1"])
-  plan = Plan.new(protocol)
-  with Bench = Model.new(protocol) {
-    with Arms = FakeArms {} {
-      // An arm is given up on at its first failed try, whether or not it made the step.
-      _ = simulate(() => start_and_run(plan, stall_limit: 0s))
-    }
+  plan = set_up(protocol)
 
-    for side in Side.all { expect_no_false_certainty(side, Log.lines) }
-  }
+  // An arm is given up on at its first failed try, whether or not it made the step.
+  _ = simulate(() => start_and_run(plan, stall_limit: 0s))
+  for side in Side.all { expect_no_false_certainty(side, Log.lines) }
 }
 
 type Milliseconds = Int where 0 <= it <= 40_000
@@ -114,52 +111,41 @@ test "whenever a run is canceled, the log says what reached the wells" (
   delay: Milliseconds,
 ) {
   protocol = recipe.protocol()
-  plan = Plan.new(protocol)
-  with Bench = Model.new(protocol) {
-    with Arms = FakeArms {} {
-      _ = always(
-        () => Bench.are_arms_apart(),
-        () => tasks.cancel_when(
-          () => start_and_run(plan),
-          () => { _ = tasks.sleep(Duration.from_ms(delay)) },
-        ),
-      )
-    }
+  plan = set_up(protocol)
+  _ = always(
+    () => Bench.are_arms_apart(),
+    () => tasks.cancel_when(
+      () => start_and_run(plan),
+      () => { _ = tasks.sleep(Duration.from_ms(delay)) },
+    ),
+  )
 
-    expect_start_of_run_by_hand(protocol)
-    expect_true_log(protocol, Log.lines)
-    expect not Log.lines.any(line => line.contains("stalled"))
-  }
+  expect_start_of_run_by_hand(protocol)
+  expect_true_log(protocol, Log.lines)
+  expect not Log.lines.any(line => line.contains("stalled"))
 }
 
 test "a run that's canceled during a stall has a true log too" {
   protocol = protocol_of(interlocked)
-  plan = Plan.new(protocol)
   jam = Jam { side: each(Side.all), point: :at_step(each(1..=30)) }
-  with Bench = Model.new(protocol, [jam]) {
-    with Arms = FakeArms {} {
-      summary = tasks.cancel_when(() => start_and_run(plan), () => { _ = tasks.sleep(10m) })
-      expect_true_ending(:left, summary.halts.0)
-      expect_true_ending(:right, summary.halts.1)
-    }
-
-    expect_start_of_run_by_hand(protocol)
-    expect_true_log(protocol, Log.lines)
-  }
+  plan = set_up(protocol, [jam])
+  summary = tasks.cancel_when(() => start_and_run(plan), () => { _ = tasks.sleep(10m) })
+  expect_true_ending(:left, summary.halts.0)
+  expect_true_ending(:right, summary.halts.1)
+  expect_start_of_run_by_hand(protocol)
+  expect_true_log(protocol, Log.lines)
 }
 
 test "a cancel lets a step finish, even one that takes nearly as long as an arm may" {
   protocol = protocol_of(["5uL from buffer to assay:A1"])
-  plan = Plan.new(protocol)
-  with Bench = Model.new(protocol) {
-    with Arms = FakeArms { action_time: 9s } {
-      // The arm has just begun to dispense.
-      summary = tasks.cancel_when(() => start_and_run(plan), () => { _ = tasks.sleep(21s) })
-      expect summary.totals.done == 1
-    }
-
-    expect_true_log(protocol, Log.lines)
+  plan = set_up(protocol)
+  with Arms = FakeArms { action_time: 9s } {
+    // The arm has just begun to dispense.
+    summary = tasks.cancel_when(() => start_and_run(plan), () => { _ = tasks.sleep(21s) })
+    expect summary.totals.done == 1
   }
+
+  expect_true_log(protocol, Log.lines)
 }
 
 // An arm ends up parked, or else the log says why not.
@@ -172,21 +158,17 @@ fn expect_true_ending(side: Side, halt: Halt?) {
 // Without faults, so that a test can say just where each arm will be.
 fn run_with_jam(transfers: [Str], jam: Jam) -> ((Halt?, Halt?), List<Text>) {
   protocol = protocol_of(transfers)
-  plan = Plan.new(protocol)
-  with Bench = Model.new(protocol, [jam]) {
-    with Arms = FakeArms {} {
-      halts = always(() => Bench.are_arms_apart(), () => start_and_run(plan).halts)
-      expect_start_of_run_by_hand(protocol)
-      expect_true_log(protocol, Log.lines)
-      expect_true_ending(:left, halts.0)
-      expect_true_ending(:right, halts.1)
-      stalls = Log.lines.filter(line => line.contains(": arm stalled "))
-      expect stalls.map(line => field(line, "arm")) == [jam.side.name]
+  plan = set_up(protocol, [jam])
+  halts = always(() => Bench.are_arms_apart(), () => start_and_run(plan).halts)
+  expect_start_of_run_by_hand(protocol)
+  expect_true_log(protocol, Log.lines)
+  expect_true_ending(:left, halts.0)
+  expect_true_ending(:right, halts.1)
+  stalls = Log.lines.filter(line => line.contains(": arm stalled "))
+  expect stalls.map(line => field(line, "arm")) == [jam.side.name]
 
-      histories = Bench.well_histories()
-      (halts, histories.keys().filter(well => total_given(histories, well) > 0).sorted())
-    }
-  }
+  histories = Bench.well_histories()
+  (halts, histories.keys().filter(well => total_given(histories, well) > 0).sorted())
 }
 
 test "an arm that's blocked for good goes on to a job that it can reach" {
@@ -250,18 +232,15 @@ test "a full well isn't refilled until it's been drawn from, whichever arm is he
       transfer 150uL from stock:A1 to small:A1
       """
   )
-  plan = Plan.new(protocol)
-  expect plan.jobs[1].arm != plan.jobs[2].arm
 
   tries: Int? = each(20, none)
   jam = Jam { side: each(Side.all), point: :at_step(each(1..=60)), tries }
-  with Bench = Model.new(protocol, [jam]) {
-    with Arms = FakeArms {} {
-      // The bench fails the test at a dispense that doesn't fit.
-      summary = start_and_run(plan)
-      expect tries is none or summary.totals.done == 3
-    }
-  }
+  plan = set_up(protocol, [jam])
+  expect plan.jobs[1].arm != plan.jobs[2].arm
+
+  // The bench fails the test at a dispense that doesn't fit.
+  summary = start_and_run(plan)
+  expect tries is none or summary.totals.done == 3
 }
 
 test "an arm that's blocked for good with liquid in its tip keeps it" {
@@ -341,12 +320,11 @@ test "an unfinished transfer gets what it lacks, perhaps nothing, and then its w
   (earlier, steps) =
     each((100_000, "aspirate 50uL from buffer, dispense 50uL into assay:A1, "), (150_000, ""))
   protocol = protocol_after([("150uL from buffer to assay:A1 mix 2 x 9uL", :unfinished(earlier))])
-  with Bench = Model.new(protocol) {
-    expect run_on_bench(protocol) == (none, none)
-    actions = Bench.actions_of(:left) + Bench.actions_of(:right)
-    expect actions.map(step => step.describe()).join(", ")
-      == "take the tip in slot 2, {steps}mix 9uL in assay:A1, mix 9uL in assay:A1, discard the tip"
-  }
+  plan = set_up(protocol)
+  expect run_with_faults(plan) == (none, none)
+  actions = Bench.actions_of(:left) + Bench.actions_of(:right)
+  expect actions.map(step => step.describe()).join(", ")
+    == "take the tip in slot 2, {steps}mix 9uL in assay:A1, mix 9uL in assay:A1, discard the tip"
 }
 
 // The volume and height of each dispense that the bench has seen.
@@ -359,11 +337,9 @@ fn dispenses() -> List<(Int, Height)> {
 
 fn dispenses_for(transfer: Str, standing: Standing) -> List<(Int, Height)> {
   protocol = protocol_after([(transfer, standing)])
-  with Bench = Model.new(protocol) {
-    with Arms = FakeArms {} { expect start_and_run(Plan.new(protocol)).totals.done == 1 }
-
-    dispenses()
-  }
+  plan = set_up(protocol)
+  expect start_and_run(plan).totals.done == 1
+  dispenses()
 }
 
 test "a touch changes only how the last piece of what's left is dispensed" {
@@ -401,8 +377,7 @@ test "no tip that's touched off takes anything back to its source" (
   }
 
   protocol = protocol_of(transfers.map(line => line[..]))
-  with Bench = Model.new(protocol) {
-    with Arms = FakeArms {} { _ = start_and_run(Plan.new(protocol)) }
-    expect Bench.well_histories() == by_hand(protocol)
-  }
+  plan = set_up(protocol)
+  _ = start_and_run(plan)
+  expect Bench.well_histories() == by_hand(protocol)
 }
