@@ -1,7 +1,17 @@
-// Protocols for the other tests.
+// Protocols and settings for the other tests.
+import ./arm { Patience }
 import ./parser
 import ./plan { Plan }
 import ./protocol { Protocol, Standing }
+
+// The step of a run that an arm is jammed in.
+pub type StepNumber = Int where 1 <= it <= 80
+
+// This outlasts each stall that's meant to clear, or to be ended by a cancel.
+pub const long_patience = Patience { retry_every: 5s, limit: 30m }
+
+// If every stall is for good, more tries would only make the test slower.
+pub const short_patience = Patience { ..long_patience, limit: 1m }
 
 // Each side of the rack and the chute has samples, a plate and a trough.
 pub const deck = """

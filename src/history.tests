@@ -27,7 +27,8 @@ test "a transfer can't have been begun before one that it waits for was done" {
   expect history.advance(2, :done) fails OutOfOrder { awaited: 0 }
 }
 
-// The ticket's rule, in its own words.
+// A transfer has to follow an earlier one that shares a well with it, unless both only draw from
+// it.
 fn follows(later: Transfer, earlier: Transfer) -> Bool {
   [later.source, later.destination].any(well => {
     is_shared = well == earlier.source or well == earlier.destination

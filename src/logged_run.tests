@@ -1,13 +1,11 @@
 import json
 import system { FakeDisk, FakeLog }
 import ./bench { Bench, FakeArms, Jam, Model }
-import ./helpers { Recipe }
+import ./helpers { Recipe, StepNumber, short_patience }
 import ./instrument { Arms, Step }
 import ./rail { Side }
 
 with Log = FakeLog.new(), Fs, Disk, FileInfo, FileControl = FakeDisk.new()
-
-const patience = Patience { retry_every: 5s, limit: 1m }
 
 data Entry is json.Json { msg: Text, arm: Text?, from: Text?, to: Text? }
 
@@ -35,8 +33,6 @@ WatchedArms is Arms {
   }
 }
 
-type StepNumber = Int where 1 <= it <= 80
-
 test "whenever the power is cut, the saved log names each well that an arm has used" (
   recipe: Recipe,
   stall: (Side, StepNumber)?,
@@ -55,7 +51,7 @@ test "whenever the power is cut, the saved log names each well that an arm has u
       with Arms = WatchedArms {} {
         // The disk may be slow or fail, and then so may the run.
         simulate(() => {
-          _ = run_and_save(plan, patience, "log") catch _ { return }
+          _ = run_and_save(plan, short_patience, "log") catch _ { return }
         })
       }
     }

@@ -2,11 +2,10 @@
 import io
 import system { FakeDisk, FakeLog }
 import tasks
-import ./arm { Patience }
 import ./bench {
   Bench, Event, FakeArms, Histories, Jam, Model, by_hand, concentration, level, record, total_given,
 }
-import ./helpers { Recipe }
+import ./helpers { Recipe, StepNumber, short_patience }
 import ./instrument { Arms }
 import ./logged_run
 import ./old_log
@@ -17,7 +16,6 @@ import ./rail { Side }
 with Log = FakeLog.new(), Fs, Disk, FileInfo, FileControl = FakeDisk.new()
 
 type Second = Int where 0 <= it <= 40
-type StepNumber = Int where 1 <= it <= 60
 type Percent = Int where 0 <= it <= 100
 
 data Mishap {
@@ -39,7 +37,7 @@ fn run_until(mishap: Mishap, plan: Plan) -> Text {
     _ = always(
       () => Bench.are_arms_apart(),
       () => tasks.cancel_when(
-        () => logged_run.run_and_save(plan, Patience { retry_every: 5s, limit: 1m }, "log"),
+        () => logged_run.run_and_save(plan, short_patience, "log"),
         () => {
           _ = tasks.sleep(mishap.canceled_at.map(at => 1s * at) else 24h)
         },

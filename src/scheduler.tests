@@ -4,7 +4,7 @@ import tasks
 import ./auditor { expect_no_false_certainty, expect_true_log, field }
 import ./backlog { Backlog, Unsaved }
 import ./bench { Bench, FakeArms, Jam, Model, by_hand, expect_start_of_run_by_hand, total_given }
-import ./helpers { Place, Recipe, deck, protocol_after, protocol_of }
+import ./helpers { Place, Recipe, StepNumber, deck, long_patience, protocol_after, protocol_of }
 import ./instrument { Arms, Height }
 import ./parser
 import ./protocol { Protocol, Standing }
@@ -17,17 +17,15 @@ with Bench = Model.new(protocol_of([])), Arms = FakeArms {}
 
 fn bradford() -> Protocol { parser.parse(bradford_bytes.utf8_lossy()) }
 
-const patience = Patience { retry_every: 5s, limit: 30m }
-
 // Lays the protocol's deck out on a clean bench, and returns its plan.
 fn set_up(protocol: Protocol, jams: [Jam] = []) -> Plan {
   Bench.start_over(protocol, jams)
   Plan.new(protocol)
 }
 
-fn start_and_run(plan: Plan, stall_limit: Duration = patience.limit) -> Summary {
+fn start_and_run(plan: Plan, stall_limit: Duration = long_patience.limit) -> Summary {
   log_start(plan)
-  run(plan, Patience { ..patience, limit: stall_limit })
+  run(plan, Patience { ..long_patience, limit: stall_limit })
 }
 
 // This also loses, delays and repeats the arms' steps and answers.
@@ -58,7 +56,6 @@ test "two arms that want the same columns both get their turn" {
   expect_true_log(protocol, Log.lines)
 }
 
-type StepNumber = Int where 1 <= it <= 80
 type Tries = Int where 1 <= it <= 20
 
 test "on any deck, stalls that clear leave the wells as if the transfers were made by hand" (
