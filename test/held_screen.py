@@ -1,13 +1,14 @@
 #!/usr/bin/env python3
 # Holds up what the built program prints. The arms must go on, and nothing that's shown be lost.
 import contextlib
-import json
 import os
 import re
 import signal
 import socket
 import subprocess
 import time
+
+from log_reader import read
 
 CTRL_S, CTRL_Q = b"\x13", b"\x11"
 
@@ -16,13 +17,6 @@ lines = ["samples 1 serum 16x24", "plate 2 assay 16x24", "tips 4 100uL 1-400", "
 lines += [f"transfer 5uL from serum:{well} to assay:{well}" for well in wells]
 with open("p.txt", "w") as protocol:
     protocol.write("\n".join(lines))
-
-
-def read(log):
-    if not os.path.exists(log):
-        return []
-    with open(log) as file:
-        return [json.loads(line) for line in file if line.endswith("\n")]
 
 
 def wait_for(msg, log, process):
@@ -57,6 +51,12 @@ def full_pipe():
 
 def full_socket():
     return full(*(end.detach() for end in socket.socketpair()))
+
+
+def pipe_with_no_reader():
+    reader, writer = os.pipe()
+    os.close(reader)
+    return writer
 
 
 def stopped_terminal():
@@ -118,13 +118,14 @@ reader, writer = full_pipe()
 process = subprocess.Popen(
     command("gone", "--speed", "1000000"), stdout=subprocess.DEVNULL, stderr=writer
 )
+os.close(writer)
 wait_for("pipetting", "gone", process)
 os.close(reader)
 assert process.wait() == 0 and read("gone")[-1]["done"] == len(wells)
 
 # But counts that can't be printed at all do keep a resume from starting.
 for log, output, exit_code in [
-    ("closed", writer, -signal.SIGPIPE),
+    ("closed", pipe_with_no_reader(), -signal.SIGPIPE),
     ("full", os.open("/dev/full", os.O_WRONLY), 3),
 ]:
     ran = subprocess.run(command(log, "--resume", "gone"), stdout=output, stderr=subprocess.DEVNULL)

@@ -1,11 +1,12 @@
 #!/usr/bin/env python3
 # Stops and kills the built program partway through a long protocol, and resumes it each time.
 import collections
-import json
 import os
 import signal
 import subprocess
 import time
+
+from log_reader import read
 
 wells = [f"{row}{number}" for row in "ABCDEFGH" for number in range(1, 121)]
 lines = ["samples 1 serum 8x120", "plate 2 assay 8x120 255uL", "trough 3 dye"]
@@ -17,13 +18,6 @@ lines += [f"transfer 250uL from dye to curve:{well}" for well in wells]
 with open("long.txt", "w") as protocol:
     protocol.write("\n".join(lines))
 count = 3 * len(wells)
-
-
-def read(log):
-    if not os.path.exists(log):
-        return []
-    with open(log) as file:
-        return [json.loads(line) for line in file if line.endswith("\n")]
 
 
 def having(msg, entries):
