@@ -1,20 +1,49 @@
 # assay
 
-Schedules two pipetting arms over a shared plate deck. It checks a protocol, splits its transfers between the arms, runs both at once, changes their tips, and writes a timed audit log. The arms are simulated. A driver for a real instrument would provide the port in src/instrument.stet.
+This program runs a protein assay on a liquid handler whose two pipetting arms share one rail. You write a protocol, which lists what's on the deck and the transfers to make. The program checks it, splits the transfers between the arms, runs both at once, changes their tips, and writes a timed audit log. If a run breaks off, it can be resumed from that log.
 
-    stet build -o tmp/assay
-    tmp/assay plan protocols/bradford.txt
-    tmp/assay run protocols/bradford.txt --log tmp/first.jsonl --speed 20
-    tmp/assay run protocols/bradford.txt --log tmp/second.jsonl --speed 20 --stall right:0-60
-    tmp/assay run protocols/bradford.txt --log tmp/jammed.jsonl --speed 20 --stall left:40 --stall-limit 1m
-    tmp/assay run protocols/bradford.txt --log tmp/rest.jsonl --speed 20 --resume tmp/jammed.jsonl
+The arms are simulated. A driver for a real instrument would provide the port in src/instrument.stet.
 
-`plan` shows each tip's transfers and its arm, and moves nothing. `run` makes the transfers. `--stall right:0-60` jams the right arm for the first 60 seconds of the run, and `--stall right:30` jams it for good from second 30. An arm is given up on after `--stall-limit`, which is 30m by default. `--speed` shortens all of those times too.
+## A first run
+Build the program with `stet build -o tmp/assay`, and run these commands from the project's folder. This protocol puts two sera into wells of their own, and adds dye to each.
 
-The exit code is 0 if every transfer of the protocol has been made, 1 if some haven't, 2 if the command, the protocol or an old log was refused before anything moved, and 3 if the log, a `.spent` file or the output couldn't be written.
+    $ cat protocols/two_sera.txt
+    # What's in each column of the deck.
+    samples 1 serum 8x12
+    plate 2 assay 8x12 360uL
+    trough 4 dye
+    tips 6 200uL 1-96
+    waste 7
+
+    # Each serum gets a well, and then some dye.
+    transfer 5uL from serum:A1 to assay:A1
+    transfer 5uL from serum:B1 to assay:B1
+    transfer 250uL from dye to assay:A1
+    transfer 250uL from dye to assay:B1
+
+`plan` checks the protocol, and shows each tip's transfers and its arm. It moves nothing.
+
+    $ tmp/assay plan protocols/two_sera.txt
+    tip 1, left arm
+      1. 5uL from serum:A1 to assay:A1
+    tip 2, left arm
+      2. 5uL from serum:B1 to assay:B1
+    tip 3, right arm, after tip 1, 2
+      3. 250uL from dye to assay:A1 in 2 pieces
+      4. 250uL from dye to assay:B1 in 2 pieces
+    4 transfers, using 3 of 96 tips
+
+`run` makes the transfers, and writes the audit log to a file that mustn't exist yet. With `--speed 20`, this takes about two seconds. It also shows each of the log's entries on standard error, and those are left out here.
+
+    $ tmp/assay run protocols/two_sera.txt --log tmp/first.jsonl --speed 20
+    transfers: 4 done, 0 interrupted, 0 not started
+
+The exit code is 0 if every transfer of the protocol has been made, and 1 if some haven't. It's 2 if the command, the protocol or an old log was refused before anything moved, and 3 if the log, a `.spent` file or the output couldn't be written.
+
+You can make a simulated arm stall. `--stall right:0-60` jams the right arm for the first 60 seconds of the run, and `--stall right:30` jams it for good from second 30. An arm is given up on after `--stall-limit`, which is 30m by default. `--speed` shortens all of those times too.
 
 ## Protocols
-The deck comes first, with one thing in each column, and then the transfers. `#` starts a comment.
+The deck comes first, with one thing in each column, and then the transfers. A comment starts with `#`. There's a longer example in protocols/bradford.txt.
 
     samples 4 serum 8x12      # column, name, shape. Each well has a different sample.
     plate 9 assay 8x12 360uL  # This starts empty. Its wells' capacity is optional.
@@ -27,25 +56,52 @@ The deck comes first, with one thing in each column, and then the transfers. `#`
 
 Volumes are in nL, uL or mL, and have to come to whole nanolitres, as `5.0nL` and `2.5uL` do. A mix is done in the destination, after the last piece. A protocol is refused at the first transfer that would take a well past its plate's capacity.
 
-`touch` comes after the destination and before any mix. The last piece is then dispensed with the tip lowered into the well's liquid, or onto its floor if it's dry, so that no drop hangs on the tip. A protocol is refused if that would put a tip in two different samples.
+Two mistakes aren't caught for you:
+- **Declare a control serum with `samples`,** as in `samples 9 control 1x1`. A trough's liquid doesn't count as a sample, so one tip may meet both it and a sample.
+- **Check the plan for a mistyped well.** Two samples may be pooled in one well with no warning.
 
-Neighboring transfers from one source still share a tip, so long as it's touched off only in dry wells or in that source's own liquid. After a touch in any other liquid it's discarded, since it would carry that back to the source. **So to save tips, put the serum in before the dye.**
+The word `touch` comes after the destination and before any mix. The last piece is then dispensed with the tip lowered into the well's liquid, or onto its floor if it's dry, so that no drop hangs on the tip. A protocol is refused if that would put a tip in two different samples.
+
+Neighboring transfers from one source share a tip until one of them mixes. They may touch it off in dry wells, or in that source's own liquid. After a touch in any other liquid the tip is discarded, since it would carry that back to the source. **So to save tips, put the serum in before the dye.**
 
 ## Resuming a run
-Take off any tips, park the arms, and give `plan` or `run` the same protocol with `--resume OLDLOG`. They first list what's skipped, and then plan or make what's left. The old log is never changed.
+If a run ends with transfers left to make, follow these steps.
 
-**A log can be resumed only once.** It's *spent* if there's a file with its name plus `.spent`, such as `old.jsonl.spent`. `plan` and `run` then refuse to resume it, and show that file's first line, and `--log` can't have its name. A resumed `run` makes that file before an arm moves, with the new log's name in it, so it has to be able to write in the old log's folder. If it can't, or the file is there by then, nothing moves, and the exit code is 3.
+1. Make sure that the program has exited.
+2. Take off any tips, and park the arms.
+3. Find the latest log. If the run was itself a resume, that's the one that it wrote.
+4. Give `plan` the same protocol, with `--resume` and that log. Add `--fresh-rack` if you've just refilled the rack as the `tips` line has it.
+5. Read the transfers that it lists as skipped. No resume will make those, so their wells are yours to deal with.
+6. Give `run` the same protocol and options, and a new name for `--log`. It lists what's skipped again, and then makes what's left.
 
-**That doesn't catch a log under another name, or one whose run is still going,** and resuming either can dose wells twice. So give the latest log, and only once its run is over, and if you move or copy a log, take its `.spent` file along. If a resumed run broke off before anything moved, its log may be refused, and then the one before it is still the latest. If neither is refused, they're one log under two names, so resume only one of them.
+To try that, jam an arm for good in the first of these commands, and finish the assay with the other two.
+
+    tmp/assay run protocols/bradford.txt --log tmp/jammed.jsonl --speed 20 --stall left:40 --stall-limit 1m
+    tmp/assay plan protocols/bradford.txt --resume tmp/jammed.jsonl
+    tmp/assay run protocols/bradford.txt --resume tmp/jammed.jsonl --log tmp/rest.jsonl --speed 20
+
+### The limits of resuming
+The program can't catch these mistakes, and each of the first four can dose wells twice.
+- **Don't resume a log whose run is still going.**
+- **If you move or copy a log, take its `.spent` file along.** That file is what keeps a log from being resumed twice, and it goes by the log's name.
+- **If a resumed run broke off before anything moved, resume only one of its two logs.** Try `plan` on the newer one. If that's refused, the older one is still the latest. If neither is refused, they're one log under two names, and resuming the newer doesn't spend the older. So choose one, and make an empty `.spent` file for the other.
+- **Give `--resume` only once.** If it's given twice, the last one is used, with no warning.
+- **Don't change the protocol.** The log holds only the number of transfers, and the wells and volume of those with an entry. Other changes, such as to a mix or a touch, aren't noticed.
+
+These can leave you with work to do by hand.
+- **Pausing the program for over 10 s and then stopping it can leave a well in doubt,** as after Ctrl-Z and `kill`. The step that was under way counts as stalled, and a resume may skip its transfer.
+- **A log that was moved, removed or edited during its run can't be resumed.** You must then work out the rest by hand.
+- **On some disks, a power cut can leave a hole in the log,** by losing the start of its last write and keeping the end. That log is refused, and you must then work out the rest by hand.
+
+### What a resume does
+A resume never changes the old log, but a log can be resumed only once. It's *spent* if there's a file with its name plus `.spent`, such as `old.jsonl.spent`. `plan` and `run` then refuse to resume it, and show that file's first line, and `--log` can't have its name. A resumed `run` makes that file before an arm moves, with the new log's name in it, so it has to be able to write in the old log's folder. If it can't, or the file is there by then, nothing moves, and the exit code is 3.
 
 - A transfer that's done isn't made again, and one that wasn't begun is made whole. An interrupted one gets the volume that it still lacks, perhaps none, and then its whole mix. A touch is for the last piece of what's left, if there's any. What was in its tip is lost.
 - A transfer is skipped if it has a `pipetting` entry and no `transfer` entry, or an unconfirmed dispense or mix. So is one that ended with liquid in its tip, or an unconfirmed aspirate, if its source is a `plate` well or any later transfer adds to its source.
 - A later transfer is skipped too if it shares a well with a skipped one, unless both only draw from it. Once skipped, it's always skipped, and `run` exits with 1.
-- A slot counts as empty if an earlier run took its tip, or stalled taking it. For each log with no `run ended`, so do the two lowest slots that would still have had one. Add `--fresh-rack` if you've just refilled the rack as the `tips` line has it.
+- A slot counts as empty if an earlier run took its tip, or stalled taking it. For each log with no `run ended`, so do the two lowest slots that would still have had one. With `--fresh-rack`, no slot counts as empty.
 
-A resume is refused if too few tips remain, or if the old log can't be read, has no `run started`, has an unreadable line before a readable one, differs from the protocol, shows transfers out of order, or has totals in `run ended` that disagree with its `transfer` entries. The log holds the number of transfers, and the wells and volume of those with an entry, so other changes to the protocol, such as to a mix or a touch, aren't noticed.
-
-On some disks, a power cut can leave a hole in the log, by losing the start of its last write and keeping the end. That's an unreadable line before a readable one, so the log is refused, and you must then work out the rest by hand.
+A resume is refused if too few tips remain for what's left. It's also refused if the old log can't be read, has no `run started`, has an unreadable line before a readable one, differs from the protocol, shows transfers out of order, or has totals in `run ended` that disagree with its `transfer` entries.
 
 ## The audit log
 `--log` names a new file, which gets a line of JSON for each entry, with its `time` in UTC. The entries also go to standard error. If nobody is reading that, as after Ctrl-S or behind `less`, the arms go on and the file is saved. Standard error gets every entry, in order, once it's read again, and the program waits for that before it exits. Read or copy the file during a run if you like, but don't move, remove or edit it. That stops the run with exit code 3 and marks the log as spent, and since the arms may have moved, you must then work out the rest by hand.
@@ -68,7 +124,17 @@ An `outcome` is `done`, `interrupted` or `not_started`. An interrupted transfer 
 
 In a resumed run, an `outcome` may also be `done_earlier` or `skipped`. Those entries, `left to finish` and `slot empty` are the ones that are carried over. They come first, and are on disk before an arm moves, so the new log alone is enough for the next resume. `earlier_nl` is the total that earlier runs dispensed, `requested_nl` is still the protocol's, and the other amounts are this run's.
 
-## What's proved
+## What's proved and what's tested
+The compiler proves these rules for every protocol, once it has been read:
+- The rail never gives the arms the same column or neighboring ones, and an arm goes only where the rail allows.
+- No tip meets two different samples, and no slot is handed out unless it has a tip.
+- Each piece fits the tip, and the pieces of a finished transfer add up to exactly what was asked for.
+- Every transfer is logged, whether the run finishes, stalls or is canceled.
+- A resume begins no transfer that counts as done or skipped.
+
+The rail, the handing out of work and an arm are each proved alone, so a whole run of both arms is only tested. So are reading a protocol or an old log, the words of each entry, getting the log onto the disk, and that every run ends. The rest of this page gives the details.
+
+### What's proved
 **The arms keep apart.**
 - The rail never gives the arms the same column or neighboring ones, even while one is moving or stalled.
 - An arm is sent only into a column that the rail has given it, and frees the one behind only once it has confirmed the move. It takes a tip, pipettes and discards only when the rail says that it's in the right column.
@@ -116,10 +182,11 @@ In a resumed run, an `outcome` may also be `done_earlier` or `skipped`. Those en
 - They cover the volume that a transfer delivers, and not its concentration.
 - They don't show that a good protocol is accepted, that a run ends, or that it never panics.
 
-## What's checked at run time
+### What's checked at run time
 The program panics if an arm would enter a column that isn't clear, or would finish work that wasn't begun.
 
-## What's only tested
+### What's only tested
+These are tested, and not proved:
 - Reading the protocol, accepting a good one, and refusing to draw or mix more than a well holds, or to mix more than a tip holds. That an overflow is refused at its first line, and a full well isn't.
 - That duplicates do share a tip when they're touched off in dry wells or in their source's liquid, and that a tip is discarded after a touch in a different blend of the same samples and reagents.
 - That the wells end up as if the transfers were made by hand, in order, and that in a run that's cut short each well has had just the start of that. That no well overflows when two arms share the work.
